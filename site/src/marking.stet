@@ -1,0 +1,127 @@
+// Marks the three stages of taking a bearing. Each stage is compared with what the learner had in
+// her hands when she began it, so one mistake costs one mark.
+import json { Json }
+import ./bearing { Bearing, Declination, Turn }
+
+// The edge and the ring are set by eye, so each may be this many degrees off. The correction is
+// arithmetic, and has to be exact.
+pub const tolerance = 2
+
+// A line that's further off than this was never lined up at all.
+const sloppy_limit = 20
+
+pub table Stage | title: Str {
+  edge          | "Edge"
+  ring          | "Ring"
+  correction    | "Correction"
+}
+
+pub table Verdict | title: Str {
+  accurate        | "Accurate"
+  sloppy          | "Sloppy"
+  astray          | "Not lined up"
+  reversed        | "Reversed"
+  followed_needle | "Followed the needle"
+  backward        | "Backward"
+  skipped         | "Skipped"
+  miscounted      | "Miscounted"
+}
+
+pub data Attempt {
+  course: Bearing,  // The map bearing from the canoe to the portage.
+  declination: Declination,
+  plate: Bearing,    // Where she pointed the baseplate's arrow on the map.
+  reading: Bearing,  // What the ring read when she had turned it to the map's north.
+  steered: Bearing,  // What it read when she had corrected it.
+}
+
+pub Attempt is Json
+
+// The way that the canoe goes across the map.
+pub fn Attempt.track(self) -> Bearing { @steered.to_true(@declination) }
+
+// How far she turned the ring to correct it.
+pub fn Attempt.correction(self) -> Turn { @reading.turn_to(@steered) }
+
+// What would have been right at this stage, given the stage before it.
+pub fn Attempt.wanted(self, stage: Stage) -> Bearing {
+  match stage {
+    :edge => @course
+    :ring => @plate
+    :correction => @reading.to_magnetic(@declination)
+  }
+}
+
+pub fn Attempt.given(self, stage: Stage) -> Bearing {
+  match stage {
+    :edge => @plate
+    :ring => @reading
+    :correction => @steered
+  }
+}
+
+// How far this stage alone swung the canoe to the right.
+pub fn Attempt.error(self, stage: Stage) -> Turn { @wanted(stage).turn_to(@given(stage)) }
+
+pub fn Attempt.verdict(self, stage: Stage) -> Verdict {
+  match stage {
+    :edge => mark_alignment(@error(:edge))
+    :ring => mark_ring(@error(:ring), @declination)
+    :correction => mark_correction(@correction(), @declination)
+  }
+}
+
+pub fn Attempt.is_accurate(self, stage: Stage) -> Bool { @verdict(stage) == :accurate }
+
+pub fn Attempt.is_clean(self) -> Bool {
+  @is_accurate(:edge) and @is_accurate(:ring) and @is_accurate(:correction)
+}
+
+fn mark_alignment(error: Turn) -> Verdict {
+  if error.abs() <= tolerance { return :accurate }
+  if error.abs() <= sloppy_limit { return :sloppy }
+  if error.abs() >= 180 - sloppy_limit { :reversed } else { :astray }
+}
+
+// A ring that's turned to the needle, and not to the map's lines, is off by the declination.
+fn mark_ring(error: Turn, declination: Declination) -> Verdict {
+  if (error + declination).abs() <= tolerance { :followed_needle } else { mark_alignment(error) }
+}
+
+fn mark_correction(turn: Turn, declination: Declination) -> Verdict {
+  if turn == -declination { return :accurate }
+  if turn == 0 { return :skipped }
+  if (turn > 0) == (declination > 0) { :backward } else { :miscounted }
+}
+
+// A stage's mark depends only on what she did in it, and on what the stage before left her with.
+pub proof fn stages_are_marked_apart(a: Attempt, b: Attempt) {
+  claim if a.course == b.course and a.plate == b.plate { a.verdict(:edge) == b.verdict(:edge) }
+  claim if a.declination == b.declination and a.plate == b.plate and a.reading == b.reading {
+    a.verdict(:ring) == b.verdict(:ring)
+  }
+
+  claim if a.declination == b.declination and a.reading == b.reading and a.steered == b.steered {
+    a.verdict(:correction) == b.verdict(:correction)
+  }
+}
+
+pub proof fn good_work_is_never_blamed(a: Attempt) {
+  claim a.is_accurate(:edge) == (a.course.gap(a.plate) <= 2)
+  claim a.is_accurate(:ring) == (a.plate.gap(a.reading) <= 2)
+  claim a.is_accurate(:correction) == (a.track() == a.reading)
+}
+
+pub proof fn mistakes_are_told_apart(a: Attempt) {
+  claim (a.verdict(:edge) == :sloppy) == (3 <= a.course.gap(a.plate) <= 20)
+  claim (a.verdict(:edge) == :reversed) == (a.course.opposite().gap(a.plate) <= 20)
+  claim (a.verdict(:ring) == :reversed) == (a.plate.opposite().gap(a.reading) <= 20)
+  claim (a.verdict(:correction) == :skipped) == (a.steered == a.reading)
+  claim (a.verdict(:correction) == :backward) == (a.correction() * a.declination > 0)
+}
+
+// No part of a miss goes unexplained, and three good marks never hide a bad track.
+pub proof fn errors_add_up(a: Attempt) {
+  claim a.course.turned(a.error(:edge) + a.error(:ring) + a.error(:correction)) == a.track()
+  claim if a.is_clean() { a.course.gap(a.track()) <= 4 }
+}

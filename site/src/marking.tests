@@ -1,0 +1,58 @@
+// The declination is 12° east unless a test says otherwise.
+fn attempt(
+  course: Int,
+  plate: Int,
+  reading: Int,
+  steered: Int,
+  declination: Declination = 12,
+) -> Attempt {
+  Attempt {
+    course: Bearing(course),
+    declination,
+    plate: Bearing(plate),
+    reading: Bearing(reading),
+    steered: Bearing(steered),
+  }
+}
+
+fn verdicts(marked: Attempt) -> List<Verdict> { Stage.all.map(stage => marked.verdict(stage)) }
+
+test "a careful bearing is clean, even across north" {
+  expect attempt(70, 70, 70, 58).is_clean()
+  expect attempt(359, 1, 359, 347).is_clean()
+  expect attempt(355, 355, 355, 7, declination: -12).is_clean()
+}
+
+test "a sloppy edge costs one mark, though every later number is wrong too" {
+  sloppy = attempt(70, 76, 76, 64)
+  expect verdicts(sloppy) == [:sloppy, :accurate, :accurate]
+  expect sloppy.error(:edge) == 6 and sloppy.track() == Bearing(76)
+}
+
+test "a reversed plate and a reversed ring are told apart" {
+  expect verdicts(attempt(70, 250, 250, 238)) == [:reversed, :accurate, :accurate]
+  expect verdicts(attempt(70, 70, 250, 238)) == [:accurate, :reversed, :accurate]
+}
+
+test "mistakes that cancel out are both marked" {
+  lucky = attempt(70, 250, 70, 58)
+  expect lucky.track() == lucky.course
+  expect verdicts(lucky) == [:reversed, :reversed, :accurate]
+}
+
+test "a ring that's turned to the needle is recognized on either side" {
+  expect attempt(70, 70, 58, 46).verdict(:ring) == :followed_needle
+  expect attempt(70, 70, 82, 94, declination: -12).verdict(:ring) == :followed_needle
+  expect attempt(70, 70, 82, 70).verdict(:ring) == :sloppy
+}
+
+test "a backward correction misses by twice the declination" {
+  backward = attempt(70, 70, 70, 82)
+  expect verdicts(backward) == [:accurate, :accurate, :backward]
+  expect backward.error(:correction) == 24 and backward.track() == Bearing(94)
+  expect attempt(5, 5, 5, 353, declination: -12).verdict(:correction) == :backward
+}
+
+expect attempt(70, 70, 70, 70).verdict(:correction) == :skipped
+expect attempt(70, 70, 70, 59).verdict(:correction) == :miscounted
+expect attempt(70, 160, 160, 148).verdict(:edge) == :astray
