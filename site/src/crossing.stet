@@ -1,0 +1,70 @@
+// A crossing can only be made by `Crossing.of`, so whatever invents one needs no proof of its own.
+import ./bearing { Bearing }
+import ./lake { Lake, Landing }
+import ./marking { Attempt }
+import ./outline { Point, Segment }
+import ./vector
+
+// A paddler who lands on the mainland within this many map units can see the portage's sign.
+pub const sight = 50.0
+
+// The edge and the ring may each be a little off, and both the same way.
+const leeway = 2 * marking.tolerance
+
+pub type Crossing {
+  pub readonly lake: Lake,
+  pub readonly start: Point,
+  pub readonly portage: Point,
+  pub readonly course: Bearing,
+}
+  // The straight line to the portage starts on water, and touches no edge of any shore.
+  claim @lake.is_water(@start)
+  claim every index in 0..@lake.shore.corners.size {
+    Segment { from: @start, to: @portage }.avoids(@lake.shore.edge(index))
+  }
+  claim every island in @lake.islands {
+    every index in 0..island.shore.corners.size {
+      Segment { from: @start, to: @portage }.avoids(island.shore.edge(index))
+    }
+  }
+  // A canoe that's a few degrees off still arrives.
+  claim every drift in -leeway..=leeway { arrives(@lake, @start, @portage, @course.turned(drift)) }
+
+pub fn Crossing.of(take lake: Lake, start: Point, portage: Point) -> Crossing? {
+  course = (vector.at(portage) - vector.at(start)).bearing()
+  if not lake.is_water(start) { return none }
+  if not lake.is_clear(Segment { from: start, to: portage }) { return none }
+  for drift in -leeway..=leeway {
+    if not arrives(lake, start, portage, course.turned(drift)) { return none }
+  }
+
+  Crossing { lake, start, portage, course }
+}
+
+fn arrives(lake: Lake, start: Point, portage: Point, track: Bearing) -> Bool {
+  landing = lake.landing(start, track) else return false
+  landing.island is none and landing.place.distance_to(vector.at(portage)) <= sight
+}
+
+pub fn Crossing.finds_portage(self, track: Bearing) -> Bool {
+  arrives(@lake, @start, @portage, track)
+}
+
+pub fn Crossing.landing(self, track: Bearing) -> Landing {
+  @lake.landing(@start, track) else panic("a crossing starts inside its lake")
+}
+
+pub fn Crossing.meters_from_portage(self, place: vector.Vector) -> Int {
+  (place.distance_to(vector.at(@portage)) * lake.meters_per_unit / 10.0).round()
+      .to_int_clamped(0, 9999)
+    * 10
+}
+
+// Nobody earns three good marks and then watches her canoe miss.
+pub proof fn clean_work_finds_the_portage(crossing: Crossing, attempt: Attempt) {
+  require attempt.course == crossing.course
+  claim if attempt.is_clean() { crossing.finds_portage(attempt.track()) }
+
+  marking.errors_add_up(attempt)
+  prove crossing.course.turned(crossing.course.turn_to(attempt.track())) == attempt.track()
+}

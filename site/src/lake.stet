@@ -1,0 +1,50 @@
+// A lake as its map shows it, and where a canoe that holds a straight line on it comes to land.
+import ./bearing { Bearing, Declination }
+import ./outline { Outline, Point, Segment }
+import ./vector { Vector }
+
+pub const map_width = 1200.0
+pub const map_height = 1000.0
+pub const meters_per_unit = 3.0
+
+pub data Island { name: Text, shore: Outline }
+pub data Lake { name: Text, declination: Declination, shore: Outline, islands: List<Island> }
+
+// The island is none if the canoe reached the mainland.
+pub data Landing { place: Vector, island: Text? }
+
+pub fn Lake.is_water(self, point: Point) -> Bool {
+  @shore.contains(point) and not @islands.any(island => island.shore.contains(point))
+}
+
+pub fn Lake.is_clear(self, line: Segment) -> Bool {
+  @shore.avoids(line) and @islands.all(island => island.shore.avoids(line))
+}
+
+// Where a canoe first touches land. It's none only if the canoe starts outside the lake.
+pub fn Lake.landing(self, start: Point, track: Bearing) -> Landing? {
+  (from, heading) = (vector.at(start), vector.along(track))
+  var nearest = try distance_ahead(@shore, from, heading)
+  var struck: Text? = none
+  for island in @islands {
+    distance = distance_ahead(island.shore, from, heading) else continue
+    if distance < nearest { (nearest, struck) = (distance, some(island.name)) }
+  }
+
+  Landing { place: from + heading * nearest, island: struck }
+}
+
+fn distance_ahead(shore: Outline, from: Vector, heading: Vector) -> F64? {
+  var nearest: F64? = none
+  for index in 0..shore.corners.size {
+    edge = shore.edge(index)
+    (first, second) = (vector.at(edge.from) - from, vector.at(edge.to) - from)
+
+    // Both edges at a corner put it on the same side, so no canoe can slip between them.
+    if (heading.cross(first) > 0.0) == (heading.cross(second) > 0.0) { continue }
+    distance = first.cross(second) / heading.cross(second - first)
+    if distance >= 0.0 { nearest = min(distance, nearest else distance) }
+  }
+
+  nearest
+}
