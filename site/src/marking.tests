@@ -1,19 +1,4 @@
-// The declination is 12° east unless a test says otherwise.
-fn attempt(
-  course: Int,
-  plate: Int,
-  reading: Int,
-  steered: Int,
-  declination: Declination = 12,
-) -> Attempt {
-  Attempt {
-    course: Bearing(course),
-    declination,
-    plate: Bearing(plate),
-    reading: Bearing(reading),
-    steered: Bearing(steered),
-  }
-}
+import ./samples { attempt }
 
 fn verdicts(marked: Attempt) -> List<Verdict> { Stage.all.map(stage => marked.verdict(stage)) }
 

@@ -1,6 +1,9 @@
-// A lake that's simple enough to work out by hand, for the tests of several modules.
+// Lakes and attempts that are simple enough to work out by hand, for several modules' tests.
+import ./bearing { Bearing, Declination }
 import ./crossing { Crossing }
 import ./lake { Island, Lake }
+import ./logbook { Entry, Logbook }
+import ./marking { Attempt }
 import ./outline { Coordinate, Outline, Point }
 
 pub fn box(west: Coordinate, north: Coordinate, east: Coordinate, south: Coordinate) -> Outline {
@@ -22,4 +25,30 @@ pub fn square_lake(islands: List<Outline>) -> Lake {
 pub fn eastward() -> Crossing {
   water = square_lake([box(600, 560, 700, 700)])
   Crossing.of(water, Point { x: 400, y: 500 }, Point { x: 897, y: 500 }) else panic("it's clear")
+}
+
+// The declination is 12° east unless a test says otherwise.
+pub fn attempt(
+  course: Int,
+  plate: Int,
+  reading: Int,
+  steered: Int,
+  declination: Declination = 12,
+) -> Attempt {
+  Attempt {
+    course: Bearing(course),
+    declination,
+    plate: Bearing(plate),
+    reading: Bearing(reading),
+    steered: Bearing(steered),
+  }
+}
+
+pub fn logbook_of(attempts: List<Attempt>) -> Logbook {
+  var book = Logbook {}
+  for made in attempts {
+    book.add(Entry { lake: "Square Lake", attempt: made, found_portage: false, meters_off: 300 })
+  }
+
+  book
 }

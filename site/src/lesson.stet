@@ -1,0 +1,96 @@
+// Chooses what the next crossing should teach, and the numbers that make it do so.
+import random { Rng }
+import ./bearing { Bearing, Declination }
+import ./logbook { Logbook }
+import ./marking { Stage }
+
+pub type Lesson =
+  | open_water
+  | narrows      // A long line between two islands, which punishes a sloppy edge.
+  | about_face   // A southward line, with the compass lying the wrong way round.
+  | fine_ring    // The narrows again, with the needle well away from the map's lines.
+  | upside_down  // A southward line, with the ring's N nearer to south than to north.
+  | far_east     // A large correction that takes the bearing back through north.
+  | far_west     // The same the other way.
+
+pub table stage_of(lesson: Lesson) -> Stage? {
+  :open_water                => none
+  :narrows or :about_face    => some(:edge)
+  :fine_ring or :upside_down => some(:ring)
+  :far_east or :far_west     => some(:correction)
+}
+
+pub fn choose(logbook: Logbook) -> Lesson {
+  claim stage_of(result) == logbook.weak_stage()
+
+  match logbook.weak_stage() else return :open_water {
+    :edge => if was_reversed(logbook, :edge) { :about_face } else { :narrows }
+    :ring => if was_reversed(logbook, :ring) { :upside_down } else { :fine_ring }
+    :correction => if needs_east(logbook) { :far_east } else { :far_west }
+  }
+}
+
+fn was_reversed(logbook: Logbook, stage: Stage) -> Bool {
+  miss = logbook.entries.last_where(entry => not entry.attempt.is_accurate(stage)) else return false
+  miss.attempt.verdict(stage) == :reversed
+}
+
+// One side repeats until she gets it right. Then it changes, so that "always subtract" can't pass.
+fn needs_east(logbook: Logbook) -> Bool {
+  last = logbook.entries.last() else return true
+  (last.attempt.declination > 0) != last.attempt.is_accurate(:correction)
+}
+
+pub data Plan {
+  course: Bearing,
+  declination: Declination,
+  has_narrows: Bool,
+  plate: Bearing,  // How the compass is lying when the crossing begins.
+  reading: Bearing,
+}
+
+pub fn plan(lesson: Lesson, edit rng: Rng) -> Plan {
+  spec corrected = result.course.degrees - result.declination
+  claim result.has_narrows == (lesson is :narrows | :fine_ring)
+  claim if lesson is :about_face | :upside_down { 135 <= result.course.degrees <= 225 }
+  claim if lesson == :about_face { result.course.gap(result.plate) >= 150 }
+  claim if lesson == :upside_down { result.course.gap(result.reading) >= 150 }
+  claim if lesson == :fine_ring { result.declination.abs() >= 15 }
+  claim if lesson == :far_east { result.declination >= 15 and corrected < 0 }
+  claim if lesson == :far_west { result.declination <= -15 and corrected >= 360 }
+
+  // The compass never begins with the answer already set.
+  claim result.course.gap(result.plate) >= 30 and result.course.gap(result.reading) >= 30
+
+  declination = pick_declination(lesson, edit rng)
+  course = Bearing(match lesson {
+    :about_face | :upside_down => 135 + rng.below(91)
+    :far_east => 2 + rng.below(declination - 4)
+    :far_west => 358 - rng.below(-declination - 4)
+    else => rng.below(360)
+  })
+
+  Plan {
+    course,
+    declination,
+    has_narrows: lesson is :narrows | :fine_ring,
+    plate: course.turned(pick_offset(lesson == :about_face, edit rng)),
+    reading: course.turned(pick_offset(lesson == :upside_down, edit rng)),
+  }
+}
+
+fn pick_declination(lesson: Lesson, edit rng: Rng) -> Declination {
+  least = if lesson is :fine_ring | :far_east | :far_west { 15 } else { 8 }
+  size = least + rng.below(23 - least)
+  match lesson {
+    :far_east => size
+    :far_west => -size
+    else => if rng.chance(0.5) { size } else { -size }
+  }
+}
+
+// How far from right a part of the compass begins.
+fn pick_offset(is_trap: Bool, edit rng: Rng) -> Int {
+  size = if is_trap { 150 + rng.below(20) } else { 30 + rng.below(90) }
+  if rng.chance(0.5) { size } else { -size }
+}

@@ -1,0 +1,45 @@
+import ./marking { Attempt }
+import ./samples { attempt, logbook_of }
+
+fn after(attempts: List<Attempt>) -> Lesson { choose(logbook_of(attempts)) }
+
+fn clean() -> Attempt { attempt(70, 70, 70, 58) }
+fn sloppy_edge() -> Attempt { attempt(70, 76, 76, 64) }
+fn reversed_edge() -> Attempt { attempt(70, 250, 250, 238) }
+fn backward_east() -> Attempt { attempt(70, 70, 70, 82) }
+
+test "each kind of mistake has its own lesson" {
+  expect after([]) == :open_water and after([clean()]) == :open_water
+  expect after([sloppy_edge()]) == :narrows
+  expect after([reversed_edge()]) == :about_face
+  expect after([attempt(70, 70, 76, 64)]) == :fine_ring
+  expect after([attempt(70, 70, 250, 238)]) == :upside_down
+  expect after([backward_east()]) == :far_east
+  expect after([attempt(70, 70, 70, 58, declination: -12)]) == :far_west
+}
+
+test "the lesson goes by the stage's latest mistake" {
+  expect after([sloppy_edge(), reversed_edge(), clean()]) == :about_face
+  expect after([reversed_edge(), sloppy_edge()]) == :narrows
+}
+
+test "a correction is drilled on both sides before it's cleared" {
+  expect after([backward_east(), clean()]) == :far_west
+  expect after([backward_east(), clean(), clean()]) == :open_water
+}
+
+test "a habit outweighs one slip, and a tie goes to the earlier stage" {
+  expect stage_of(after([backward_east(), backward_east(), sloppy_edge()])) == some(:correction)
+  expect stage_of(after([sloppy_edge(), backward_east()])) == some(:edge)
+}
+
+test "mistakes from more than eight crossings ago don't count" {
+  history = List.filled(5, backward_east()) + List.filled(6, clean())
+  expect stage_of(after(history + [sloppy_edge(), backward_east()])) == some(:edge)
+}
+
+test "any lesson can be planned" (lesson: Lesson, seed: u32) {
+  var rng = random.new(seed)
+  planned = plan(lesson, edit rng)
+  expect planned.course != planned.plate
+}

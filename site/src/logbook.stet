@@ -1,0 +1,67 @@
+// The learner's past crossings, and the stage that they show to be weakest.
+import json { Json }
+import ./marking { Attempt, Stage }
+
+const most_entries = 100
+
+// A stage needs work until it has been right this many times in a row.
+pub const streak_to_clear = 2
+
+// Stages are compared over this many of the latest crossings.
+pub const memory = 8
+
+pub data Entry { lake: Text, attempt: Attempt, found_portage: Bool, meters_off: Int }
+pub Entry is Json
+
+// The entries are oldest first. Those that no longer fit are only counted.
+pub data Logbook { entries: List<Entry> = [], forgotten: u32 = 0 }
+pub Logbook is Json
+
+pub fn Logbook.count(self) -> Int { @forgotten + @entries.size }
+
+pub fn Logbook.add(edit self, take entry: Entry) {
+  @entries.push(entry)
+  if @entries.size > most_entries {
+    _ = @entries.remove(0)
+    @forgotten = @forgotten.checked_add(1) else @forgotten
+  }
+}
+
+pub fn Logbook.latest(self, count: Size) -> [Entry] {
+  claim result.size == min(count, @entries.size)
+  claim result == @entries[@entries.size - result.size..]
+
+  @entries[max(0, @entries.size - count)..]
+}
+
+pub fn Logbook.misses(self, stage: Stage, among: Size) -> Int {
+  @latest(among).count(entry => not entry.attempt.is_accurate(stage))
+}
+
+pub fn Logbook.needs_work(self, stage: Stage) -> Bool { @misses(stage, streak_to_clear) > 0 }
+
+// Of the stages that need work, the one that's been missed most. A tie goes to the earlier stage.
+pub fn Logbook.weak_stage(self) -> Stage? {
+  claim (result is none) == every stage: Stage { not @needs_work(stage) }
+  claim if result is some(weak) {
+    @needs_work(weak) and every stage: Stage {
+      not @needs_work(stage) or @misses(stage, memory) <= @misses(weak, memory)
+    }
+  }
+
+  var weakest: Stage? = none
+  for stage in Stage.all {
+    if not @needs_work(stage) { continue }
+    if weakest is some(other) and @misses(other, memory) >= @misses(stage, memory) { continue }
+    weakest = stage
+  }
+
+  weakest
+}
+
+// A mistake in the latest crossing is never passed over.
+pub proof fn a_fresh_mistake_is_drilled(logbook: Logbook) {
+  claim if logbook.entries.last() is some(entry) and not entry.attempt.is_clean() {
+    logbook.weak_stage() is not none
+  }
+}
