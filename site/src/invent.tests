@@ -1,0 +1,70 @@
+import math { tau }
+import ./bearing
+import ./lesson { Lesson }
+
+fn invented(kind: Lesson, seed: Int) -> Crossing {
+  var rng = random.new(seed)
+  planned = lesson.plan(kind, edit rng)
+  crossing_for(planned, edit rng)
+}
+
+// This adds up the angle that the shore sweeps round a place, and shares no code with the rules.
+fn encloses(shore: Outline, x: F64, y: F64) -> Bool {
+  angles = shore.corners.map(corner => (F64(corner.y) - y).atan2(F64(corner.x) - x))
+  var swept = 0.0
+  for index, angle in angles {
+    step = angles[(index + 1) % angles.size] - angle
+    swept += step - tau * (step / tau).round()
+  }
+
+  swept.abs() > 1.0
+}
+
+test "every step of the way to the portage is on water" {
+  kind = each(Lesson.all)
+  seed = each(0..4)
+  made = invented(kind, seed * 7 + Int(kind))
+  (start, portage) = (vector.at(made.start), vector.at(made.portage))
+  for step in 0..=100 {
+    place = start + (portage - start) * (F64(step) / 100.0)
+    expect encloses(made.lake.shore, place.x, place.y)
+    expect not made.lake.islands.any(island => encloses(island.shore, place.x, place.y))
+  }
+}
+
+test "a lake is full of islands, which keep apart and have their own names" {
+  seed = each(0..12)
+  water = invented(Lesson.all[seed % Lesson.all.size], seed).lake
+  expect water.islands.size >= 12
+  expect Set.of(water.islands.map(island => island.name)).size == water.islands.size
+  for island in water.islands {
+    others = Lake { ..water, islands: water.islands.filter(other => other.name != island.name) }
+    expect island.shore.corners.all(corner => others.is_water(corner))
+  }
+}
+
+test "a skipped or backward correction never finds the portage" {
+  seed = each(0..30)
+  made = invented(:open_water, seed)
+  for drift in [-8, 8, made.lake.declination, 2 * made.lake.declination, 180] {
+    expect not made.finds_portage(made.course.turned(drift))
+  }
+}
+
+test "the narrows stop a canoe that's eight degrees off either way" {
+  seed = each(0..12)
+  made = invented(:narrows, seed)
+  expect made.landing(made.course.turned(8)).island is not none
+  expect made.landing(made.course.turned(-8)).island is not none
+}
+
+test "a lake is soon found for any course" {
+  degrees = each(0..24)
+  course = bearing.Bearing(degrees * 15)
+  planned = Plan { course, declination: 8, has_narrows: true, plate: course, reading: course }
+  var rng = random.new(degrees), tries = 1
+  while not (propose(planned, edit rng) is some(made) and suits(made, planned)) {
+    tries += 1
+    expect tries <= 100
+  }
+}
