@@ -96,14 +96,14 @@ fn gatepost_for(water: Lake, route: Route, side: F64, grain: F64, edit rng: Rng)
   if fits { shore } else { none }
 }
 
-// The islands get smaller as the lake fills up.
+// Large islands are tried first, and then ever smaller ones, so even a cramped lake fills up.
 fn scatter_islands(edit water: Lake, route: Route, grain: F64, edit rng: Rng) {
-  for _ in 0..200 {
+  for attempt in 0..400 {
     if water.islands.size >= most_islands { return }
     spot = anywhere(edit rng)
     if not water.is_water(spot) { continue }
     center = vector.at(spot)
-    wanted = 14.0 + 105.0 * 0.87.powi(water.islands.size)
+    wanted = 14.0 + 105.0 * 0.988.powi(attempt)
     radius = min(wanted, min(clearance(water, center) - channel, route.clearance(center)))
     if radius < wanted * 0.55 { continue }
     shore = shapes.placed(shapes.island(edit rng, radius, grain), center)

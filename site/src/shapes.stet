@@ -11,7 +11,7 @@ pub const middle = Vector { x: map_width / 2.0, y: map_height / 2.0 }
 pub fn wiggle(edit rng: Rng, points: Size, waves: Size) -> List<F64> {
   var heights = List.filled(points, 0.0)
   for wave in 2..2 + waves {
-    size = (0.4 + rng.float()) / F64(wave + 1).pow(1.15)
+    size = (0.4 + rng.float()) / F64(wave + 1).pow(1.05)
     phase = rng.float() * tau
     for index in 0..points {
       heights[index] += size * (phase + tau * F64(wave * index) / F64(points)).sin()
@@ -24,10 +24,10 @@ pub fn wiggle(edit rng: Rng, points: Size, waves: Size) -> List<F64> {
 
 // It leaves the map's corners free for the title, the scale and the declination.
 pub fn lake_shore(edit rng: Rng) -> Outline {
-  heights = wiggle(edit rng, 260, 36)
+  heights = wiggle(edit rng, 320, 56)
   corners = List.filled_by(heights.size, index => {
     ray = vector.toward(360.0 * F64(index) / F64(heights.size))
-    reach = 0.84 + 0.16 * heights[index]
+    reach = 0.79 + 0.23 * heights[index]
     (middle + Vector { x: ray.x * 555.0, y: ray.y * 455.0 } * reach).rounded()
   })
 
@@ -43,7 +43,7 @@ pub fn island(edit rng: Rng, radius: F64, grain: F64) -> List<Vector> {
   angle = grain + 40.0 * (rng.float() - 0.5)
   List.filled_by(points, index => {
     ray = vector.toward(360.0 * F64(index) / F64(points))
-    reach = radius * (0.82 + 0.18 * heights[index])
+    reach = radius * (0.77 + 0.23 * heights[index])
     (Vector { x: ray.x * slimness, y: ray.y } * reach).rotated(angle)
   })
 }

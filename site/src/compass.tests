@@ -1,0 +1,49 @@
+import ./outline { Point }
+
+fn place(x: F64, y: F64) -> Vector { Vector { x, y } }
+
+// It points east, so its long edges run along y = 388 and y = 612, from x = 410 to 910.
+fn lying() -> Compass {
+  Compass { center: place(600.0, 500.0), plate: Bearing(90), reading: Bearing(40) }
+}
+
+test "the ends swing the plate, and its middle slides it" {
+  expect lying().plate_grip(place(880.0, 500.0)) == some(:swing)
+  expect lying().plate_grip(place(440.0, 560.0)) == some(:swing)
+  expect lying().plate_grip(place(700.0, 420.0)) == some(:slide)
+  expect lying().plate_grip(place(600.0, 300.0)) is none
+}
+
+test "an edge catches on a pin that's beside it, but not on one that's past its end" {
+  pins = [place(500.0, 640.0)]
+  expect lying().slid(place(0.0, 15.0), pins).center.rounded() == Point { x: 600, y: 528 }
+  expect lying().slid(place(0.0, 5.0), pins).center.rounded() == Point { x: 600, y: 505 }
+  expect lying().slid(place(200.0, 15.0), pins).center.rounded() == Point { x: 800, y: 515 }
+}
+
+test "a plate swings about the pin that it rests on, and otherwise about its ring" {
+  drag = Drag { grip: :swing, from: place(880.0, 500.0), held: lying() }
+  free = drag.moved_to(place(600.0, 800.0), [])
+  expect free.plate == Bearing(180) and free.center.rounded() == Point { x: 600, y: 500 }
+
+  pinned = drag.moved_to(place(388.0, 232.0), [place(500.0, 612.0)])
+  expect pinned.plate == Bearing(0) and pinned.center.rounded() == Point { x: 388, y: 512 }
+  expect pinned.reading == Bearing(40)
+}
+
+test "the ring's N follows the hand" {
+  drag = Drag { grip: :twist, from: place(600.0, 400.0), held: lying() }
+  turned = drag.moved_to(place(700.0, 500.0), [])
+  expect lying().ring_north() == Bearing(50) and turned.ring_north() == Bearing(140)
+  expect turned.reading == Bearing(310) and turned.plate == Bearing(90)
+}
+
+test "a plate that's set against a pin stays on it as it swings" (first: Bearing, turn: u8) {
+  pins = [place(300.0, 700.0)]
+  placed = Compass { ..lying(), plate: first }.set_against(pins[0])
+  expect placed.plate == first and placed.swung(turn, pins).pivot(pins) is not none
+}
+
+test "the ring can't be dragged off the map" {
+  expect lying().slid(place(-5000.0, 5000.0), []).center.rounded() == Point { x: 104, y: 896 }
+}

@@ -1,0 +1,173 @@
+// One crossing, from laying the compass down to reading the marks.
+import random
+import ./bearing { Bearing }
+import ./compass { Compass, Drag }
+import ./crossing { Crossing }
+import ./invent
+import ./lake { Landing }
+import ./lesson { Lesson }
+import ./logbook { Entry }
+import ./marking { Attempt, Stage }
+import ./vector { Vector }
+
+pub type Phase = setting(Stage) | paddling | landed
+
+pub type Drill {
+  pub readonly crossing: Crossing,
+  pub readonly lesson: Lesson,
+  pub readonly compass: Compass,
+  pub readonly phase: Phase = :setting(:edge),
+
+  // She has been shown an answer, so this attempt says nothing about her weak stage.
+  pub readonly is_practice: Bool = false,
+
+  uncorrected: Bearing,
+  as_found: Compass,
+}
+  claim if @phase is :setting(:edge) | :setting(:ring) { @uncorrected == @compass.reading }
+
+pub fn Drill.new(kind: Lesson, seed: Int) -> Drill {
+  var rng = random.new(seed)
+  plan = lesson.plan(kind, edit rng)
+  to_cross = invent.crossing_for(plan, edit rng)
+  found = Compass { center: resting_place(to_cross), plate: plan.plate, reading: plan.reading }
+  Drill {
+    crossing: to_cross,
+    lesson: kind,
+    compass: found,
+    uncorrected: found.reading,
+    as_found: found,
+  }
+}
+
+// The compass begins in whichever quarter of the map is furthest from both ends of the route.
+fn resting_place(to_cross: Crossing) -> Vector {
+  (start, portage) = (vector.at(to_cross.start), vector.at(to_cross.portage))
+  quarters = [(340.0, 350.0), (860.0, 350.0), (340.0, 670.0), (860.0, 670.0)]
+  quarters
+      .map(((x, y)) => Vector { x, y })
+      .max_by(place => min(place.distance_to(start), place.distance_to(portage)).to_int_clamped())
+    else panic("there are four quarters")
+}
+
+pub fn Drill.stage(self) -> Stage? {
+  if @phase is :setting(stage) { stage } else { none }
+}
+
+pub fn Drill.attempt(self) -> Attempt {
+  Attempt {
+    course: @crossing.course,
+    declination: @crossing.lake.declination,
+    plate: @compass.plate,
+    reading: @uncorrected,
+    steered: @compass.reading,
+  }
+}
+
+pub fn Drill.pins(self) -> List<Vector> {
+  [vector.at(@crossing.start), vector.at(@crossing.portage)]
+}
+
+pub fn Drill.grab(self, place: Vector) -> Drag? {
+  grip = if (try @stage()) == :edge {
+    @compass.plate_grip(place)
+  } else {
+    @compass.ring_grip(place)
+  }
+
+  Drag { grip: try grip, from: place, held: @compass }
+}
+
+// Takes as much of a move as belongs to this stage, so that earlier stages stay as she left them.
+pub fn Drill.move_compass(edit self, moved: Compass) {
+  claim if @stage() is some(stage) {
+    @attempt().given(stage) == if stage == :edge { moved.plate } else { moved.reading }
+  }
+
+  claim if @phase != :setting(:edge) { @attempt().plate == old @attempt().plate }
+  claim if @phase != :setting(:ring) { @attempt().reading == old @attempt().reading }
+  claim if @stage() is none { @attempt() == old @attempt() }
+
+  match @stage() else return {
+    :edge => @compass = Compass { ..moved, reading: @compass.reading }
+    :ring => (@compass.reading, @uncorrected) = (moved.reading, moved.reading)
+    :correction => @compass.reading = moved.reading
+  }
+}
+
+// Turns the plate or the ring clockwise. In the correction, it adds to the reading.
+pub fn Drill.nudge(edit self, degrees: Int) {
+  moved = match @stage() else return {
+    :edge => @compass.swung(degrees, @pins())
+    :ring => @compass.twisted(degrees)
+    :correction => @compass.twisted(-degrees)
+  }
+
+  @move_compass(moved)
+}
+
+pub fn Drill.set_on_canoe(edit self) {
+  @move_compass(@compass.set_against(vector.at(@crossing.start)))
+}
+
+pub fn Drill.advance(edit self) {
+  claim @attempt() == old @attempt()
+
+  @phase = match @stage() else return {
+    :edge => :setting(:ring)
+    :ring => :setting(:correction)
+    :correction => :paddling
+  }
+}
+
+// Going back from the correction takes it off the ring, so that it's never applied twice.
+pub fn Drill.go_back(edit self) {
+  if @phase == :setting(:ring) {
+    @phase = :setting(:edge)
+  } else if @phase == :setting(:correction) {
+    @compass.reading = @uncorrected
+    @phase = :setting(:ring)
+  }
+}
+
+pub fn Drill.landing(self) -> Landing { @crossing.landing(@attempt().track()) }
+
+// Returns what to put in the logbook. That happens once for each crossing, and never for practice.
+pub fn Drill.land(edit self) -> Entry? {
+  claim (result is not none) == (old @phase == :paddling and not @is_practice)
+  claim if result is some(entry) { entry.attempt == old @attempt() and @phase == :landed }
+
+  if @phase != :paddling { return none }
+  @phase = :landed
+  if @is_practice { return none }
+  Entry {
+    lake: @crossing.lake.name,
+    attempt: @attempt(),
+    found_portage: @crossing.finds_portage(@attempt().track()),
+    meters_off: @crossing.meters_from_portage(@landing().place),
+  }
+}
+
+// Moves this stage a little toward its answer, and returns false once it's there.
+pub fn Drill.demonstrate(edit self) -> Bool {
+  claim if old @stage() is not none { @is_practice }
+  claim if not result and @stage() is some(stage) { @attempt().is_accurate(stage) }
+
+  stage = @stage() else return false
+  @is_practice = true
+  error = @attempt().error(stage)
+  if error == 0 { return false }
+  step = if error.abs() > 24 { error / 12 } else { error.clamp(-1, 1) }
+  @nudge(if stage == :ring { step } else { -step })
+  true
+}
+
+pub fn Drill.retry(edit self) {
+  self = Drill {
+    ..self,
+    compass: @as_found,
+    uncorrected: @as_found.reading,
+    phase: :setting(:edge),
+    is_practice: true,
+  }
+}

@@ -1,0 +1,57 @@
+import ./marking { Verdict }
+
+// The course is whatever the seed gives, so each stage is set from the one before it.
+fn worked(edge_slip: Int, ring_slip: Int, correction_slip: Int) -> Drill {
+  var drill = Drill(:open_water, 1)
+  drill.nudge(drill.compass.plate.turn_to(drill.crossing.course) + edge_slip)
+  drill.advance()
+  drill.nudge(-drill.compass.ring_north().degrees - ring_slip)
+  drill.advance()
+  drill.nudge(-drill.crossing.lake.declination + correction_slip)
+  drill
+}
+
+fn errors(drill: Drill) -> List<Int> { Stage.all.map(stage => Int(drill.attempt().error(stage))) }
+
+test "each slip is put down to the stage in which it was made" {
+  expect errors(worked(0, 0, 0)) == [0, 0, 0]
+  expect errors(worked(5, -7, 3)) == [5, -7, 3]
+}
+
+test "going back takes the correction off, and keeps the other stages" {
+  var drill = worked(5, -7, 0)
+  drill.go_back()
+  drill.go_back()
+  drill.go_back()
+  drill.advance()
+  drill.advance()
+  expect errors(drill)[..2] == [5, -7]
+  expect drill.attempt().verdict(:correction) == Verdict.skipped
+}
+
+test "a crossing is logged once, and a second try isn't" {
+  var drill = worked(0, 0, 0)
+  expect drill.land() is none
+  drill.advance()
+  expect drill.land() is some(entry) and entry.found_portage
+  expect drill.land() is none
+  drill.retry()
+  expect drill.compass == Drill(:open_water, 1).compass
+  for _ in Stage.all { drill.advance() }
+  expect drill.land() is none and drill.phase == :landed
+}
+
+test "a demonstration of every stage finds the portage" {
+  var drill = Drill(each(Lesson.all), each(1, 2))
+  for _ in Stage.all {
+    var steps = 0
+    while drill.demonstrate() {
+      steps += 1
+      expect steps < 100
+    }
+
+    drill.advance()
+  }
+
+  expect drill.attempt().track() == drill.crossing.course and drill.is_practice
+}

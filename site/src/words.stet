@@ -1,0 +1,8 @@
+// What the page says about numbers and marks.
+import ./bearing { Declination }
+
+pub fn side(declination: Declination) -> Str {
+  if declination > 0 { "east" } else { "west" }
+}
+
+pub fn declination(degrees: Declination) -> Text { "{degrees.abs()}° {side(degrees)}" }
