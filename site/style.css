@@ -5,3 +5,52 @@
 :root {
   --font-heading: "Iowan Old Style", "Palatino Linotype", Palatino, Georgia, "Liberation Serif", serif;
 }
+
+body { background: light-dark(#f3efe2, #151c1a) }
+
+/* The map is as large as the window allows, with the panel beside it. */
+.desk {
+  display: grid;
+  grid-template:
+    "board masthead" auto
+    "board panel" 1fr
+    / minmax(0, max(26rem, (100dvh - 2rem) * 1.2)) 24rem;
+  justify-content: center;
+  align-items: start;
+  gap: 0.8rem 1.5rem;
+  padding: 1rem;
+}
+
+.desk > .board { grid-area: board }
+.masthead { grid-area: masthead }
+.masthead h1 { margin: 0; font-size: 1.75rem; line-height: 1.2 }
+.masthead p { margin: 0.2rem 0 0; font-size: 0.9rem; color: var(--muted-foreground) }
+
+.panel { grid-area: panel; display: grid; gap: 0.8rem }
+.panel h2 { margin: 0; font-size: 1.35rem; line-height: 1.2 }
+.panel p { margin: 0 }
+
+.panel > section {
+  margin: 0;
+  padding: 1rem;
+  border: 1px solid var(--border);
+  border-radius: 10px;
+  background: var(--card);
+}
+
+.actions { display: flex; gap: 0.4rem }
+.actions .primary { flex: 1 }
+
+@media (min-width: 52.01rem) {
+  .desk > .board { position: sticky; top: 1rem }
+}
+
+@media (max-width: 52rem) {
+  .desk {
+    grid-template: "masthead" "board" "panel" / minmax(0, max(24rem, 75dvh));
+    gap: 0.6rem;
+    padding: 0.5rem;
+  }
+
+  .masthead h1 { font-size: 1.35rem }
+}

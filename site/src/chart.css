@@ -25,7 +25,7 @@ polygon, path { stroke-linejoin: round }
 }
 
 .north-lines { fill: #1f3f8f }
-.north-lines line { stroke: #1f3f8f; stroke-width: 1.3; opacity: 0.55 }
+.north-lines line { stroke: #1f3f8f; stroke-width: 1.3; opacity: 0.7 }
 
 .legend > rect { fill: #fbf7e6; stroke: #6b6545; stroke-width: 1.2 }
 .lake-name { font: italic 30px var(--font-heading); fill: #1d4c63 }

@@ -6,3 +6,7 @@ pub fn side(declination: Declination) -> Str {
 }
 
 pub fn declination(degrees: Declination) -> Text { "{degrees.abs()}° {side(degrees)}" }
+
+pub fn signed(degrees: Int) -> Text {
+  if degrees == 0 { "0°" } else if degrees > 0 { "+{degrees}°" } else { "−{-degrees}°" }
+}

@@ -1,0 +1,39 @@
+// The map with everything that lies on it, which is where the pointer works.
+import ./chart
+import ./instrument { Instrument }
+import ./lake { map_height, map_width }
+import ./session
+import ./vector
+
+pub view Board() {
+  live to_cross = session.current.crossing
+  live shift = session.view_of_map.corner * -session.view_of_map.zoom
+
+  <div class="board" class.is-live={session.current.stage() is not none}>
+    <svg
+      id="map"
+      viewBox="0 0 {map_width} {map_height}"
+      role="img"
+      aria-label="A map of {@to_cross.lake.name}, with a compass on it"
+      on.pointerdown={session.press(event)}
+      on.pointermove={session.move(event)}
+      on.pointerup={session.release(event)}
+      on.pointercancel={session.release(event)}
+    >
+      <g
+        class="camera"
+        style.transform="translate({@shift.x}px, {@shift.y}px) scale({session.view_of_map.zoom})"
+      >
+        <chart.Chart crossing={@to_cross}/>
+        <chart.Route crossing={@to_cross}/>
+        <chart.Canoe place={vector.at(@to_cross.start)} angle={0.0}/>
+        <Instrument
+          lying={session.current.compass}
+          declination={@to_cross.lake.declination}
+          stage={session.current.stage()}
+        />
+      </g>
+    </svg>
+    if session.is_close_up { <p class="north-tag">"↑ Map north"</p> }
+  </div>
+}

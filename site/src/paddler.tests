@@ -1,0 +1,73 @@
+// Works the page as a person would, going only by what's drawn and written on it.
+import test_tabs { BrowserTab, css }
+import ./vector { Vector }
+
+// The numbers in an attribute, such as the two in "translate(3 4)".
+pub fn numbers(tab: BrowserTab, selector: Str, attribute: Str) -> List<F64> {
+  text = tab.attribute(css(selector), attribute) else panic("{selector} has no {attribute}")
+  text
+    .replace("px", "")
+    .replace("(", " ")
+    .replace(")", " ")
+    .replace(",", " ")
+    .split(' ')
+    .list()
+    .filter_map(word => word.to_float())
+}
+
+pub fn position(tab: BrowserTab, selector: Str) -> Vector {
+  found = numbers(tab, selector, "transform")
+  Vector { x: found[0], y: found[1] }
+}
+
+pub fn rotation(tab: BrowserTab, selector: Str) -> Int {
+  angle = numbers(tab, selector, "transform").last() else panic("{selector} isn't rotated")
+  angle.to_int_clamped()
+}
+
+pub fn start(tab: BrowserTab) -> Vector {
+  Vector { x: numbers(tab, ".pencil", "x1")[0], y: numbers(tab, ".pencil", "y1")[0] }
+}
+
+pub fn portage(tab: BrowserTab) -> Vector {
+  Vector { x: numbers(tab, ".portage", "cx")[0], y: numbers(tab, ".portage", "cy")[0] }
+}
+
+pub fn course(tab: BrowserTab) -> Int {
+  line = portage(tab) - start(tab)
+  (90 + line.y.atan2(line.x).to_degrees().round().to_int_clamped()).floor_mod(360)
+}
+
+// As the map states it, with east positive.
+pub fn declination(tab: BrowserTab) -> Int {
+  (size, side) = tab.texts(css(".stated"))[0].cut_text("° ")
+  degrees = size.to_int() else panic("the map states its declination")
+  if side == "east" { degrees } else { -degrees }
+}
+
+pub fn label(degrees: Int) -> Text { "{degrees.floor_mod(360).zero_pad(3)}°" }
+
+fn press_for(tab: BrowserTab, degrees: Int, more: Str, less: Str) {
+  short_way = (degrees + 180).floor_mod(360) - 180
+  button = if short_way > 0 { more } else { less }
+  for _ in 0..short_way.abs() / 10 { tab.click(button.replace("#", "10")) }
+  for _ in 0..short_way.abs() % 10 { tab.click(button.replace("#", "1")) }
+}
+
+fn turn(tab: BrowserTab, degrees: Int) {
+  press_for(tab, degrees, "Turn #° clockwise", "Turn #° counterclockwise")
+}
+
+// Each of these finishes its stage.
+pub fn lay_edge(tab: BrowserTab, off_by: Int = 0) {
+  tab.click("Put an edge on the canoe")
+  turn(tab, course(tab) + off_by - rotation(tab, ".plate"))
+  tab.click("The edge is set")
+}
+
+pub fn turn_ring(tab: BrowserTab, north_at: Int = 0) {
+  turn(tab, north_at - rotation(tab, ".ring"))
+  tab.click("The ring is set")
+}
+
+pub fn add(tab: BrowserTab, degrees: Int) { press_for(tab, degrees, "Add #°", "Subtract #°") }
