@@ -29,8 +29,11 @@ body { background: light-dark(#f3efe2, #151c1a) }
 .panel { grid-area: panel; display: grid; gap: 0.8rem }
 .panel h2 { margin: 0; font-size: 1.35rem; line-height: 1.2 }
 .panel p { margin: 0 }
+[tabindex="-1"] { outline: none }
 
 .panel > section {
+  display: grid;
+  gap: 0.8rem;
   margin: 0;
   padding: 1rem;
   border: 1px solid var(--border);

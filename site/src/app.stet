@@ -1,6 +1,7 @@
 // A map and compass drill. README.md says how the files fit together.
 import ./board { Board }
 import ./coach { Coach }
+import ./debrief { Debrief, Underway }
 import ./session
 
 view Page() {
@@ -10,8 +11,12 @@ view Page() {
       <p>"Take a bearing to the portage, and see where it lands you."</p>
     </header>
     <Board/>
-    <div class="panel">
-      if session.current.stage() is some(stage) { <Coach stage={stage}/> }
+    <div class="panel" tabindex="-1">
+      match session.current.phase {
+        :setting(stage) => <Coach stage={stage}/>
+        :paddling => <Underway drill={session.current}/>
+        :landed => <Debrief drill={session.current}/>
+      }
     </div>
   </main>
 }

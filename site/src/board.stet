@@ -4,12 +4,14 @@ import ./instrument { Instrument }
 import ./lake { map_height, map_width }
 import ./session
 import ./vector
+import ./voyage { Voyage }
 
 pub view Board() {
   live to_cross = session.current.crossing
+  live stage = session.current.stage()
   live shift = session.view_of_map.corner * -session.view_of_map.zoom
 
-  <div class="board" class.is-live={session.current.stage() is not none}>
+  <div class="board" class.is-live={@stage is not none}>
     <svg
       id="map"
       viewBox="0 0 {map_width} {map_height}"
@@ -26,12 +28,16 @@ pub view Board() {
       >
         <chart.Chart crossing={@to_cross}/>
         <chart.Route crossing={@to_cross}/>
-        <chart.Canoe place={vector.at(@to_cross.start)} angle={0.0}/>
-        <Instrument
-          lying={session.current.compass}
-          declination={@to_cross.lake.declination}
-          stage={session.current.stage()}
-        />
+        if @stage is none {
+          <Voyage drill={session.current} paddled={session.paddled}/>
+        } else {
+          <chart.Canoe place={vector.at(@to_cross.start)} angle={0.0}/>
+          <Instrument
+            lying={session.current.compass}
+            needle={@to_cross.lake.declination}
+            stage={@stage}
+          />
+        }
       </g>
     </svg>
     if session.is_close_up { <p class="north-tag">"↑ Map north"</p> }

@@ -1,5 +1,3 @@
-.coach { display: grid; gap: 0.8rem }
-
 .steps {
   display: grid;
   grid-template-columns: repeat(3, 1fr);

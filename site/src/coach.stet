@@ -21,7 +21,7 @@ pub view Coach(stage: Stage) {
     <ol class="steps">
       for step in Stage.all {
         <li
-          class.is-done={Int(step) < Int(stage)}
+          class.is-done={step.number < stage.number}
           aria-current={if step == stage { "step" } else { "false" }}
         >
           {step.title}

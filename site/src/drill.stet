@@ -132,6 +132,10 @@ pub fn Drill.go_back(edit self) {
 
 pub fn Drill.landing(self) -> Landing { @crossing.landing(@attempt().track()) }
 
+pub fn Drill.found_portage(self) -> Bool { @crossing.finds_portage(@attempt().track()) }
+
+pub fn Drill.meters_off(self) -> Int { @crossing.meters_from_portage(@landing().place) }
+
 // Returns what to put in the logbook. That happens once for each crossing, and never for practice.
 pub fn Drill.land(edit self) -> Entry? {
   claim (result is not none) == (old @phase == :paddling and not @is_practice)
@@ -143,8 +147,8 @@ pub fn Drill.land(edit self) -> Entry? {
   Entry {
     lake: @crossing.lake.name,
     attempt: @attempt(),
-    found_portage: @crossing.finds_portage(@attempt().track()),
-    meters_off: @crossing.meters_from_portage(@landing().place),
+    found_portage: @found_portage(),
+    meters_off: @meters_off(),
   }
 }
 

@@ -1,6 +1,3 @@
-.compass { transition: opacity 0.6s }
-.is-put-down { opacity: 0.22 }
-
 .acrylic { fill: #ffffff66; stroke: #fff; stroke-width: 3 }
 .ruler { stroke: #22303a; stroke-width: 1 }
 .edges { stroke: #e0590f; stroke-width: 2.5 }
@@ -16,7 +13,7 @@
 
 .ring, .needle { cursor: grab }
 .is-loose, .is-loose .ring, .is-loose .needle { cursor: move }
-.is-put-down, .is-put-down * { cursor: default }
+.is-still { pointer-events: none }
 
 .dial { fill: transparent }
 .bezel { fill: none; stroke: #1d272e }

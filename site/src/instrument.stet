@@ -1,5 +1,4 @@
 // The drawing of the compass.
-import ./bearing { Declination }
 import ./compass { Compass, back_handle, front_handle, half_width, nose, ring_radius, tail }
 import ./marking { Stage }
 import ./vector
@@ -11,11 +10,11 @@ const graduations: List<Text> = [
 ]
 
 // The stage says which parts can be taken hold of.
-pub view Instrument(lying: Compass, declination: Declination, stage: Stage?) {
+pub view Instrument(lying: Compass, needle: Int, stage: Stage?) {
   <g
     class="compass"
     class.is-loose={stage == some(:edge)}
-    class.is-put-down={stage is none}
+    class.is-still={stage is none}
     transform="translate({lying.center.x} {lying.center.y})"
   >
     <g class="plate" transform="rotate({lying.plate.degrees})">
@@ -26,7 +25,7 @@ pub view Instrument(lying: Compass, declination: Declination, stage: Stage?) {
       }
     </g>
     <g class="ring" transform="rotate({lying.ring_north().degrees})"><Ring/></g>
-    <g class="needle" transform="rotate({declination})">
+    <g class="needle" transform="rotate({needle})">
       <path class="north" d="M 0 -60 L 5 0 H -5 Z"/>
       <path class="south" d="M 0 60 L 5 0 H -5 Z"/>
       <circle r="3.5"/>

@@ -10,10 +10,10 @@ pub const tolerance = 2
 // A line that's further off than this was never lined up at all.
 const sloppy_limit = 20
 
-pub table Stage | title: Str {
-  edge          | "Edge"
-  ring          | "Ring"
-  correction    | "Correction"
+pub table Stage | number: Int | title: Str {
+  edge          | 1           | "Edge"
+  ring          | 2           | "Ring"
+  correction    | 3           | "Correction"
 }
 
 pub table Verdict | title: Str {
@@ -72,6 +72,8 @@ pub fn Attempt.verdict(self, stage: Stage) -> Verdict {
 }
 
 pub fn Attempt.is_accurate(self, stage: Stage) -> Bool { @verdict(stage) == :accurate }
+
+pub fn Attempt.missed(self) -> List<Stage> { Stage.all.filter(stage => not @is_accurate(stage)) }
 
 pub fn Attempt.is_clean(self) -> Bool {
   @is_accurate(:edge) and @is_accurate(:ring) and @is_accurate(:correction)

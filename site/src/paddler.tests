@@ -1,5 +1,5 @@
 // Works the page as a person would, going only by what's drawn and written on it.
-import test_tabs { BrowserTab, css }
+import test_tabs { BrowserTab, becomes_true, css }
 import ./vector { Vector }
 
 // The numbers in an attribute, such as the two in "translate(3 4)".
@@ -71,3 +71,16 @@ pub fn turn_ring(tab: BrowserTab, north_at: Int = 0) {
 }
 
 pub fn add(tab: BrowserTab, degrees: Int) { press_for(tab, degrees, "Add #°", "Subtract #°") }
+
+pub fn paddle(tab: BrowserTab) {
+  tab.click("Paddle")
+  expect becomes_true(10s, () => tab.is_visible("Next lake"))
+}
+
+// The correction is a multiple of the right one, so -1 applies it backward.
+pub fn cross(tab: BrowserTab, edge: Int = 0, ring_north: Int = 0, correction: Int = 1) {
+  lay_edge(tab, off_by: edge)
+  turn_ring(tab, north_at: ring_north)
+  add(tab, -declination(tab) * correction)
+  paddle(tab)
+}

@@ -6,7 +6,13 @@ import ./vector { Vector }
 
 data Hand { pointer: Int, drag: Drag }
 
-pub var current = Drill(:open_water, Random.below(1_000_000_000))
+// In map units a second.
+const canoe_speed = 190.0
+
+pub var current = next_drill()
+
+// How far the canoe has gone, in map units.
+pub var paddled = 0.0
 
 // Only one pointer holds the compass at a time.
 var hand: Hand? = none
@@ -19,6 +25,8 @@ pub live view_of_map = if @is_close_up {
 } else {
   Camera {}
 }
+
+fn next_drill() -> Drill { Drill(:open_water, Random.below(1_000_000_000)) }
 
 fn place_of(event: PointerEvent) -> Vector {
   @view_of_map.place_at(Vector { x: event.x, y: event.y }, event.width)
@@ -62,4 +70,33 @@ pub fn advance() {
 pub fn go_back() {
   interrupt()
   @current.go_back()
+}
+
+pub fn next_lake() {
+  @current = next_drill()
+  Window.scroll_into_view("map")
+}
+
+task paddle {
+  run while @current.phase == :paddling
+
+  @paddled = 0.0
+  distance = @current.landing().place.distance_to(vector.at(@current.crossing.start))
+  Window.scroll_into_view("map")
+  if not Window.matches_media("(prefers-reduced-motion: reduce)") { await glide(distance) }
+  @paddled = distance
+  _ = @current.land()
+}
+
+fn glide(distance: F64) {
+  // The camera pulls back first.
+  await sleep(600ms)
+  var last_frame = await Window.next_frame()
+  while @paddled < distance {
+    now = await Window.next_frame()
+
+    // A hidden tab gets no frames, so a long gap counts as a short one.
+    @paddled = min(distance, @paddled + canoe_speed * min(now - last_frame, 100.0) / 1000.0)
+    last_frame = now
+  }
 }

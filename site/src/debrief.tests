@@ -1,0 +1,87 @@
+import test_tabs { BrowserTab, css, open_tab, wait }
+import ./paddler { add, course, cross, declination, label, lay_edge, numbers, portage, position }
+import ./paddler { rotation, start, turn_ring }
+import ./vector { Vector }
+
+with test_tabs
+
+fn verdicts(tab: BrowserTab) -> List<Text> { tab.texts(css(".marks .badge")) }
+
+fn landing(tab: BrowserTab) -> Vector {
+  Vector { x: numbers(tab, ".landing", "cx")[0], y: numbers(tab, ".landing", "cy")[0] }
+}
+
+test "a careful bearing lands at the portage, and leads to another lake" {
+  tab = open_tab("/")
+  cross(tab)
+  steered = label(course(tab) - declination(tab))
+  expect tab.is_focused(css("h2", text: "You found the portage"))
+  expect tab.is_visible("You steered {steered}, went along the line, and landed at the portage.")
+  expect verdicts(tab) == ["Accurate", "Accurate", "Accurate"]
+  expect tab.texts(css(".error")) == ["0°", "0°", "0°"]
+  expect landing(tab).distance_to(portage(tab)) < 8.0
+
+  last_start = start(tab)
+  tab.click("Next lake")
+  expect start(tab) != last_start and tab.is_visible("The edge is set")
+  expect tab.count(css(".wake")) == 0
+}
+
+test "a reversed compass sends the canoe the other way, and costs one mark" {
+  tab = open_tab("/")
+  cross(tab, edge: 180)
+  expect verdicts(tab) == ["Reversed", "Accurate", "Accurate"]
+  expect (start(tab) - landing(tab)).bearing().degrees == course(tab)
+  expect rotation(tab, ".canoe") == (course(tab) + 180) % 360
+  expect tab.count(css(".slip")) == 0
+
+  meters = (landing(tab).distance_to(portage(tab)) * 0.3).round().to_int_clamped() * 10
+  expect tab.has_text(css(".outcome"), "landed {meters.with_commas()} m from the portage.")
+}
+
+test "several mistakes are each given their share, and their own track" {
+  tab = open_tab("/")
+  expect declination(tab) == 13
+  cross(tab, edge: -6, ring_north: 4, correction: -1)
+  expect verdicts(tab) == ["Sloppy", "Sloppy", "Backward"]
+  expect tab.texts(css(".error")) == ["−6°", "−4°", "+26°"]
+  expect tab.has_text(css(".outcome"), "You steered {label(course(tab) + 3)}, went 16° right of")
+  expect (landing(tab) - start(tab)).bearing().label() == label(course(tab) + 16)
+  for (stage, error) in [("edge", -6), ("ring", -4), ("correction", 26)] {
+    dot = ".slip-{stage} .end"
+    end = Vector { x: numbers(tab, dot, "cx")[0], y: numbers(tab, dot, "cy")[0] }
+    expect (end - start(tab)).bearing().label() == label(course(tab) + error)
+  }
+
+  expect rotation(tab, ".marks li:nth-child(1) .wanted") == course(tab)
+  expect rotation(tab, ".marks li:nth-child(1) .given") == course(tab) - 6
+  expect rotation(tab, ".marks li:nth-child(2) .given") == 4
+}
+
+test "mistakes that cancel out are called luck" {
+  tab = open_tab("/")
+  cross(tab, edge: 180, ring_north: 180)
+  expect tab.is_visible("You found it, with some luck")
+  expect verdicts(tab) == ["Reversed", "Reversed", "Accurate"]
+}
+
+test "the canoe is seen to cross before the marks are given" {
+  tab = open_tab("/")
+  lay_edge(tab)
+  turn_ring(tab)
+  add(tab, -declination(tab))
+  tab.click("Paddle")
+  wait(2s)
+  expect 150.0 < position(tab, ".canoe").distance_to(start(tab)) < 300.0
+  expect verdicts(tab) == []
+  expect rotation(tab, ".in-hand .needle") == rotation(tab, ".in-hand .ring")
+}
+
+test "with reduced motion, the canoe lands at once" {
+  tab = open_tab("/")
+  tab.set_reduced_motion(true)
+  lay_edge(tab)
+  turn_ring(tab)
+  tab.click("Paddle")
+  expect verdicts(tab) == ["Accurate", "Accurate", "Skipped"]
+}
