@@ -2,6 +2,7 @@
 import ./board { Board }
 import ./coach { Coach }
 import ./debrief { Debrief, Underway }
+import ./progress { Progress }
 import ./session
 
 view Page() {
@@ -17,6 +18,7 @@ view Page() {
         :paddling => <Underway drill={session.current}/>
         :landed => <Debrief drill={session.current}/>
       }
+      <Progress/>
     </div>
   </main>
 }

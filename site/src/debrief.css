@@ -7,7 +7,7 @@ hgroup .outcome { margin-top: 0.3rem; color: var(--foreground) }
 .marks { display: grid; gap: 0.6rem; margin: 0; padding: 0; list-style: none }
 
 .marks li {
-  --tone: light-dark(#b3261a, #ff8b7c);
+  --tone: var(--destructive);
   display: grid;
   grid-template-columns: 3.1rem 1fr;
   gap: 0.15rem 0.7rem;
@@ -16,7 +16,7 @@ hgroup .outcome { margin-top: 0.3rem; color: var(--foreground) }
   border-top: 1px solid var(--border);
 }
 
-.marks .is-good { --tone: light-dark(#14693a, #6fd79d) }
+.marks .is-good { --tone: var(--success) }
 .marks p { font-size: 0.85rem; line-height: 1.35; color: var(--muted-foreground) }
 
 .verdict { display: flex; flex-wrap: wrap; align-items: center; gap: 0.1rem 0.5rem }

@@ -1,13 +1,19 @@
 // The page's state, and everything that changes it.
+import storage
 import ./camera { Camera }
 import ./compass { Drag }
 import ./drill { Drill }
+import ./lesson
+import ./logbook { Logbook }
 import ./vector { Vector }
 
 data Hand { pointer: Int, drag: Drag }
 
 // In map units a second.
 const canoe_speed = 190.0
+
+live saved = storage.slot("logbook", Logbook {})
+pub live book = @saved.value
 
 pub var current = next_drill()
 
@@ -26,7 +32,7 @@ pub live view_of_map = if @is_close_up {
   Camera {}
 }
 
-fn next_drill() -> Drill { Drill(:open_water, Random.below(1_000_000_000)) }
+fn next_drill() -> Drill { Drill(lesson.choose(@book), Random.below(1_000_000_000)) }
 
 fn place_of(event: PointerEvent) -> Vector {
   @view_of_map.place_at(Vector { x: event.x, y: event.y }, event.width)
@@ -85,7 +91,8 @@ task paddle {
   Window.scroll_into_view("map")
   if not Window.matches_media("(prefers-reduced-motion: reduce)") { await glide(distance) }
   @paddled = distance
-  _ = @current.land()
+  entry = @current.land() else return
+  @saved.change(it => it.add(entry))
 }
 
 fn glide(distance: F64) {

@@ -1,0 +1,52 @@
+// How each stage has gone lately, and why this crossing was picked.
+import icons { Icon }
+import ./lesson { Lesson }
+import ./logbook { Logbook }
+import ./marking { Stage }
+import ./session
+
+table purpose(kind: Lesson) -> Str {
+  :open_water  => "open water, in any direction. Miss a stage, and later lakes will exercise it."
+  :narrows     => "a long line through the narrows, where a sloppy edge runs aground."
+  :about_face  => "a line to the south. Watch which way the arrow points."
+  :fine_ring   => "the narrows, with the needle far from the map’s lines. Set the ring with care."
+  :upside_down => "a line to the south. Watch which way the ring’s N points."
+  :far_east    => "a large east declination, with a correction that passes through north."
+  :far_west    => "a large west declination, with a correction that passes through north."
+}
+
+pub view Progress() {
+  <section aria-label="Your progress">
+    <ul class="stages">
+      for stage in Stage.all { <Record book={session.book} stage={stage}/> }
+    </ul>
+    <p class="lesson">
+      if session.current.phase == :landed {
+        <strong>"The next lake: "</strong>
+        {purpose(lesson.choose(session.book))}
+      } else {
+        <strong>"This lake: "</strong>
+        {purpose(session.current.lesson)}
+      }
+    </p>
+  </section>
+}
+
+view Record(book: Logbook, stage: Stage) {
+  live results = book.latest(logbook.memory).map(entry => entry.attempt.is_accurate(stage))
+  live summary = "{stage.title}: {@results.count(is_good => is_good)} of {@results.size} accurate"
+
+  <li>
+    <span>{stage.title}</span>
+    if book.weak_stage() == some(stage) { <span class="badge warning">"Weak stage"</span> }
+    <span class="dots" role="img" aria-label={@summary}>
+      for index in 0..logbook.memory {
+        match @results.get(index) {
+          some(true) => <span class="hit"><Icon name={icons.check}/></span>
+          some(false) => <span class="miss"><Icon name={icons.x}/></span>
+          none => <span></span>
+        }
+      }
+    </span>
+  </li>
+}
