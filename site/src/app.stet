@@ -1,15 +1,23 @@
 // A map and compass drill. README.md says how the files fit together.
+import icons { Icon }
+import widgets/dialog
 import ./board { Board }
 import ./coach { Coach }
 import ./debrief { Debrief, Underway }
+import ./history { History }
 import ./progress { Progress }
 import ./session
 
 view Page() {
+  var shows_logbook = false
+
   <main class="desk">
     <header class="masthead">
       <h1>"Bearings Across the Lake"</h1>
-      <p>"Take a bearing to the portage, and see where it lands you."</p>
+      <p>"Take a bearing, and see where it lands you."</p>
+      <button class="small" on.click={@shows_logbook = true}>
+        <Icon name={icons.book_open}/>"Logbook"
+      </button>
     </header>
     <Board/>
     <div class="panel" tabindex="-1">
@@ -20,5 +28,7 @@ view Page() {
       }
       <Progress/>
     </div>
+    if @shows_logbook { <History on.close={@shows_logbook = false}/> }
+    <dialog.ConfirmDialog/>
   </main>
 }

@@ -17,8 +17,6 @@ pub Entry is Json
 pub data Logbook { entries: List<Entry> = [], forgotten: u32 = 0 }
 pub Logbook is Json
 
-pub fn Logbook.count(self) -> Int { @forgotten + @entries.size }
-
 pub fn Logbook.add(edit self, take entry: Entry) {
   @entries.push(entry)
   if @entries.size > most_entries {

@@ -83,6 +83,8 @@ pub fn next_lake() {
   Window.scroll_into_view("map")
 }
 
+pub fn clear_logbook() { @saved.set(Logbook {}) }
+
 task paddle {
   run while @current.phase == :paddling
 

@@ -1,0 +1,93 @@
+// The logbook, as a table in a dialog.
+import fields
+import extra/data_table
+import widgets/dialog
+import ./logbook { Logbook }
+import ./marking { Attempt, Stage }
+import ./session
+import ./words
+
+data Row { number: Int, lake: Text, edge: Text, ring: Text, correction: Text, landing: Text }
+Row is fields.Fields
+
+fn rows_of(book: Logbook) -> List<Row> {
+  List.filled_by(book.entries.size, index => {
+    entry = book.entries[index]
+    Row {
+      number: book.forgotten + index + 1,
+      lake: entry.lake,
+      edge: mark(entry.attempt, :edge),
+      ring: mark(entry.attempt, :ring),
+      correction: mark(entry.attempt, :correction),
+      landing: if entry.found_portage {
+        "Portage"
+      } else {
+        "{entry.meters_off.with_commas()} m off"
+      },
+    }
+  })
+}
+
+fn mark(attempt: Attempt, stage: Stage) -> Text {
+  title = attempt.verdict(stage).title
+  if attempt.is_accurate(stage) { title } else { "{title}, {words.signed(attempt.error(stage))}" }
+}
+
+pub view History(on.close) {
+  live columns = [
+    data_table.column("number", "No.", numeric: true),
+    data_table.column("lake", "Lake"),
+    data_table.column("edge", "Edge"),
+    data_table.column("ring", "Ring"),
+    data_table.column("correction", "Correction"),
+    data_table.column("landing", "Landing", sortable: false),
+  ]
+  live table = data_table.table(
+    rows_of(session.book),
+    row => "{row.number}",
+    @columns,
+    default_sort: "-number",
+    is_paged: false,
+  )
+
+  <dialog.Dialog class="logbook" aria-label="Logbook" on.close={on.close()}>
+    <h2>"Logbook"</h2>
+    <p class="tally">{tally(session.book)}</p>
+    if not session.book.entries.is_empty() {
+      <data_table.Table table={@table} label="Crossings" style.max-height="55dvh">
+        view cell(row, field) {
+          text = @table.cell_text(row, field)
+          is_mistake = Stage.from_name(field) is not none and text != marking.Verdict.accurate.title
+          <span class.danger={is_mistake}>{text}</span>
+        }
+      </data_table.Table>
+    }
+    <footer>
+      <button disabled={session.book.entries.is_empty()} on.click={await ask_to_clear()}>
+        "Clear the logbook"
+      </button>
+      <button class="primary" autofocus on.click={on.close()}>"Close"</button>
+    </footer>
+  </dialog.Dialog>
+}
+
+fn tally(book: Logbook) -> Text {
+  if book.entries.is_empty() {
+    return "Nothing yet. Each crossing that you finish unaided goes here."
+  }
+
+  found = book.entries.count(entry => entry.found_portage)
+  clean = book.entries.count(entry => entry.attempt.is_clean())
+  span = "{if book.forgotten > 0 { "your last " } else { "" }}{book.entries.size.with_noun("crossing", "crossings")}"
+  "Out of {span}, {found} found the portage, and {clean} had every stage right."
+}
+
+fn ask_to_clear() {
+  is_sure = await dialog.confirm(
+    "Clear the logbook?",
+    detail: "This forgets every crossing, and your weak stage with them.",
+    accept: "Clear it",
+    is_destructive: true,
+  )
+  if is_sure { session.clear_logbook() }
+}
