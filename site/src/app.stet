@@ -1,6 +1,7 @@
 // A map and compass drill. README.md says how the files fit together.
 import icons { Icon }
 import widgets/dialog
+import widgets/shortcuts
 import ./board { Board }
 import ./coach { Coach }
 import ./debrief { Debrief, Underway }
@@ -10,8 +11,12 @@ import ./session
 
 view Page() {
   var shows_logbook = false
+  var listener = shortcuts.Listener()
 
-  <main class="desk">
+  <main
+    class="desk"
+    on.keydown={if @listener.press(event, coach.keys) is some(degrees) { session.nudge(degrees) }}
+  >
     <header class="masthead">
       <h1>"Bearings Across the Lake"</h1>
       <p>"Take a bearing, and see where it lands you."</p>

@@ -1,5 +1,5 @@
-import test_tabs { css, open_tab }
-import ./paddler { add, course, declination, label, lay_edge, rotation, turn_ring }
+import test_tabs { css, open_tab, wait }
+import ./paddler { add, course, cross, declination, label, lay_edge, paddle, rotation, turn_ring }
 
 with test_tabs
 
@@ -26,3 +26,58 @@ test "a double click finishes only one stage" {
   tab.double_click("The edge is set")
   expect tab.texts(css("[aria-current=step]")) == ["Ring"]
 }
+
+test "the arrow keys adjust each stage, but not from inside the logbook" {
+  tab = open_tab("/")
+  plate = rotation(tab, ".plate")
+  for key in ["shift+right", "left"] { tab.press(key) }
+  tab.click("Logbook")
+  for key in ["right", "escape"] { tab.press(key) }
+  expect rotation(tab, ".plate") == (plate + 9) % 360
+
+  lay_edge(tab)
+  ring = rotation(tab, ".ring")
+  tab.press("right")
+  expect rotation(tab, ".ring") == (ring + 1) % 360
+
+  turn_ring(tab)
+  tab.press("shift+left")
+  expect tab.texts(css(".main dd")) == [label(course(tab) - 10)]
+}
+
+test "Show me does each stage, and the crossing isn't logged" {
+  tab = open_tab("/")
+  for next in ["The edge is set", "The ring is set", ""] {
+    tab.click("Show me")
+    wait(3s)
+    if not next.is_empty() { tab.click(next) }
+  }
+
+  paddle(tab)
+  expect tab.is_visible("You found the portage") and tab.is_visible("Practice:")
+  expect tab.count(css(".hit")) == 0
+  tab.click("Next lake")
+  expect not tab.is_visible("Practice:")
+}
+
+test "a demonstration stops when she moves on" {
+  tab = open_tab("/")
+  tab.click("Show me")
+  tab.click("The edge is set")
+  ring = rotation(tab, ".ring")
+  wait(3s)
+  expect rotation(tab, ".ring") == ring and ring != 0
+}
+
+test "a second try is on the same lake, and doesn't change her record" {
+  tab = open_tab("/")
+  first_course = course(tab)
+  cross(tab, ring_north: 180)
+  tab.click("Try it again")
+  expect course(tab) == first_course
+  cross(tab)
+  expect tab.is_visible("You found the portage")
+  expect tab.count(css(".hit")) == 2 and tab.count(css(".miss")) == 1
+}
+
+test "nothing that she presses breaks the page" { open_tab("/").run_random_steps(120) }

@@ -1,5 +1,6 @@
 // The instructions and the buttons for the stage that she's at.
 import icons { Icon }
+import widgets/shortcuts
 import ./marking { Stage }
 import ./session
 import ./words
@@ -15,6 +16,14 @@ table next_label(stage: Stage) -> Str {
   :ring       => "The ring is set"
   :correction => "Paddle"
 }
+
+// Each command's id is how many degrees it nudges by.
+pub const keys: List<shortcuts.Command<Int>> = [
+  shortcuts.Command { id: -10, label: "Ten degrees back", keys: "shift+left" },
+  shortcuts.Command { id: -1, label: "One degree back", keys: "left" },
+  shortcuts.Command { id: 1, label: "One degree on", keys: "right" },
+  shortcuts.Command { id: 10, label: "Ten degrees on", keys: "shift+right" },
+]
 
 pub view Coach(stage: Stage) {
   <section class="coach" aria-label="What to do">
@@ -39,6 +48,7 @@ pub view Coach(stage: Stage) {
       if stage != :edge {
         <button on.click={session.go_back()}><Icon name={icons.arrow_left}/>"Back"</button>
       }
+      <button on.click={session.demonstrate()}>"Show me"</button>
       // A double click or a held key would otherwise pass over the next stage.
       <button
         class="primary"
@@ -49,6 +59,10 @@ pub view Coach(stage: Stage) {
         <Icon name={icons.arrow_right}/>
       </button>
     </div>
+    <p class="keys">
+      <shortcuts.KeyCaps keys="left"/>" "<shortcuts.KeyCaps keys="right"/>
+      " adjust by 1°, or by 10° with Shift."
+    </p>
   </section>
 }
 

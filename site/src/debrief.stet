@@ -39,6 +39,7 @@ pub view Debrief(drill: Drill) {
       <p class="key">"Each purple track shows where one mistake alone would have led."</p>
     }
     <div class="actions">
+      <button on.click={session.retry()}><Icon name={icons.undo_2}/>"Try it again"</button>
       <button class="primary" on.click={session.next_lake()}>
         "Next lake"
         <Icon name={icons.arrow_right}/>

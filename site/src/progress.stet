@@ -29,6 +29,12 @@ pub view Progress() {
         {purpose(session.current.lesson)}
       }
     </p>
+    if session.current.is_practice {
+      <p class="lesson" role="status">
+        <strong>"Practice: "</strong>
+        "you’ve seen an answer, so this try won’t go in your logbook."
+      </p>
+    }
   </section>
 }
 

@@ -55,8 +55,20 @@ pub fn release(event: PointerEvent) {
   if @hand?.pointer == event.id { @hand = none }
 }
 
-// Whatever else moves the compass or changes the stage ends a drag, which would otherwise undo it.
-fn interrupt() { @hand = none }
+// Whatever else moves the compass or changes the stage ends a drag or a demonstration, either of
+// which would fight with it.
+fn interrupt() {
+  @hand = none
+  demonstrate.stop()
+}
+
+pub action demonstrate() {
+  skip if running
+
+  @hand = none
+  if @current.stage() == some(:edge) { @current.set_on_canoe() }
+  while @current.demonstrate() { await sleep(25ms) }
+}
 
 pub fn nudge(degrees: Int) {
   interrupt()
@@ -77,6 +89,8 @@ pub fn go_back() {
   interrupt()
   @current.go_back()
 }
+
+pub fn retry() { @current.retry() }
 
 pub fn next_lake() {
   @current = next_drill()
