@@ -24,6 +24,7 @@ body { background: light-dark(#f3efe2, #151c1a) }
 .desk > .board { grid-area: board }
 .masthead { grid-area: masthead; display: grid; grid-template-columns: 1fr auto; align-items: center; gap: 0 0.5rem }
 .masthead h1 { grid-column: span 2; margin: 0; font-size: 1.75rem; line-height: 1.2 }
+.masthead button { background: var(--card); box-shadow: 0 0 0 1px var(--border) }
 .masthead p { margin: 0; font-size: 0.9rem; color: var(--muted-foreground) }
 
 .panel { grid-area: panel; display: grid; gap: 0.8rem }
@@ -44,7 +45,7 @@ body { background: light-dark(#f3efe2, #151c1a) }
 .actions { display: flex; gap: 0.4rem }
 .actions .primary { flex: 1 }
 
-dialog.logbook { width: min(56rem, 100vw - 1rem); max-width: none }
+dialog.logbook { width: min(61rem, 100vw - 1rem); max-width: none }
 
 @media (min-width: 52.01rem) {
   .desk > .board { position: sticky; top: 1rem }
@@ -57,5 +58,6 @@ dialog.logbook { width: min(56rem, 100vw - 1rem); max-width: none }
     padding: 0.5rem;
   }
 
-  .masthead h1 { font-size: 1.35rem }
+  .masthead h1 { grid-column: auto; font-size: 1.3rem }
+  .masthead p { display: none }
 }

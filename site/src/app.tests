@@ -25,6 +25,8 @@ test "a double click finishes only one stage" {
   tab = open_tab("/")
   tab.double_click("The edge is set")
   expect tab.texts(css("[aria-current=step]")) == ["Ring"]
+  tab.double_click("Back")
+  expect tab.texts(css("[aria-current=step]")) == ["Edge"] and not tab.is_visible("Practice:")
 }
 
 test "the arrow keys adjust each stage, but not from inside the logbook" {
@@ -81,3 +83,15 @@ test "a second try is on the same lake, and doesn't change her record" {
 }
 
 test "nothing that she presses breaks the page" { open_tab("/").run_random_steps(120) }
+
+test "each screen fits a phone, with the map and the buttons in view together" {
+  tab = open_tab("/")
+  tab.resize(360, 740)
+  for next in ["The edge is set", "The ring is set", "Paddle"] {
+    expect not tab.overflows_horizontally(css("html"))
+    button = tab.bounding_box(next)
+    expect tab.bounding_box(css("#map")).y >= 0.0 and button.y + button.height <= 740.0
+    expect not tab.overflows_horizontally(css(".actions"))
+    tab.click(next)
+  }
+}

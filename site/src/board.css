@@ -13,6 +13,8 @@ svg { display: block; width: 100% }
   .camera { transition: transform 0.6s ease-in-out }
 }
 
+.pin { fill: #e0590f; stroke: #fff; stroke-width: 3; pointer-events: none }
+
 .north-tag {
   position: absolute;
   inset: 0.6rem auto auto 0.6rem;

@@ -4,7 +4,7 @@ import ./instrument { Instrument }
 import ./lake { map_height, map_width }
 import ./session
 import ./vector
-import ./voyage { Voyage }
+import ./voyage { Sight, Voyage }
 
 pub view Board() {
   live to_cross = session.current.crossing
@@ -27,6 +27,7 @@ pub view Board() {
         style.transform="translate({@shift.x}px, {@shift.y}px) scale({session.view_of_map.zoom})"
       >
         <chart.Chart crossing={@to_cross}/>
+        if session.current.phase == :landed { <Sight drill={session.current}/> }
         <chart.Route crossing={@to_cross}/>
         if @stage is none {
           <Voyage drill={session.current} paddled={session.paddled}/>
@@ -37,6 +38,10 @@ pub view Board() {
             needle={@to_cross.lake.declination}
             stage={@stage}
           />
+          if @stage == some(:edge)
+              and session.current.compass.pivot(session.current.pins()) is some(pin) {
+            <circle class="pin" cx={pin.x} cy={pin.y} r="8"/>
+          }
         }
       </g>
     </svg>

@@ -24,8 +24,10 @@ test "a bearing can be taken by dragging alone" {
 
   // The left edge is dropped a little short of the canoe, and catches on it.
   center = position(tab, ".compass")
+  expect tab.count(css(".pin")) == 0
   drag(tab, center, center + start(tab) - on_plate(tab, -122.0, -100.0))
   expect on_plate(tab, -112.0, -100.0).distance_to(start(tab)) < 1.5
+  expect numbers(tab, ".pin", "cx") == [start(tab).x]
 
   handle = on_plate(tab, 0.0, 270.0)
   swing = F64(course(tab) - rotation(tab, ".plate"))

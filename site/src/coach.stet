@@ -45,9 +45,10 @@ pub view Coach(stage: Stage) {
     }
     <Nudges stage={stage}/>
     <div class="actions">
-      if stage != :edge {
-        <button on.click={session.go_back()}><Icon name={icons.arrow_left}/>"Back"</button>
-      }
+      // This is drawn even at the first stage, so that Show me never slides under the pointer.
+      <button disabled={stage == :edge} on.click={session.go_back()}>
+        <Icon name={icons.arrow_left}/>"Back"
+      </button>
       <button on.click={session.demonstrate()}>"Show me"</button>
       // A double click or a held key would otherwise pass over the next stage.
       <button

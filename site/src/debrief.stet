@@ -36,7 +36,7 @@ pub view Debrief(drill: Drill) {
       for stage in Stage.all { <Mark attempt={drill.attempt()} stage={stage}/> }
     </ol>
     if drill.attempt().missed().size > 1 {
-      <p class="key">"Each purple track shows where one mistake alone would have led."</p>
+      <p class="key">"Purple tracks show where each mistake alone leads."</p>
     }
     <div class="actions">
       <button on.click={session.retry()}><Icon name={icons.undo_2}/>"Try it again"</button>

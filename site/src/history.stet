@@ -35,12 +35,12 @@ fn mark(attempt: Attempt, stage: Stage) -> Text {
 
 pub view History(on.close) {
   live columns = [
-    data_table.column("number", "No.", numeric: true),
-    data_table.column("lake", "Lake"),
-    data_table.column("edge", "Edge"),
-    data_table.column("ring", "Ring"),
-    data_table.column("correction", "Correction"),
-    data_table.column("landing", "Landing", sortable: false),
+    data_table.column("number", "No.", width: 72, numeric: true),
+    data_table.column("lake", "Lake", width: 160),
+    data_table.column("edge", "Edge", width: 175),
+    data_table.column("ring", "Ring", width: 210),
+    data_table.column("correction", "Correction", width: 165),
+    data_table.column("landing", "Landing", sortable: false, width: 115),
   ]
   live table = data_table.table(
     rows_of(session.book),

@@ -1,6 +1,6 @@
 .acrylic { fill: #ffffff66; stroke: #fff; stroke-width: 3 }
 .ruler { stroke: #22303a; stroke-width: 1 }
-.edges { stroke: #e0590f; stroke-width: 2.5 }
+.edges { stroke: #e0590f; stroke-width: 2; vector-effect: non-scaling-stroke }
 .travel, .index { fill: #ffb020; stroke: #22303a; stroke-width: 2; stroke-linejoin: round }
 .index { stroke-width: 1 }
 .engraving { font: 700 15px var(--font-sans); letter-spacing: 1px; fill: #22303a }

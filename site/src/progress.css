@@ -1,3 +1,5 @@
+h3 { margin: 0 0 -0.4rem; font-size: 0.85rem; color: var(--muted-foreground) }
+
 .stages { display: grid; gap: 0.2rem; margin: 0; padding: 0; list-style: none }
 .stages li { display: flex; align-items: center; gap: 0.5rem; min-height: 1.4rem; margin: 0 }
 

@@ -17,6 +17,7 @@ table purpose(kind: Lesson) -> Str {
 
 pub view Progress() {
   <section aria-label="Your progress">
+    <h3>"Your last {logbook.memory} crossings"</h3>
     <ul class="stages">
       for stage in Stage.all { <Record book={session.book} stage={stage}/> }
     </ul>

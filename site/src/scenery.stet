@@ -103,10 +103,21 @@ pub fn trail(to_cross: Crossing) -> Text {
   "M {bends.map(pair).join(" ")}"
 }
 
-// The portage's name goes inland of it, as far as the map's edge allows.
+// The portage's sign goes inland of it, or as nearly so as there's room for.
 pub fn signpost(to_cross: Crossing) -> Vector {
   landing = vector.at(to_cross.portage)
-  inland = vector.toward((landing - middle).angle())
-  place = landing + Vector { x: inland.x * 85.0, y: inland.y * 52.0 }
-  Vector { x: place.x.clamp(62.0, map_width - 62.0), y: place.y.clamp(24.0, map_height - 24.0) }
+  places = [0.0, 45.0, -45.0, 90.0, -90.0, 135.0, -135.0, 180.0].map(turn => {
+    ray = vector.toward((landing - middle).angle() + turn)
+    landing + Vector { x: ray.x * 85.0, y: ray.y * 52.0 }
+  })
+
+  places.first_where(has_room_for_sign) else places[0]
+}
+
+fn has_room_for_sign(place: Vector) -> Bool {
+  is_on_map = 60.0 <= place.x <= map_width - 60.0 and 20.0 <= place.y <= map_height - 20.0
+  is_on_title = place.x < 385.0 and place.y < 110.0
+  is_on_diagram = place.x > 990.0 and place.y < 232.0
+  is_on_scale = place.x < 312.0 and place.y > 904.0
+  is_on_map and not (is_on_title or is_on_diagram or is_on_scale)
 }

@@ -12,17 +12,7 @@ pub view Voyage(drill: Drill, paddled: F64) {
   live track = drill.attempt().track()
   live canoe = @start + vector.along(@track) * max(0.0, paddled - bow)
 
-  if drill.phase == :landed {
-    portage = drill.crossing.portage
-    <circle
-      class="sight"
-      class.is-found={drill.found_portage()}
-      cx={portage.x}
-      cy={portage.y}
-      r={crossing.sight}
-    />
-    <SeparateSlips drill={drill}/>
-  }
+  if drill.phase == :landed { <SeparateSlips drill={drill}/> }
   <line class="wake casing" x1={@start.x} y1={@start.y} x2={@canoe.x} y2={@canoe.y}/>
   <line class="wake" x1={@start.x} y1={@start.y} x2={@canoe.x} y2={@canoe.y}/>
   <circle class="start" cx={@start.x} cy={@start.y} r="7"/>
@@ -37,6 +27,17 @@ pub view Voyage(drill: Drill, paddled: F64) {
     />
   }
   <Canoe place={@canoe} angle={F64(@track.degrees)}/>
+}
+
+// The stretch of shore from which the portage can be seen.
+pub view Sight(drill: Drill) {
+  <circle
+    class="sight"
+    class.is-found={drill.found_portage()}
+    cx={drill.crossing.portage.x}
+    cy={drill.crossing.portage.y}
+    r={crossing.sight}
+  />
 }
 
 // When there are several mistakes, this shows where each would have led by itself.

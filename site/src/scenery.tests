@@ -1,0 +1,8 @@
+import ./drill { Drill }
+
+test "the portage's sign is on the map, and hides neither a legend nor the portage" {
+  to_cross = Drill(:open_water, each(0..60)).crossing
+  offset = signpost(to_cross) - vector.at(to_cross.portage)
+  expect has_room_for_sign(signpost(to_cross))
+  expect offset.x.abs() > 68.0 or offset.y.abs() > 29.0
+}
