@@ -36,7 +36,10 @@ test "a reversed compass sends the canoe the other way, and costs one mark" {
   expect tab.count(css(".slip")) == 0
 
   meters = (landing(tab).distance_to(portage(tab)) * 0.3).round().to_int_clamped() * 10
-  expect tab.has_text(css(".outcome"), "landed {meters.with_commas()} m from the portage.")
+  expect tab.has_text(
+    css(".outcome"),
+    "the opposite way, and landed {meters.with_commas()} m from the portage.",
+  )
 }
 
 test "several mistakes are each given their share, and their own track" {

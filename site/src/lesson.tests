@@ -28,14 +28,15 @@ test "a correction is drilled on both sides before it's cleared" {
   expect after([backward_east(), clean(), clean()]) == :open_water
 }
 
-test "a habit outweighs one slip, and a tie goes to the earlier stage" {
+test "a habit outweighs one slip, and a tie goes to the fresher mistake, then the earlier stage" {
   expect stage_of(after([backward_east(), backward_east(), sloppy_edge()])) == some(:correction)
-  expect stage_of(after([sloppy_edge(), backward_east()])) == some(:edge)
+  expect stage_of(after([sloppy_edge(), backward_east()])) == some(:correction)
+  expect stage_of(after([attempt(70, 76, 76, 88)])) == some(:edge)
 }
 
 test "mistakes from more than eight crossings ago don't count" {
   history = List.filled(5, backward_east()) + List.filled(6, clean())
-  expect stage_of(after(history + [sloppy_edge(), backward_east()])) == some(:edge)
+  expect stage_of(after(history + [backward_east(), sloppy_edge()])) == some(:edge)
 }
 
 test "any lesson can be planned" (lesson: Lesson, seed: u32) {

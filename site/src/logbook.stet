@@ -38,7 +38,10 @@ pub fn Logbook.misses(self, stage: Stage, among: Size) -> Int {
 
 pub fn Logbook.needs_work(self, stage: Stage) -> Bool { @misses(stage, streak_to_clear) > 0 }
 
-// Of the stages that need work, the one that's been missed most. A tie goes to the earlier stage.
+// Misses count for most, and one in the latest crossing breaks a tie.
+fn Logbook.trouble(self, stage: Stage) -> Int { 2 * @misses(stage, memory) + @misses(stage, 1) }
+
+// Of the stages that need work, the one that's been missed most. Of equals, it's the earlier stage.
 pub fn Logbook.weak_stage(self) -> Stage? {
   claim (result is none) == every stage: Stage { not @needs_work(stage) }
   claim if result is some(weak) {
@@ -50,7 +53,7 @@ pub fn Logbook.weak_stage(self) -> Stage? {
   var weakest: Stage? = none
   for stage in Stage.all {
     if not @needs_work(stage) { continue }
-    if weakest is some(other) and @misses(other, memory) >= @misses(stage, memory) { continue }
+    if weakest is some(other) and @trouble(other) >= @trouble(stage) { continue }
     weakest = stage
   }
 

@@ -13,8 +13,6 @@ pub fn signed(degrees: Int) -> Text {
   if degrees == 0 { "0°" } else if degrees > 0 { "+{degrees}°" } else { "−{-degrees}°" }
 }
 
-fn aside(error: Int) -> Text { "{error.abs()}° {if error > 0 { "right" } else { "left" }}" }
-
 pub fn headline(drill: Drill) -> Text {
   if drill.landing().island is some(island) { return "Aground on {island}" }
   if not drill.found_portage() { return "The wrong stretch of shore" }
@@ -24,7 +22,12 @@ pub fn headline(drill: Drill) -> Text {
 pub fn outcome(drill: Drill) -> Text {
   attempt = drill.attempt()
   drift = attempt.course.turn_to(attempt.track())
-  line = if drift == 0 { "along the line" } else { "{aside(drift)} of the line" }
+  line = match drift {
+    0 => "along the line"
+    180 => "the opposite way"
+    else => "{drift.abs()}° {if drift > 0 { "right" } else { "left" }} of the line"
+  }
+
   place = if drill.meters_off() <= 10 { "at" } else { "{drill.meters_off().with_commas()} m from" }
   "You steered {attempt.steered.label()}, went {line}, and landed {place} the portage."
 }
