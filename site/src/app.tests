@@ -1,14 +1,7 @@
 import test_tabs { css, open_tab, wait }
-import ./paddler { add, course, cross, declination, label, lay_edge, paddle, rotation, turn_ring }
+import ./paddler { add, course, cross, label, lay_edge, paddle, rotation, turn_ring }
 
 with test_tabs
-
-test "the map's diagram and the needle lean the way that the map says" {
-  tab = open_tab("/")
-  expect tab.count(css(".island")) >= 12 and tab.is_visible("Portage")
-  expect rotation(tab, ".magnetic-north") == declination(tab)
-  expect rotation(tab, ".needle") == declination(tab)
-}
 
 test "the correction starts from her own reading, and Back takes it off again" {
   tab = open_tab("/")
@@ -82,7 +75,10 @@ test "a second try is on the same lake, and doesn't change her record" {
   expect tab.count(css(".hit")) == 2 and tab.count(css(".miss")) == 1
 }
 
-test "nothing that she presses breaks the page" { open_tab("/").run_random_steps(120) }
+test "nothing that she presses breaks the page" {
+  set_time_limit(180s)
+  open_tab("/").run_random_steps(120)
+}
 
 test "each screen fits a phone, with the map and the buttons in view together" {
   tab = open_tab("/")

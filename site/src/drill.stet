@@ -122,6 +122,8 @@ pub fn Drill.advance(edit self) {
 
 // Going back from the correction takes it off the ring, so that it's never applied twice.
 pub fn Drill.go_back(edit self) {
+  claim @attempt().plate == old @attempt().plate and @attempt().reading == old @attempt().reading
+
   if @phase == :setting(:ring) {
     @phase = :setting(:edge)
   } else if @phase == :setting(:correction) {
