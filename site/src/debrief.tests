@@ -20,6 +20,8 @@ test "a careful bearing lands at the portage, and leads to another lake" {
   expect verdicts(tab) == ["Accurate", "Accurate", "Accurate"]
   expect tab.texts(css(".error")) == ["0°", "0°", "0°"]
   expect landing(tab).distance_to(portage(tab)) < 8.0
+  sight = ["cx", "cy", "r"].map(attribute => numbers(tab, ".sight.is-found", attribute)[0])
+  expect sight == [portage(tab).x, portage(tab).y, 50.0]
 
   last_start = start(tab)
   tab.click("Next lake")
