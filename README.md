@@ -65,14 +65,15 @@ Chromium.
 - **The next lesson is for the weak stage,** which is one that needs work and that no other such
   stage has been missed more than. A mistake in the latest crossing always gives a weak stage. A
   lesson's plan has the southward line, the reversed start or the correction through north that the
-  table lists, and the lake that's invented for a plan has its course and declination.
+  table lists, and each invented lake is checked to have its plan's course and declination.
 - **Practice gives no logbook entry,** and a landing gives at most one.
 
 ## What's only tested
 
-All the rest: which of a stage's lessons is picked, how ties are broken, the narrows, the other
-names for mistakes, dragging, saving, the wording, and everything that's drawn. Page tests work the
-page by mouse, finger and keys, and read the shores, tracks, marks and logbook back from it.
+All the rest: counting a stage's misses, breaking ties, which of a stage's lessons is picked, the
+narrows, the other names for mistakes, dragging, saving, the wording, and everything that's drawn.
+Page tests work the page by mouse, finger and keys, and read the shores, tracks, marks and logbook
+back from it.
 
 ## The code
 

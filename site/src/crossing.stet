@@ -66,5 +66,4 @@ pub proof fn clean_work_finds_the_portage(crossing: Crossing, attempt: Attempt) 
   claim if attempt.is_clean() { crossing.finds_portage(attempt.track()) }
 
   marking.errors_add_up(attempt)
-  prove crossing.course.turned(crossing.course.turn_to(attempt.track())) == attempt.track()
 }

@@ -65,6 +65,7 @@ pub proof fn segments_that_avoid_share_no_point(a: Segment, b: Segment, s: Int, 
   claim if a.avoids(b) { not meet(a, b, s, t, n) }
 
   if meet(a, b, s, t, n) {
+    // Neither segment can have the other wholly on one side of it.
     meeting_straddles(a, b, s, t, n)
     meeting_straddles(b, a, t, s, n)
   }
