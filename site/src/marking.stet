@@ -38,7 +38,11 @@ pub data Attempt {
 pub Attempt is Json
 
 // The way that the canoe goes across the map.
-pub fn Attempt.track(self) -> Bearing { @steered.to_true(@declination) }
+pub fn Attempt.track(self) -> Bearing {
+  claim result == Bearing(@steered.degrees + @declination)
+
+  @steered.to_true(@declination)
+}
 
 // How far she turned the ring to correct it.
 pub fn Attempt.correction(self) -> Turn { @reading.turn_to(@steered) }
@@ -76,6 +80,8 @@ pub fn Attempt.is_accurate(self, stage: Stage) -> Bool { @verdict(stage) == :acc
 pub fn Attempt.missed(self) -> List<Stage> { Stage.all.filter(stage => not @is_accurate(stage)) }
 
 pub fn Attempt.is_clean(self) -> Bool {
+  claim result == every stage: Stage { @verdict(stage) == :accurate }
+
   @is_accurate(:edge) and @is_accurate(:ring) and @is_accurate(:correction)
 }
 
@@ -114,12 +120,38 @@ pub proof fn good_work_is_never_blamed(a: Attempt) {
   claim a.is_accurate(:correction) == (a.track() == a.reading)
 }
 
-pub proof fn mistakes_are_told_apart(a: Attempt) {
-  claim (a.verdict(:edge) == :sloppy) == (3 <= a.course.gap(a.plate) <= 20)
+// These give README.md's numbers, and not the constants above, so that a changed limit is refused.
+pub proof fn edge_mistakes_are_told_apart(a: Attempt) {
+  spec off = a.course.gap(a.plate)
+  claim (a.verdict(:edge) == :sloppy) == (3 <= off <= 20)
+  claim (a.verdict(:edge) == :astray) == (21 <= off < 160)
   claim (a.verdict(:edge) == :reversed) == (a.course.opposite().gap(a.plate) <= 20)
+}
+
+// The ring is judged by where its N points on the map. The needle points along the declination.
+pub proof fn ring_mistakes_are_told_apart(a: Attempt) {
+  spec north = Bearing(a.plate.degrees - a.reading.degrees)
+  spec off = north.gap(Bearing(0))
+  spec is_on_needle = north.gap(Bearing(a.declination)) <= 2
+  claim (a.verdict(:ring) == :followed_needle) == is_on_needle
+  claim (a.verdict(:ring) == :sloppy) == (3 <= off <= 20 and not is_on_needle)
+  claim (a.verdict(:ring) == :astray) == (21 <= off < 160 and not is_on_needle)
   claim (a.verdict(:ring) == :reversed) == (a.plate.opposite().gap(a.reading) <= 20)
+}
+
+pub proof fn correction_mistakes_are_told_apart(a: Attempt) {
+  spec turn = a.reading.turn_to(a.steered)
   claim (a.verdict(:correction) == :skipped) == (a.steered == a.reading)
-  claim (a.verdict(:correction) == :backward) == (a.correction() * a.declination > 0)
+  claim (a.verdict(:correction) == :backward) == (turn * a.declination > 0)
+  claim (a.verdict(:correction) == :miscounted)
+    == (turn * a.declination < 0 and turn.abs() != a.declination.abs())
+}
+
+// Each error is the stage's own, so none is shifted onto a neighbor.
+pub proof fn errors_stay_with_their_stages(a: Attempt) {
+  claim a.course.turned(a.error(:edge)) == a.plate
+  claim a.plate.turned(a.error(:ring)) == a.reading
+  claim a.reading.turned(a.error(:correction)) == a.track()
 }
 
 // No part of a miss goes unexplained, and three good marks never hide a bad track.

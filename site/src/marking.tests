@@ -31,6 +31,21 @@ test "a ring that's turned to the needle is recognized on either side" {
   expect attempt(70, 70, 82, 70).verdict(:ring) == :sloppy
 }
 
+// The plate lies at 070°, so the ring's N is on the needle when it reads 070° less the declination.
+test "a ring is on the needle within two degrees of it, and beyond that is only sloppy" {
+  (declination, on_needle) = each((12, 58), (-12, 82))
+  marks = [-3, -2, 2, 3].map(
+    off => attempt(70, 70, on_needle + off, 0, declination: declination).verdict(:ring)
+  )
+  expect marks == [:sloppy, :followed_needle, :followed_needle, :sloppy]
+}
+
+test "only the stages that went wrong are listed as missed" {
+  expect attempt(70, 70, 70, 58).missed() == []
+  expect attempt(70, 70, 58, 46).missed() == [:ring]
+  expect attempt(70, 76, 76, 76).missed() == [:edge, :correction]
+}
+
 test "a backward correction misses by twice the declination" {
   backward = attempt(70, 70, 70, 82)
   expect verdicts(backward) == [:accurate, :accurate, :backward]
