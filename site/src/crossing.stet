@@ -60,6 +60,21 @@ pub fn Crossing.meters_from_portage(self, place: vector.Vector) -> Int {
     * 10
 }
 
+// Neither end of the line is on the mainland or on an island.
+pub proof fn both_ends_are_on_water(crossing: Crossing) {
+  spec (start, portage) = (crossing.start, crossing.portage)
+  claim crossing.lake.shore.contains(start) and crossing.lake.shore.contains(portage)
+  claim every island in crossing.lake.islands {
+    not island.shore.contains(start) and not island.shore.contains(portage)
+  }
+
+  line = Segment { from: start, to: portage }
+  outline.only_a_shore_parts_inside_from_outside(crossing.lake.shore, line)
+  prove every island in crossing.lake.islands { not island.shore.contains(portage) } by {
+    outline.only_a_shore_parts_inside_from_outside(island.shore, line)
+  }
+}
+
 // Nobody earns three good marks and then watches her canoe miss.
 pub proof fn clean_work_finds_the_portage(crossing: Crossing, attempt: Attempt) {
   require attempt.course == crossing.course

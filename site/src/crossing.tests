@@ -17,6 +17,9 @@ test "a crossing is refused if an island is in the way, or too near the line" {
 test "a crossing is refused if it starts on land" {
   expect not is_accepted([box(300, 200, 899, 800)])
   expect not is_accepted([], start_x: 50)
+
+  // This island reaches the mainland, so the line crosses no shore, and only its start is at fault.
+  expect not is_accepted([box(300, 200, 950, 800)])
 }
 
 test "a portage has to be at the shore" {

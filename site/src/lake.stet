@@ -14,6 +14,9 @@ pub data Lake { name: Text, declination: Declination, shore: Outline, islands: L
 pub data Landing { place: Vector, island: Text? }
 
 pub fn Lake.is_water(self, point: Point) -> Bool {
+  claim result
+    == (@shore.contains(point) and every island in @islands { not island.shore.contains(point) })
+
   @shore.contains(point) and not @islands.any(island => island.shore.contains(point))
 }
 

@@ -36,3 +36,30 @@ test "a point that's level with a corner is counted once" {
   expect horseshoe().contains(Point { x: 5, y: 20 })
   expect not horseshoe().contains(Point { x: -5, y: 20 })
 }
+
+type Small = Int where 0 <= it <= 6
+data Corner { x: Small, y: Small }
+
+fn doubled_area(a: Corner, b: Corner, c: Corner) -> Int {
+  (a.x * (b.y - c.y) + b.x * (c.y - a.y) + c.x * (a.y - b.y)).abs()
+}
+
+// On so small a grid, many points are level with a corner. The corners may run either way round.
+test "a point is in a triangle just when it splits the area in three" (
+  a: Corner,
+  b: Corner,
+  c: Corner,
+) {
+  triangle = Outline { corners: [a, b, c].map(corner => Point { x: corner.x, y: corner.y }) }
+  for x in 0..=6 {
+    for y in 0..=6 {
+      spot = Corner { x, y }
+      parts = [doubled_area(a, b, spot), doubled_area(b, c, spot), doubled_area(c, a, spot)]
+      is_within = parts.sum() == doubled_area(a, b, c)
+
+      // A point on the shore itself may count as either, since no crossing can touch one.
+      if is_within and parts.has(0) { continue }
+      expect triangle.contains(Point { x, y }) == is_within
+    }
+  }
+}
