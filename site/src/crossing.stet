@@ -47,6 +47,12 @@ fn arrives(lake: Lake, start: Point, portage: Point, track: Bearing) -> Bool {
 }
 
 pub fn Crossing.finds_portage(self, track: Bearing) -> Bool {
+  // The canoe has to reach the mainland within 150 m, which is 50 units. No island will do.
+  claim result
+    == (@lake.landing(@start, track) is some(landing)
+      and landing.island is none
+      and landing.place.distance_to(vector.at(@portage)) <= 50.0)
+
   arrives(@lake, @start, @portage, track)
 }
 
@@ -54,10 +60,17 @@ pub fn Crossing.landing(self, track: Bearing) -> Landing {
   @lake.landing(@start, track) else panic("a crossing starts inside its lake")
 }
 
+// To the nearest ten, except that a place which is out of sight is never rounded down into sight.
 pub fn Crossing.meters_from_portage(self, place: vector.Vector) -> Int {
-  (place.distance_to(vector.at(@portage)) * lake.meters_per_unit / 10.0).round()
-      .to_int_clamped(0, 9999)
-    * 10
+  claim (result <= 150) == (place.distance_to(vector.at(@portage)) <= 50.0)
+
+  distance = place.distance_to(vector.at(@portage))
+  tens = tens_of_meters(distance)
+  10 * if distance <= sight { tens } else { max(tens, tens_of_meters(sight) + 1) }
+}
+
+fn tens_of_meters(units: F64) -> Int {
+  (units * lake.meters_per_unit / 10.0).round().to_int_clamped(0, 9999)
 }
 
 // Neither end of the line is on the mainland or on an island.

@@ -8,6 +8,13 @@ fn is_accepted(islands: List<Outline>, start_x: outline.Coordinate = 400) -> Boo
 
 test "the course is the map bearing to the portage" { expect eastward().course == Bearing(90) }
 
+// Four units in 497 is 0.46°, and five is 0.58°.
+test "the course is the whole degree that's nearest to the line" {
+  (y, degrees) = each((495, 89), (496, 90), (504, 90), (505, 91))
+  made = Crossing.of(square_lake([]), eastward().start, Point { x: 897, y })
+  expect made?.course == Bearing(degrees)
+}
+
 test "a crossing is refused if an island is in the way, or too near the line" {
   expect is_accepted([box(600, 520, 650, 600)])
   expect not is_accepted([box(600, 450, 650, 600)])
@@ -41,4 +48,23 @@ test "a canoe that heads straight into a corner lands there" {
 test "the portage is found from 150 m along the shore, and no further" {
   expect eastward().finds_portage(Bearing(85)) and not eastward().finds_portage(Bearing(84))
   expect eastward().meters_from_portage(eastward().landing(Bearing(84)).place) == 160
+}
+
+test "a miss of 153 m isn't reported as 150 m" {
+  along_shore = [548.0, 550.0, 551.0, 554.0, 556.0].map(y => vector.Vector { x: 897.0, y })
+  expect along_shore.map(place => eastward().meters_from_portage(place))
+    == [140, 150, 160, 160, 170]
+}
+
+test "running aground on an island isn't finding the portage, however near it is" {
+  water = square_lake([box(880, 537, 895, 560)])
+  near = Crossing.of(water, eastward().start, eastward().portage) else panic("it's clear")
+  aground = near.landing(Bearing(95))
+  expect aground.island == "Island 880" and near.meters_from_portage(aground.place) == 140
+  expect not near.finds_portage(Bearing(95)) and near.finds_portage(Bearing(85))
+}
+
+test "a crossing is refused if a track that's four degrees off ends on an island by the portage" {
+  expect is_accepted([box(880, 537, 895, 560)]) and not is_accepted([box(880, 530, 895, 560)])
+  expect is_accepted([box(880, 440, 895, 463)]) and not is_accepted([box(880, 440, 895, 470)])
 }

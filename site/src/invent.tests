@@ -32,6 +32,43 @@ test "every step of the way to the portage is on water" {
   }
 }
 
+fn is_afloat(water: Lake, place: Vector) -> Bool {
+  encloses(water.shore, place.x, place.y)
+    and not water.islands.any(island => encloses(island.shore, place.x, place.y))
+}
+
+// A walk along the track, in steps that are shorter than any island is wide.
+test "a canoe stays afloat until it lands, and its landing names what it struck" {
+  seed = each(0..4)
+  made = invented(Lesson.all[seed], seed)
+  start = vector.at(made.start)
+  for degrees in seed..360 by 11 {
+    landing = made.landing(bearing.Bearing(degrees))
+    length = landing.place.distance_to(start)
+    angle = F64(degrees).to_radians()
+    heading = Vector { x: angle.sin(), y: -angle.cos() }
+    expect landing.place.distance_to(start + heading * length) < 0.001
+    for back in 0..length.to_int_clamped() by 8 {
+      expect is_afloat(made.lake, landing.place - heading * (F64(back) + 0.001))
+    }
+
+    ashore = landing.place + heading * 0.001
+    struck = made.lake.islands.first_where(island => encloses(island.shore, ashore.x, ashore.y))
+    expect not is_afloat(made.lake, ashore) and landing.island == struck?.name
+  }
+}
+
+test "the distance that she's told agrees with whether she found the portage" {
+  seed = each(0..20)
+  made = invented(:open_water, seed)
+  for drift in -12..=12 {
+    track = made.course.turned(drift)
+    landing = made.landing(track)
+    is_near = made.meters_from_portage(landing.place) <= 150
+    expect made.finds_portage(track) == (landing.island is none and is_near)
+  }
+}
+
 test "a lake is full of islands, which keep apart and have their own names" {
   seed = each(0..12)
   water = invented(Lesson.all[seed % Lesson.all.size], seed).lake
