@@ -21,13 +21,32 @@ pub table stage_of(lesson: Lesson) -> Stage? {
 }
 
 pub fn choose(logbook: Logbook) -> Lesson {
-  claim stage_of(result) == logbook.weak_stage()
+  spec weak = logbook.weak_stage()
+  claim stage_of(result) == weak
+  claim (result == :open_water) == (weak is none)
+  claim (result == :about_face) == (weak == some(:edge) and was_last_reversed(logbook, :edge))
+  claim (result == :narrows) == (weak == some(:edge) and not was_last_reversed(logbook, :edge))
+  claim (result == :upside_down) == (weak == some(:ring) and was_last_reversed(logbook, :ring))
+  claim (result == :fine_ring) == (weak == some(:ring) and not was_last_reversed(logbook, :ring))
+
+  // A correction stays on the latest crossing's side if she missed it there, and otherwise changes.
+  claim if weak == some(:correction) and logbook.entries.last() is some(last) {
+    (result == if last.attempt.declination > 0 { :far_east } else { :far_west })
+      == (last.attempt.verdict(:correction) != :accurate)
+  }
 
   match logbook.weak_stage() else return :open_water {
     :edge => if was_reversed(logbook, :edge) { :about_face } else { :narrows }
     :ring => if was_reversed(logbook, :ring) { :upside_down } else { :fine_ring }
     :correction => if needs_east(logbook) { :far_east } else { :far_west }
   }
+}
+
+// A stage that needs work was last missed in one of the two latest crossings.
+spec fn was_last_reversed(book: Logbook, stage: Stage) -> Bool {
+  ago = if logbook.was_missed(book, stage, 1) { 1 } else { 2 }
+  ago <= book.entries.size
+    and book.entries[book.entries.size - ago].attempt.verdict(stage) == :reversed
 }
 
 fn was_reversed(logbook: Logbook, stage: Stage) -> Bool {

@@ -18,6 +18,10 @@ pub data Logbook { entries: List<Entry> = [], forgotten: u32 = 0 }
 pub Logbook is Json
 
 pub fn Logbook.add(edit self, take entry: Entry) {
+  spec dropped = if old @entries.size < 100 { 0 } else { 1 }
+  claim @entries == (old @entries)[dropped..] + [entry]
+  claim @forgotten == min(old @forgotten + dropped, u32.max_value())
+
   @entries.push(entry)
   if @entries.size > most_entries {
     _ = @entries.remove(0)
@@ -33,20 +37,47 @@ pub fn Logbook.latest(self, count: Size) -> [Entry] {
 }
 
 pub fn Logbook.misses(self, stage: Stage, among: Size) -> Int {
+  spec first = max(0, @entries.size - among)
+  claim result == @entries[first..].count(entry => entry.attempt.verdict(stage) != :accurate)
+
   @latest(among).count(entry => not entry.attempt.is_accurate(stage))
 }
 
-pub fn Logbook.needs_work(self, stage: Stage) -> Bool { @misses(stage, streak_to_clear) > 0 }
+// Whether she missed this stage so many crossings ago, where the latest is 1.
+pub spec fn was_missed(logbook: Logbook, stage: Stage, ago: Int) -> Bool {
+  1 <= ago <= logbook.entries.size
+    and logbook.entries[logbook.entries.size - ago].attempt.verdict(stage) != :accurate
+}
+
+pub fn Logbook.needs_work(self, stage: Stage) -> Bool {
+  claim result == (was_missed(self, stage, 1) or was_missed(self, stage, 2))
+
+  @misses(stage, streak_to_clear) > 0
+}
 
 // Misses count for most, and one in the latest crossing breaks a tie.
 fn Logbook.trouble(self, stage: Stage) -> Int { 2 * @misses(stage, memory) + @misses(stage, 1) }
 
-// Of the stages that need work, the one that's been missed most. Of equals, it's the earlier stage.
+// A tie goes to a miss in the latest crossing, and then to the earlier stage.
+spec fn wins_tie(logbook: Logbook, winner: Stage, loser: Stage) -> Bool {
+  is_fresh = was_missed(logbook, winner, 1)
+  if is_fresh != was_missed(logbook, loser, 1) { is_fresh } else { winner.number < loser.number }
+}
+
+// Of the stages that need work, the one that's been missed most.
 pub fn Logbook.weak_stage(self) -> Stage? {
   claim (result is none) == every stage: Stage { not @needs_work(stage) }
   claim if result is some(weak) {
     @needs_work(weak) and every stage: Stage {
-      not @needs_work(stage) or @misses(stage, memory) <= @misses(weak, memory)
+      not @needs_work(stage) or @misses(stage, 8) <= @misses(weak, 8)
+    }
+  }
+
+  claim if result is some(weak) {
+    every stage: Stage {
+      if stage != weak and @needs_work(stage) and @misses(stage, 8) == @misses(weak, 8) {
+        wins_tie(self, weak, stage)
+      }
     }
   }
 
