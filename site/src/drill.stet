@@ -25,8 +25,35 @@ pub type Drill {
   as_found: Compass,
 }
   claim if @phase is :setting(:edge) | :setting(:ring) { @uncorrected == @compass.reading }
+  // The lake and the compass that she's given are the ones that her lesson calls for.
+  claim lesson.teaches(@lesson, lesson.Plan {
+    course: @crossing.course,
+    declination: @crossing.lake.declination,
+    has_narrows: invent.runs_through_narrows(@crossing),
+    plate: @as_found.plate,
+    reading: @as_found.reading,
+  })
+  // Nothing that she does swaps the lake, or turns practice back into a try that counts.
+  claim every method {
+    identical(@crossing, old @crossing) and if old @is_practice { @is_practice }
+  }
+  // Once the canoe has left, the compass only comes back for practice.
+  claim every method {
+    if old @stage() is none and not @is_practice {
+      @stage() is none and if old @phase == :landed { @phase == :landed }
+    }
+  }
+  // Each stage's work can only be changed at that stage, short of starting again.
+  claim every method except [retry] {
+    (old @phase == :setting(:edge) or @attempt().plate == old @attempt().plate)
+      and (old @phase == :setting(:ring) or @attempt().reading == old @attempt().reading)
+      and (old @stage() is not none or @attempt() == old @attempt())
+  }
 
 pub fn Drill.new(kind: Lesson, seed: Int) -> Drill {
+  claim result.lesson == kind and identical(result.compass, result.as_found)
+  claim result.phase == :setting(:edge) and not result.is_practice
+
   var rng = random.new(seed)
   plan = lesson.plan(kind, edit rng)
   to_cross = invent.crossing_for(plan, edit rng)
@@ -54,7 +81,11 @@ pub fn Drill.stage(self) -> Stage? {
   if @phase is :setting(stage) { stage } else { none }
 }
 
+// She's marked against this lake, and on the compass as it lies.
 pub fn Drill.attempt(self) -> Attempt {
+  claim result.course == @crossing.course and result.declination == @crossing.lake.declination
+  claim result.plate == @compass.plate and result.steered == @compass.reading
+
   Attempt {
     course: @crossing.course,
     declination: @crossing.lake.declination,
@@ -84,9 +115,7 @@ pub fn Drill.move_compass(edit self, moved: Compass) {
     @attempt().given(stage) == if stage == :edge { moved.plate } else { moved.reading }
   }
 
-  claim if @phase != :setting(:edge) { @attempt().plate == old @attempt().plate }
-  claim if @phase != :setting(:ring) { @attempt().reading == old @attempt().reading }
-  claim if @stage() is none { @attempt() == old @attempt() }
+  claim @phase == old @phase and @is_practice == old @is_practice
 
   match @stage() else return {
     :edge => @compass = Compass { ..moved, reading: @compass.reading }
@@ -97,6 +126,13 @@ pub fn Drill.move_compass(edit self, moved: Compass) {
 
 // Turns the plate or the ring clockwise. In the correction, it adds to the reading.
 pub fn Drill.nudge(edit self, degrees: Int) {
+  claim match @phase {
+    :setting(:edge) => @compass.plate == old @compass.plate.turned(degrees)
+    :setting(:ring) => @compass.ring_north() == old @compass.ring_north().turned(degrees)
+    :setting(:correction) => @compass.reading == old @compass.reading.turned(degrees)
+    else => identical(self, old self)
+  }
+
   moved = match @stage() else return {
     :edge => @compass.swung(degrees, @pins())
     :ring => @compass.twisted(degrees)
@@ -123,6 +159,7 @@ pub fn Drill.advance(edit self) {
 // Going back from the correction takes it off the ring, so that it's never applied twice.
 pub fn Drill.go_back(edit self) {
   claim @attempt().plate == old @attempt().plate and @attempt().reading == old @attempt().reading
+  claim if @stage() is not none { @attempt().correction() == 0 }
 
   if @phase == :setting(:ring) {
     @phase = :setting(:edge)
@@ -134,7 +171,16 @@ pub fn Drill.go_back(edit self) {
 
 pub fn Drill.landing(self) -> Landing { @crossing.landing(@attempt().track()) }
 
-pub fn Drill.found_portage(self) -> Bool { @crossing.finds_portage(@attempt().track()) }
+pub fn Drill.found_portage(self) -> Bool {
+  claim if @crossing.lake.landing(@crossing.start, @attempt().track()) is some(landing) {
+    result == (landing.island is none and @meters_off() <= 150)
+  }
+
+  claim if @attempt().is_clean() { result }
+
+  proof crossing.clean_work_finds_the_portage(@crossing, @attempt())
+  @crossing.finds_portage(@attempt().track())
+}
 
 pub fn Drill.meters_off(self) -> Int { @crossing.meters_from_portage(@landing().place) }
 
@@ -142,6 +188,9 @@ pub fn Drill.meters_off(self) -> Int { @crossing.meters_from_portage(@landing().
 pub fn Drill.land(edit self) -> Entry? {
   claim (result is not none) == (old @phase == :paddling and not @is_practice)
   claim if result is some(entry) { entry.attempt == old @attempt() and @phase == :landed }
+  claim if result is some(entry) {
+    entry.found_portage == @found_portage() and entry.meters_off == @meters_off()
+  }
 
   if @phase != :paddling { return none }
   @phase = :landed
@@ -159,16 +208,28 @@ pub fn Drill.demonstrate(edit self) -> Bool {
   claim if old @stage() is not none { @is_practice }
   claim if not result and @stage() is some(stage) { @attempt().is_accurate(stage) }
 
+  // Every step gets nearer, so a demonstration ends.
+  claim if result {
+    @stage() is some(stage) and @attempt().error(stage).abs() < (old @attempt()).error(stage).abs()
+  }
+
   stage = @stage() else return false
   @is_practice = true
   error = @attempt().error(stage)
   if error == 0 { return false }
   step = if error.abs() > 24 { error / 12 } else { error.clamp(-1, 1) }
+  prove 0 < step <= error or error <= step < 0
+  spec before = @attempt()
   @nudge(if stage == :ring { step } else { -step })
+  prove @attempt().wanted(stage) == before.wanted(stage)
+  prove @attempt().given(stage) == before.given(stage).turned(-step)
+  prove @attempt().error(stage) == error - step
   true
 }
 
 pub fn Drill.retry(edit self) {
+  claim @is_practice and @phase == :setting(:edge) and identical(@compass, old @as_found)
+
   self = Drill {
     ..self,
     compass: @as_found,

@@ -55,3 +55,48 @@ test "a demonstration of every stage finds the portage" {
 
   expect drill.attempt().track() == drill.crossing.course and drill.is_practice
 }
+
+type Step = nudge(i8) | set_on_canoe | advance | go_back | land | retry
+
+// The model counts the phases from 0, the edge, to 4, landed, and doesn't wrap its bearings.
+test "a drill agrees with a plain model, whatever order she does things in" (steps: List<Step>) {
+  var drill = Drill(:open_water, 1)
+  as_found = (Int(drill.compass.plate.degrees), Int(drill.compass.reading.degrees), 0)
+  var (plate, reading, correction) = as_found
+  var phase = 0, is_second_try = false
+
+  // Few random lists would get as far as a landing, so each ends with one.
+  for step in steps + [:advance, :advance, :advance, :land] {
+    match step {
+      :nudge(degrees) => {
+        drill.nudge(degrees)
+        if phase == 0 { plate += degrees }
+        if phase == 1 { reading -= degrees }
+        if phase == 2 { correction += degrees }
+      }
+      :set_on_canoe => drill.set_on_canoe()
+      :advance => {
+        drill.advance()
+        if phase < 3 { phase += 1 }
+      }
+      :go_back => {
+        drill.go_back()
+        if phase is 1 | 2 { (phase, correction) = (phase - 1, 0) }
+      }
+      :land => {
+        expect (drill.land() is not none) == (phase == 3 and not is_second_try)
+        if phase == 3 { phase = 4 }
+      }
+      :retry => {
+        drill.retry()
+        (plate, reading, correction) = as_found
+        (phase, is_second_try) = (0, true)
+      }
+    }
+
+    made = drill.attempt()
+    expect made.plate == Bearing(plate) and made.reading == Bearing(reading)
+    expect made.steered == Bearing(reading + correction)
+    expect drill.stage() == Stage.all.get(phase) and (drill.phase == :landed) == (phase == 4)
+  }
+}

@@ -22,8 +22,15 @@ const narrows = 8
 
 data Route { start: Point, portage: Point }
 
+pub spec fn runs_through_narrows(crossing: Crossing) -> Bool {
+  every drift in [-8, 8] {
+    crossing.lake.landing(crossing.start, crossing.course.turned(drift))?.island is not none
+  }
+}
+
 pub fn crossing_for(plan: Plan, edit rng: Rng) -> Crossing {
   claim result.course == plan.course and result.lake.declination == plan.declination
+  claim if plan.has_narrows { runs_through_narrows(result) }
 
   loop {
     proposed = propose(plan, edit rng) else continue

@@ -68,18 +68,28 @@ pub data Plan {
   reading: Bearing,
 }
 
-pub fn plan(lesson: Lesson, edit rng: Rng) -> Plan {
-  spec corrected = result.course.degrees - result.declination
-  claim result.has_narrows == (lesson is :narrows | :fine_ring)
-  claim if lesson is :about_face | :upside_down { 135 <= result.course.degrees <= 225 }
-  claim if lesson == :about_face { result.course.gap(result.plate) >= 150 }
-  claim if lesson == :upside_down { result.course.gap(result.reading) >= 150 }
-  claim if lesson == :fine_ring { result.declination.abs() >= 15 }
-  claim if lesson == :far_east { result.declination >= 15 and corrected < 0 }
-  claim if lesson == :far_west { result.declination <= -15 and corrected >= 360 }
+// What each lesson promises of its line, its declination and the way that the compass is lying.
+pub spec fn teaches(lesson: Lesson, planned: Plan) -> Bool {
+  (course, declination) = (planned.course, planned.declination)
+  is_southward = 135 <= course.degrees <= 225
+  corrected = course.degrees - declination
 
   // The compass never begins with the answer already set.
-  claim result.course.gap(result.plate) >= 30 and result.course.gap(result.reading) >= 30
+  is_unset = course.gap(planned.plate) >= 30 and course.gap(planned.reading) >= 30
+  is_unset and match lesson {
+    :open_water => true
+    :narrows => planned.has_narrows
+    :about_face => is_southward and course.gap(planned.plate) >= 150
+    :fine_ring => planned.has_narrows and declination.abs() >= 15
+    :upside_down => is_southward and course.gap(planned.reading) >= 150
+    :far_east => declination >= 15 and corrected < 0
+    :far_west => declination <= -15 and corrected >= 360
+  }
+}
+
+pub fn plan(lesson: Lesson, edit rng: Rng) -> Plan {
+  claim teaches(lesson, result)
+  claim result.has_narrows == (lesson is :narrows | :fine_ring)
 
   declination = pick_declination(lesson, edit rng)
   course = Bearing(match lesson {
