@@ -9,13 +9,17 @@ import ./history { History }
 import ./progress { Progress }
 import ./session
 
+// The logbook changes only when the canoe lands, or when she has agreed to clear it.
+claim never uses Storage.set except [session.paddle, session.clear_logbook]
+claim before session.clear_logbook() { dialog.confirm returned true }
+
 view Page() {
   var shows_logbook = false
   var listener = shortcuts.Listener()
 
   <main
     class="desk"
-    on.keydown={if @listener.press(event, coach.keys) is some(degrees) { session.nudge(degrees) }}
+    on.keydown={if @listener.press(event, coach.keys()) is some(degrees) { session.nudge(degrees) }}
   >
     <header class="masthead">
       <h1>"Bearings Across the Lake"</h1>

@@ -18,12 +18,14 @@ table next_label(stage: Stage) -> Str {
 }
 
 // Each command's id is how many degrees it nudges by.
-pub const keys: List<shortcuts.Command<Int>> = [
-  shortcuts.Command { id: -10, label: "Ten degrees back", keys: "shift+left" },
-  shortcuts.Command { id: -1, label: "One degree back", keys: "left" },
-  shortcuts.Command { id: 1, label: "One degree on", keys: "right" },
-  shortcuts.Command { id: 10, label: "Ten degrees on", keys: "shift+right" },
-]
+pub fn keys() -> List<shortcuts.Command<Int>> {
+  [
+    shortcuts.Command { id: -10, label: "Ten degrees back", keys: "shift+left" },
+    shortcuts.Command { id: -1, label: "One degree back", keys: "left" },
+    shortcuts.Command { id: 1, label: "One degree on", keys: "right" },
+    shortcuts.Command { id: 10, label: "Ten degrees on", keys: "shift+right" },
+  ]
+}
 
 pub view Coach(stage: Stage) {
   <section class="coach" aria-label="What to do">
