@@ -2,6 +2,7 @@
 import test_tabs { BrowserTab, css, open_tab }
 import ./outline { Outline, Segment }
 import ./paddler { course, cross, declination, lay_edge, numbers, portage, rotation, start }
+import ./paddler { open_lake, seen_at, seen_bearing }
 
 with test_tabs
 
@@ -38,9 +39,37 @@ test "the canoe lands on the first drawn shore in its way, and the heading says 
 }
 
 test "the map's diagram and the needle lean the way that the map says" {
-  tab = open_tab("/")
+  side = each("east", "west")
+  tab = open_lake(side)
   expect rotation(tab, ".magnetic-north") == declination(tab)
   expect rotation(tab, ".needle") == declination(tab)
+  expect seen_bearing(tab, ".needle .north") == declination(tab).floor_mod(360)
+
+  true_north = tab.bounding_box(css(".true-north"))
+  expect true_north.width < true_north.height / 30.0
+  for part in [".magnetic-north", ".magnetic:not(.stated)"] {
+    expect (seen_at(tab, part).x > seen_at(tab, ".true-north").x) == (side == "east")
+  }
+}
+
+test "the map's north lines run straight up it, and their arrows are at the top" {
+  tab = open_tab("/")
+  map = tab.bounding_box(css("#map"))
+  lines = tab.bounding_boxes(css(".north-lines line"))
+  arrows = tab.bounding_boxes(css(".north-lines path"))
+  expect lines.size == 11 and arrows.size == 11
+  for index, line in lines {
+    selector = ".north-lines line:nth-of-type({index + 1})"
+    expect numbers(tab, selector, "x1") == numbers(tab, selector, "x2")
+    expect line.width < 1.0 and line.height > map.height * 0.98
+    expect arrows[index].y < line.y
+      and arrows[index].x < line.x < arrows[index].x + arrows[index].width
+  }
+
+  // Wherever the compass lies, one of them shows through its dial.
+  across = [map.x] + lines.map(line => line.x) + [map.x + map.width]
+  reach = 2.0 * numbers(tab, ".dial", "r")[0] * map.width / 1200.0
+  for index in 1..across.size { expect 0.0 < across[index] - across[index - 1] < reach }
 }
 
 test "the scale bar is 500 m, at 3 m to a unit" {

@@ -1,14 +1,11 @@
-import json
-import test_tabs { BrowserTab, css, open_blank_tab, open_tab }
-import ./paddler { cross }
+import test_tabs { BrowserTab, css, open_tab }
+import ./paddler { cross, open_with }
 import ./samples { attempt, logbook_of }
 
 with test_tabs
 
 fn open_logbook(book: Logbook) -> BrowserTab {
-  tab = open_blank_tab()
-  tab.store(:local, "logbook", json.encode(book))
-  tab.visit("/")
+  tab = open_with(book)
   tab.click("Logbook")
   tab
 }

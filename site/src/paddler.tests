@@ -1,6 +1,24 @@
 // Works the page as a person would, going only by what's drawn and written on it.
-import test_tabs { BrowserTab, becomes_true, css }
+import json
+import test_tabs { BrowserTab, becomes_true, css, open_blank_tab }
+import ./logbook { Logbook }
+import ./samples { attempt, logbook_of }
 import ./vector { Vector }
+
+pub fn open_with(book: Logbook) -> BrowserTab {
+  tab = open_blank_tab()
+  tab.store(:local, "logbook", json.encode(book))
+  tab.visit("/")
+  tab
+}
+
+// A test's first lake always has an east declination, but a missed correction repeats its side.
+pub fn open_lake(side: Str) -> BrowserTab {
+  skipped = attempt(70, 70, 70, 70, declination: if side == "east" { 12 } else { -12 })
+  tab = open_with(logbook_of([skipped]))
+  expect tab.has_text(css(".stated"), "° {side}")
+  tab
+}
 
 // The numbers in an attribute, such as the two in "translate(3 4)".
 pub fn numbers(tab: BrowserTab, selector: Str, attribute: Str) -> List<F64> {
@@ -13,6 +31,17 @@ pub fn numbers(tab: BrowserTab, selector: Str, attribute: Str) -> List<F64> {
     .split(' ')
     .list()
     .filter_map(word => word.to_float())
+}
+
+// The middle of an element as the browser lays it out, so every transform and style counts.
+pub fn seen_at(tab: BrowserTab, selector: Str) -> Vector {
+  box = tab.bounding_box(css(selector))
+  Vector { x: box.x + box.width / 2.0, y: box.y + box.height / 2.0 }
+}
+
+// The bearing on the screen from the compass's hub to one of its parts.
+pub fn seen_bearing(tab: BrowserTab, part: Str) -> Int {
+  (seen_at(tab, part) - seen_at(tab, ".needle circle")).bearing().degrees
 }
 
 pub fn position(tab: BrowserTab, selector: Str) -> Vector {
