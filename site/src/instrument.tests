@@ -1,0 +1,88 @@
+// She lines the compass up by eye, so each part has to be drawn the way that it's marked.
+import test_tabs { BrowserTab, css, open_tab, wait }
+import ./paddler { course, declination, label, lay_edge, open_lake, paddle, rotation, seen_bearing }
+import ./paddler { turn_ring }
+import ./vector { Vector }
+
+with test_tabs
+
+// The corners of a path that's drawn by M, L, H and V.
+fn corners(tab: BrowserTab, selector: Str) -> List<Vector> {
+  path = tab.attribute(css(selector), "d") else panic("{selector} isn't a path")
+  words = path.split(' ').list()
+  var pen = Vector {}, found = List<Vector>()
+  for index, word in words {
+    if word == "Z" or word.to_float() is not none { continue }
+    numbers = words[index + 1..].filter_map(later => later.to_float())
+    pen = match word {
+      "M" | "L" => Vector { x: numbers[0], y: numbers[1] }
+      "H" => Vector { ..pen, x: numbers[0] }
+      "V" => Vector { ..pen, y: numbers[0] }
+      else => panic("{selector} uses {word}")
+    }
+
+    found.push(pen)
+  }
+
+  found
+}
+
+// An arrow points up if it's the same on both sides, and comes to a single point at the top.
+fn points_up(arrow: [Vector]) -> Bool {
+  top = arrow.map(corner => corner.y).min() else return false
+  arrow.all(corner => arrow.has(Vector { ..corner, x: -corner.x }))
+    and arrow.all(corner => corner.y > top or corner.x == 0.0)
+}
+
+test "before they're turned, the plate's edges and every arrow run straight up" {
+  tab = open_tab("/")
+  expect corners(tab, ".edges").map(corner => corner.x) == [-112.0, -112.0, 112.0, 112.0]
+  for arrow in [".travel", ".shed", ".needle .north"] { expect points_up(corners(tab, arrow)) }
+}
+
+test "once the edge and the ring are set, the arrow is seen on the line, and the N at north" {
+  tab = open_tab("/")
+  lay_edge(tab)
+  turn_ring(tab)
+  wait(1s)
+  for part in [".edges", ".travel", ".index"] { expect seen_bearing(tab, part) == course(tab) }
+  expect seen_bearing(tab, ".shed") == 0
+  for (point, degrees) in [(1, 0), (4, 90), (7, 180), (10, 270)] {
+    expect seen_bearing(tab, ".graduation:nth-of-type({point})") == degrees
+  }
+}
+
+test "once the ring is set, its lines are seen to run with the map's, red half to the north" {
+  tab = open_tab("/")
+  lay_edge(tab, off_by: 40)
+  turn_ring(tab)
+  wait(1s)
+  hub = paddler.seen_at(tab, ".needle circle")
+  northern = tab.bounding_boxes(css(".orienting.north[d*=v]"))
+  southern = tab.bounding_boxes(css(".orienting:not(.north)[d*=v]"))
+  expect northern.size == 6 and southern.size == 6
+  expect northern.all(line => line.width < 0.1 and (line.y + line.height).is_near(hub.y, 0.5))
+  expect southern.all(line => line.width < 0.1 and line.y.is_near(hub.y, 0.5))
+}
+
+test "a ring that's turned to the drawn needle is marked as following it" {
+  tab = open_lake(each("east", "west"))
+  lay_edge(tab)
+  turn_ring(tab, north_at: rotation(tab, ".needle"))
+  paddle(tab)
+  expect tab.texts(css(".marks .badge")) == ["Accurate", "Followed the needle", "Skipped"]
+  expect tab.is_visible("You found it, with some luck")
+}
+
+test "a right correction puts the ring's N on the needle, and she paddles on that reading" {
+  tab = open_lake(each("east", "west"))
+  lay_edge(tab)
+  turn_ring(tab)
+  paddler.add(tab, -declination(tab))
+  expect rotation(tab, ".ring") == rotation(tab, ".needle").floor_mod(360)
+
+  tab.click("Paddle")
+  steered = course(tab) - declination(tab)
+  expect tab.is_visible("Paddling on {label(steered)}") and rotation(tab, ".in-hand .plate") == 0
+  expect label(-rotation(tab, ".in-hand .ring")) == label(steered)
+}
