@@ -22,6 +22,27 @@ test "a double click finishes only one stage" {
   expect tab.texts(css("[aria-current=step]")) == ["Edge"] and not tab.is_visible("Practice:")
 }
 
+test "a held Enter finishes only one stage" {
+  tab = open_tab("/")
+  tab.focus("The edge is set")
+  tab.key_down("enter")
+  for _ in 0..3 { tab.key_repeat("enter") }
+  tab.key_up("enter")
+  expect tab.texts(css("[aria-current=step]")) == ["Ring"]
+}
+
+test "the rule that she's told for the correction is the one that she's marked by" {
+  tab = paddler.open_lake("west")
+  lay_edge(tab)
+  turn_ring(tab)
+  expect tab.is_visible("subtract east, add west")
+  expect tab.texts(css(".nudges button")) == ["−10°", "−1°", "+1°", "+10°"]
+  stated = tab.texts(css(".figures dd"))[1]
+  add(tab, stated.replace("° west", "").to_int() else panic("it's west"))
+  paddle(tab)
+  expect tab.is_visible("You found the portage")
+}
+
 test "the arrow keys adjust each stage, but not from inside the logbook" {
   tab = open_tab("/")
   plate = rotation(tab, ".plate")

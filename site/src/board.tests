@@ -45,6 +45,19 @@ test "a bearing can be taken by dragging alone" {
   expect tab.texts(css(".figures dd")) == [label(course(tab))]
 }
 
+test "dragging the ring corrects her reading, and leaves the earlier stages alone" {
+  tab = paddler.open_lake("west")
+  paddler.lay_edge(tab)
+  paddler.turn_ring(tab)
+  wait(1s)
+  [left, top, zoom] = numbers(tab, ".camera", "style") else panic("it has a transform")
+  hub = position(tab, ".compass") * zoom + Vector { x: left, y: top }
+  drag(tab, hub + Vector { y: -250.0 }, hub + vector.toward(F64(rotation(tab, ".needle"))) * 250.0)
+  expect tab.texts(css(".main dd")) == [label(course(tab) - paddler.declination(tab))]
+  paddler.paddle(tab)
+  expect tab.texts(css(".error")) == ["0°", "0°", "0°"]
+}
+
 test "the compass stays put when the bare map is dragged, or once it's let go" {
   tab = open_tab("/")
   center = position(tab, ".compass")

@@ -1,6 +1,6 @@
 import test_tabs { BrowserTab, css, open_tab, wait }
 import ./paddler { add, course, cross, declination, label, lay_edge, numbers, portage, position }
-import ./paddler { rotation, start, turn_ring }
+import ./paddler { open_lake, rotation, start, turn_ring }
 import ./vector { Vector }
 
 with test_tabs
@@ -61,6 +61,24 @@ test "several mistakes are each given their share, and their own track" {
   expect rotation(tab, ".marks li:nth-child(1) .wanted") == course(tab)
   expect rotation(tab, ".marks li:nth-child(1) .given") == course(tab) - 6
   expect rotation(tab, ".marks li:nth-child(2) .given") == 4
+}
+
+test "a backward correction on a west lake sends the canoe, and its wake, to the left" {
+  tab = open_lake("west")
+  cross(tab, correction: -1)
+  drift = -2 * declination(tab)
+  track = label(course(tab) - drift)
+  expect verdicts(tab) == ["Accurate", "Accurate", "Backward"]
+  expect tab.texts(css(".error")) == ["0°", "0°", "−{drift}°"]
+  expect tab.has_text(css(".outcome"), "went {drift}° left of the line")
+  expect tab.count(css(".is-found")) == 0 and tab.count(css(".marks .is-good")) == 2
+  expect tab.texts(css(".marks .danger")) == ["Backward"]
+
+  canoe = position(tab, ".canoe")
+  expect (landing(tab) - start(tab)).bearing().label() == track
+  expect (canoe - start(tab)).bearing().label() == track and canoe.distance_to(landing(tab)) < 30.0
+  wake = ["x1", "y1", "x2", "y2"].map(end => numbers(tab, ".wake:not(.casing)", end)[0])
+  expect wake == [start(tab).x, start(tab).y, canoe.x, canoe.y]
 }
 
 test "mistakes that cancel out are called luck" {

@@ -1,5 +1,6 @@
 import test_tabs { BrowserTab, css, open_blank_tab, open_tab }
-import ./paddler { course, cross, declination, rotation }
+import ./paddler { course, cross, declination, open_with, rotation }
+import ./samples { attempt, logbook_of }
 
 with test_tabs
 
@@ -30,6 +31,25 @@ test "a backward correction is drilled through north, on both sides, until it's 
   expect weak_stage(tab) == []
   expect [dots(tab, 1), dots(tab, 2), dots(tab, 3)] == [(3, 0), (3, 0), (2, 1)]
   expect tab.is_visible(test_tabs.role(:img, "Correction: 2 of 3 accurate"))
+}
+
+test "each mistake names its stage as the weak one, and says what the lake is for" {
+  (made, stage, told) = each(
+    (attempt(70, 76, 76, 64), "Edge", "the narrows, where a sloppy edge"),
+    (attempt(70, 250, 250, 238), "Edge", "south. Watch which way the arrow points."),
+    (attempt(70, 70, 76, 64), "Ring", "the narrows, with the needle far from"),
+    (attempt(70, 70, 250, 238), "Ring", "south. Watch which way the ring’s N points."),
+  )
+  tab = open_with(logbook_of([made]))
+  expect weak_stage(tab) == [stage] and tab.has_text(css(".lesson"), told)
+}
+
+test "the dots are her last eight crossings, oldest first" {
+  (hit, miss) = (attempt(70, 70, 70, 58), attempt(70, 70, 76, 64))
+  tab = open_with(logbook_of([miss, miss, hit, miss, hit, hit, hit, hit, hit, hit]))
+  expect [dots(tab, 1), dots(tab, 2), dots(tab, 3)] == [(8, 0), (7, 1), (8, 0)]
+  expect tab.count(css(".stages li:nth-child(2) .miss:nth-child(2)")) == 1
+  expect weak_stage(tab) == []
 }
 
 test "a reversed compass is remembered after a reload" {

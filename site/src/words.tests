@@ -17,3 +17,23 @@ test "a correction's sum is shown, and wraps through north" {
   expect explanation(attempt(355, 355, 355, 343, declination: -12), :correction)
     == "For 12° west, 355° + 12° is 007°. You subtracted 12° instead. East is least, and west is best."
 }
+
+test "each mistake with the edge or the ring has its own advice" {
+  (made, stage, advice) = each(
+    (attempt(70, 71, 71, 59), Stage.edge, "your arrow pointed 071°."),
+    (attempt(70, 76, 76, 64), Stage.edge, "Check both ends of the edge."),
+    (attempt(70, 160, 160, 148), Stage.edge, "until its edge lies on the line."),
+    (attempt(70, 76, 77, 65), Stage.ring, "Your plate lay at 076°, and you read 077°."),
+    (attempt(70, 70, 76, 64), Stage.ring, "weren’t quite parallel to the map’s."),
+    (attempt(70, 70, 250, 238), Stage.ring, "pointed down the map, to the south."),
+    (attempt(70, 70, 160, 148), Stage.ring, "until its N points up the map."),
+  )
+  expect explanation(made, stage).ends_with(advice)
+}
+
+test "a correction is explained from her own reading, even when that was wrong" {
+  expect explanation(attempt(70, 76, 80, 80), :correction)
+    == "For 12° east, 080° − 12° is 068°. You left the ring as it was."
+  expect explanation(attempt(70, 76, 80, 92), :correction)
+    == "For 12° east, 080° − 12° is 068°. You added 12° instead. East is least, and west is best."
+}
