@@ -49,6 +49,8 @@ pub fn Bearing.label(self) -> Text { "{@degrees.zero_pad(3)}°" }
 // have enough of it that a forgotten correction can't pass for a slip of the hand.
 pub type Declination = Int where -22 <= it <= -8 or 8 <= it <= 22
 
+claim every declination: Declination { 8 <= declination.abs() <= 22 }
+
 // The compass bearing that follows this map bearing. East is subtracted, and west is added.
 pub fn Bearing.to_magnetic(self, declination: Declination) -> Bearing {
   claim result.to_true(declination) == self

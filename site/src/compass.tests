@@ -47,3 +47,13 @@ test "a plate that's set against a pin stays on it as it swings" (first: Bearing
 test "the ring can't be dragged off the map" {
   expect lying().slid(place(-5000.0, 5000.0), []).center.rounded() == Point { x: 104, y: 896 }
 }
+
+test "the ring can't be swung off the map" {
+  near_edge = Compass { ..lying(), center: place(600.0, 120.0) }
+  expect near_edge.swung(-90, [place(430.0, 232.0)]).center.rounded() == Point { x: 318, y: 104 }
+}
+
+test "the ring is held on or near its rim, and not at its hub" {
+  grips = [5.0, 90.0, 150.0, 200.0].map(east => lying().ring_grip(place(600.0 + east, 500.0)))
+  expect grips == [none, some(:twist), some(:twist), none]
+}

@@ -56,6 +56,19 @@ test "a demonstration of every stage finds the portage" {
   expect drill.attempt().track() == drill.crossing.course and drill.is_practice
 }
 
+test "an edge can be put on the canoe, and catches on either end of the line" {
+  var drill = Drill(:open_water, each(0..8))
+  (start, portage) = (vector.at(drill.crossing.start), vector.at(drill.crossing.portage))
+  expect drill.pins() == [start, portage]
+  drill.set_on_canoe()
+  expect drill.compass.pivot(drill.pins()) == start
+}
+
+test "the compass never begins with its ring over the canoe or the portage" {
+  drill = Drill(:open_water, each(0..20))
+  expect drill.pins().all(pin => pin.distance_to(drill.compass.center) > compass.ring_radius)
+}
+
 type Step = nudge(i8) | set_on_canoe | advance | go_back | land | retry
 
 // The model counts the phases from 0, the edge, to 4, landed, and doesn't wrap its bearings.

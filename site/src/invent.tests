@@ -95,6 +95,19 @@ test "the narrows stop a canoe that's eight degrees off either way" {
   expect made.landing(made.course.turned(-8)).island is not none
 }
 
+test "the line through the narrows is over 1,650 m long" {
+  made = invented(:narrows, each(0..12))
+  expect made.meters_from_portage(vector.at(made.start)) > 1650
+}
+
+test "a canoe comes to land on every bearing" {
+  seed = each(0..14)
+  made = invented(Lesson.all[seed % Lesson.all.size], seed)
+  for degrees in 0..360 {
+    expect made.lake.landing(made.start, bearing.Bearing(degrees)) is not none
+  }
+}
+
 test "a lake is soon found for any course" {
   degrees = each(0..24)
   course = bearing.Bearing(degrees * 15)

@@ -44,3 +44,10 @@ test "any lesson can be planned" (lesson: Lesson, seed: u32) {
   planned = plan(lesson, edit rng)
   expect planned.course != planned.plate
 }
+
+test "open water runs in every direction, with every declination on both sides" {
+  var rng = random.new(1)
+  plans = List.filled_by(600, _ => plan(:open_water, edit rng))
+  expect Set.of(plans.map(planned => planned.course.degrees / 30)).size == 12
+  expect Set.of(plans.map(planned => Int(planned.declination))).size == 2 * 15
+}

@@ -56,3 +56,11 @@ test "a backward correction misses by twice the declination" {
 expect attempt(70, 70, 70, 70).verdict(:correction) == :skipped
 expect attempt(70, 70, 70, 59).verdict(:correction) == :miscounted
 expect attempt(70, 160, 160, 148).verdict(:edge) == :astray
+
+test "each mark is shown by its own name" {
+  expect Verdict.all.map(verdict => "{verdict.name}: {verdict.title}") == [
+    "accurate: Accurate", "sloppy: Sloppy", "astray: Not lined up", "reversed: Reversed",
+    "followed_needle: Followed the needle", "backward: Backward", "skipped: Skipped",
+    "miscounted: Miscounted",
+  ]
+}
