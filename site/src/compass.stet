@@ -56,11 +56,16 @@ pub fn Compass.slid(self, step: Vector, pins: [Vector]) -> Compass {
   moved.centered_at(moved.center + vector.along(@plate.turned(90)) * moved.shift_to(pin))
 }
 
-// Puts the back of a long edge on the pin, with the ring on the side that has more room.
+// Puts the back of a long edge on the pin, with the ring on the side that has more room. If that
+// would take the ring off the map, it uses the middle or the front of the edge.
 pub fn Compass.set_against(self, pin: Vector) -> Compass {
   middle = Vector { x: map_width, y: map_height } / 2.0
   side = half_width.copysign(@on_plate(middle).x - @on_plate(pin).x)
-  @centered_at(pin + Vector { x: side, y: -back_handle }.rotated(F64(@plate.degrees)))
+  centers = [-back_handle, 0.0, back_handle].map(y => {
+    pin + Vector { x: side, y }.rotated(F64(@plate.degrees))
+  })
+
+  @centered_at(centers.first_where(center => @centered_at(center).center == center) else centers[0])
 }
 
 // Swings the whole compass clockwise, about a pin if it's resting on one.

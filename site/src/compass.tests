@@ -44,6 +44,13 @@ test "a plate that's set against a pin stays on it as it swings" (first: Bearing
   expect placed.plate == first and placed.swung(turn, pins).pivot(pins) is not none
 }
 
+test "a plate can be set against a pin by any margin of the map, whichever way it points" {
+  pin = each(place(600.0, 80.0), place(600.0, 920.0), place(80.0, 500.0), place(1120.0, 500.0))
+  for degrees in 0..360 {
+    expect Compass { ..lying(), plate: Bearing(degrees) }.set_against(pin).pivot([pin]) == pin
+  }
+}
+
 test "the ring can't be dragged off the map" {
   expect lying().slid(place(-5000.0, 5000.0), []).center.rounded() == Point { x: 104, y: 896 }
 }

@@ -57,11 +57,20 @@ test "a demonstration of every stage finds the portage" {
 }
 
 test "an edge can be put on the canoe, and catches on either end of the line" {
-  var drill = Drill(:open_water, each(0..8))
+  // On the last two, the canoe is near the map's margin, and the compass points off the map.
+  var drill = Drill(:open_water, each(0, 1, 2, 3, 4, 5, 6, 7, 522, 742))
   (start, portage) = (vector.at(drill.crossing.start), vector.at(drill.crossing.portage))
   expect drill.pins() == [start, portage]
   drill.set_on_canoe()
   expect drill.compass.pivot(drill.pins()) == start
+}
+
+test "a demonstration keeps the edge on the canoe, even if it swings past the map's margin" {
+  var drill = Drill(:about_face, 422)
+  drill.set_on_canoe()
+  while drill.demonstrate() {
+    expect drill.compass.pivot(drill.pins()) == vector.at(drill.crossing.start)
+  }
 }
 
 test "the compass never begins with its ring over the canoe or the portage" {
