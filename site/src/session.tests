@@ -1,0 +1,97 @@
+// What happens when two things want the compass at once, and what a second crossing starts from.
+import json
+import test_tabs { BrowserTab, css, open_tab, wait }
+import ./paddler { course, cross, lay_edge, numbers, open_with, position, rotation, start }
+import ./samples { attempt, logbook_of }
+
+with test_tabs
+
+const map = "#map"
+
+fn saved_logbook(tab: BrowserTab) -> Logbook {
+  json.try_decode<Logbook>(tab.stored(:local, "logbook") else "") else panic("none was saved")
+}
+
+test "Show me lays the edge on the canoe, and along the line" {
+  tab = open_tab("/")
+  tab.click("Show me")
+  wait(3s)
+  expect rotation(tab, ".plate") == course(tab) and numbers(tab, ".pin", "cx") == [start(tab).x]
+}
+
+test "a demonstration stops when she turns the ring, takes hold of it, or goes back" {
+  tab = open_tab("/")
+  lay_edge(tab, off_by: 20)
+  wait(1s)
+  tab.click("Show me")
+  match each("button", "pointer", "back") {
+    "button" => tab.click("Turn 1° clockwise")
+    "pointer" => {
+      tab.point_at(css(map), 600.0, 300.0)
+      tab.pointer_down()
+    }
+    else => tab.click("Back")
+  }
+
+  left_at = (rotation(tab, ".plate"), rotation(tab, ".ring"))
+  wait(3s)
+  expect (rotation(tab, ".plate"), rotation(tab, ".ring")) == left_at and left_at.1 != 0
+}
+
+test "a finger goes on dragging the compass after another is lifted" {
+  tab = open_tab("/")
+  center = position(tab, ".compass")
+  tab.finger_down(css(map), center.x, center.y)
+  tab.finger_down(css(map), 100.0, 500.0, finger: 2)
+  tab.finger_up(finger: 2)
+  tab.finger_move(css(map), center.x, center.y - 120.0)
+  expect position(tab, ".compass").distance_to(center + Vector { y: -120.0 }) < 2.0
+}
+
+test "on a phone, a finger drags the compass and doesn't scroll the page" {
+  tab = test_tabs.open_blank_tab()
+  tab.add_touch_screen()
+  tab.resize(360, 500)
+  tab.visit("/")
+  center = position(tab, ".compass")
+  tab.finger_down(css(map), center.x, center.y)
+  tab.finger_move(css(map), center.x, center.y - 300.0)
+  expect position(tab, ".compass").distance_to(center + Vector { y: -300.0 }) < 5.0
+}
+
+test "on a second try, the canoe sets out from the start again" {
+  tab = open_tab("/")
+  cross(tab)
+  tab.click("Try it again")
+  for button in ["The edge is set", "The ring is set", "Paddle"] { tab.click(button) }
+  expect position(tab, ".canoe") == start(tab)
+}
+
+test "a crossing is saved as she worked it, and practice saves nothing" {
+  tab = open_tab("/")
+  cross(tab, edge: 7, ring_north: -3, correction: -1)
+  (line, declination) = (course(tab), paddler.declination(tab))
+  first_try = saved_logbook(tab)
+  expect first_try.entries.map(entry => entry.attempt)
+    == [attempt(line, line + 7, line + 10, line + 10 + declination, declination: 13)]
+
+  tab.click("Try it again")
+  cross(tab)
+  expect saved_logbook(tab) == first_try
+}
+
+test "a full logbook that was saved earlier takes another crossing" {
+  before = logbook_of(List.filled_by(100, n => attempt(n, n, n, n - 12)))
+  tab = open_with(before)
+  cross(tab)
+  after = saved_logbook(tab)
+  expect after.entries[..99] == before.entries[1..] and after.forgotten == 1
+  expect after.entries.size == 100 and after.entries[99].attempt.course.degrees == course(tab)
+}
+
+test "she still gets her marks when the browser can't save them" {
+  tab = open_tab("/")
+  tab.set_storage_full(true)
+  cross(tab)
+  expect tab.is_visible("You found the portage") and tab.stored(:local, "logbook") is none
+}
