@@ -14,6 +14,16 @@ test "the correction starts from her own reading, and Back takes it off again" {
   expect tab.texts(css(".figures dd")) == [label(course(tab) + 7)]
 }
 
+test "each stage tells her which way to point, and the correction shows what she read" {
+  tab = open_tab("/")
+  expect tab.texts(css(".coach p strong")) == ["toward the portage"]
+  lay_edge(tab)
+  expect tab.texts(css(".coach p strong")) == ["N points up the map"]
+  expect tab.is_visible("↑ Map north")
+  turn_ring(tab, north_at: 5)
+  expect tab.texts(css(".figures dd"))[0] == label(course(tab) - 5)
+}
+
 test "a double click finishes only one stage" {
   tab = open_tab("/")
   tab.double_click("The edge is set")

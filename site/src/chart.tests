@@ -24,6 +24,22 @@ test "the pencil line runs over drawn water to the portage" {
   }
 }
 
+test "the canoe and the sign are at their own ends of the line" {
+  tab = open_tab("/")
+  expect paddler.position(tab, ".canoe") == start(tab)
+  expect paddler.position(tab, ".sign").distance_to(portage(tab)) < 90.0
+}
+
+test "every shore that has shallows round it is drawn as land" {
+  tab = open_tab("/")
+  shallows = ".shallows > g:first-child > polygon"
+  expect tab.count(css(shallows)) == 1 + tab.count(css(".island"))
+  for place in 1..=tab.count(css(shallows)) {
+    expect numbers(tab, "{shallows}:nth-of-type({place})", "points")
+      == numbers(tab, ".chart > polygon:nth-of-type({place})", "points")
+  }
+}
+
 test "the canoe lands on the first drawn shore in its way, and the heading says which kind" {
   set_time_limit(120s)
   tab = open_tab("/")
@@ -61,6 +77,8 @@ test "the map's north lines run straight up it, and their arrows are at the top"
   for index, line in lines {
     selector = ".north-lines line:nth-of-type({index + 1})"
     expect numbers(tab, selector, "x1") == numbers(tab, selector, "x2")
+    tip = numbers(tab, ".north-lines path:nth-of-type({index + 1})", "d")
+    expect tip[0] == numbers(tab, selector, "x1")[0] and tip[1] < numbers(tab, selector, "y1")[0]
     expect line.width < 1.0 and line.height > map.height * 0.98
     expect arrows[index].y < line.y
       and arrows[index].x < line.x < arrows[index].x + arrows[index].width
@@ -73,7 +91,9 @@ test "the map's north lines run straight up it, and their arrows are at the top"
 }
 
 test "the scale bar is 500 m, at 3 m to a unit" {
-  expect numbers(open_tab("/"), ".scale-bar:not(.dark)", "d")[2].is_near(166.67, 0.01)
+  tab = open_tab("/")
+  expect numbers(tab, ".scale-bar:not(.dark)", "d")[2].is_near(166.67, 0.01)
+  expect tab.texts(css(".scale-bar ~ text")) == ["0", "500 m"]
 }
 
 test "the number that's printed at the ring's index is the reading" {

@@ -35,7 +35,7 @@ test "a reversed compass sends the canoe the other way, and costs one mark" {
   expect verdicts(tab) == ["Reversed", "Accurate", "Accurate"]
   expect (start(tab) - landing(tab)).bearing().degrees == course(tab)
   expect rotation(tab, ".canoe") == (course(tab) + 180) % 360
-  expect tab.count(css(".slip")) == 0
+  expect tab.count(css(".slip")) == 0 and tab.count(css(".key")) == 0
 
   meters = (landing(tab).distance_to(portage(tab)) * 0.3).round().to_int_clamped() * 10
   expect tab.has_text(
@@ -56,11 +56,21 @@ test "several mistakes are each given their share, and their own track" {
     dot = ".slip-{stage} .end"
     end = Vector { x: numbers(tab, dot, "cx")[0], y: numbers(tab, dot, "cy")[0] }
     expect (end - start(tab)).bearing().label() == label(course(tab) + error)
+    expect ["x2", "y2"].map(axis => numbers(tab, ".slip-{stage} line", axis)[0]) == [end.x, end.y]
   }
+
+  expect tab.texts(css(".slip text")) == ["1", "2", "3"] and tab.count(css(".key")) == 1
+  advice = tab.texts(css(".marks p"))
+  expect advice[0].starts_with("The line runs {label(course(tab))}")
+  expect advice[1].starts_with("Your plate lay at {label(course(tab) - 6)}")
+  expect advice[2].starts_with("For 13° east, {label(course(tab) - 10)} − 13°")
 
   expect rotation(tab, ".marks li:nth-child(1) .wanted") == course(tab)
   expect rotation(tab, ".marks li:nth-child(1) .given") == course(tab) - 6
   expect rotation(tab, ".marks li:nth-child(2) .given") == 4
+  expect rotation(tab, ".marks li:nth-child(2) .wanted") == 0
+  expect rotation(tab, ".marks li:nth-child(3) .wanted") == course(tab) - 23
+  expect rotation(tab, ".marks li:nth-child(3) .given") == course(tab) + 3
 }
 
 test "a backward correction on a west lake sends the canoe, and its wake, to the left" {
@@ -86,6 +96,7 @@ test "mistakes that cancel out are called luck" {
   cross(tab, edge: 180, ring_north: 180)
   expect tab.is_visible("You found it, with some luck")
   expect verdicts(tab) == ["Reversed", "Reversed", "Accurate"]
+  expect tab.texts(css(".slip text")) == ["1", "2"]
 }
 
 test "the canoe is seen to cross before the marks are given" {
@@ -107,4 +118,5 @@ test "with reduced motion, the canoe lands at once" {
   turn_ring(tab)
   tab.click("Paddle")
   expect verdicts(tab) == ["Accurate", "Accurate", "Skipped"]
+  expect position(tab, ".canoe").distance_to(landing(tab)) < 30.0
 }

@@ -48,3 +48,9 @@ test "clearing the logbook asks first, and forgets the weak stage" {
   tab.click("Close")
   expect tab.count(css(".stages .badge")) == 0
 }
+
+test "a crossing only counts as having every stage right if no stage was missed" {
+  missed = [attempt(70, 76, 76, 64), attempt(70, 70, 76, 64), attempt(70, 70, 70, 70)]
+  expect tally(logbook_of(missed + [attempt(70, 70, 70, 58)]))
+    == "Out of 4 crossings, 0 found the portage, and 1 had every stage right."
+}

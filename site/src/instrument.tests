@@ -1,5 +1,6 @@
 // She lines the compass up by eye, so each part has to be drawn the way that it's marked.
 import test_tabs { BrowserTab, css, open_tab, wait }
+import ./bearing
 import ./paddler { course, declination, label, lay_edge, open_lake, paddle, rotation, seen_bearing }
 import ./paddler { turn_ring }
 import ./vector { Vector }
@@ -13,7 +14,7 @@ fn corners(tab: BrowserTab, selector: Str) -> List<Vector> {
   var pen = Vector {}, found = List<Vector>()
   for index, word in words {
     if word == "Z" or word.to_float() is not none { continue }
-    numbers = words[index + 1..].filter_map(later => later.to_float())
+    numbers = words[index + 1..min(index + 3, words.size)].filter_map(next => next.to_float())
     pen = match word {
       "M" | "L" => Vector { x: numbers[0], y: numbers[1] }
       "H" => Vector { ..pen, x: numbers[0] }
@@ -38,6 +39,23 @@ test "before they're turned, the plate's edges and every arrow run straight up" 
   tab = open_tab("/")
   expect corners(tab, ".edges").map(corner => corner.x) == [-112.0, -112.0, 112.0, 112.0]
   for arrow in [".travel", ".shed", ".needle .north"] { expect points_up(corners(tab, arrow)) }
+}
+
+test "the ring has a tick every two degrees, and a long one every ten" {
+  tab = open_tab("/")
+  for (ticks, spacing) in [(".ticks:not(.tens)", 2), (".ticks.tens", 10)] {
+    bearings = corners(tab, ticks).map(end => Int(end.bearing().degrees))
+    expect bearings == List.filled_by(2 * 360 / spacing, end => end / 2 * spacing)
+  }
+}
+
+test "each green handle is drawn where a hand swings the plate" {
+  tab = open_tab("/")
+  upright = Compass { center: Vector {}, plate: bearing.Bearing(0), reading: bearing.Bearing(0) }
+  for handle in [1, 2] {
+    pad = paddler.position(tab, ".handle:nth-of-type({handle}) > g")
+    expect upright.plate_grip(pad) == some(:swing)
+  }
 }
 
 test "once the edge and the ring are set, the arrow is seen on the line, and the N at north" {

@@ -1,3 +1,4 @@
+import ./lesson
 import ./samples { attempt }
 
 test "the edge and the ring are explained by her own numbers" {
@@ -36,4 +37,28 @@ test "a correction is explained from her own reading, even when that was wrong" 
     == "For 12° east, 080° − 12° is 068°. You left the ring as it was."
   expect explanation(attempt(70, 76, 80, 92), :correction)
     == "For 12° east, 080° − 12° is 068°. You added 12° instead. East is least, and west is best."
+}
+
+// The edge is off by this much, and the other stages are right.
+fn landed(kind: lesson.Lesson, edge_slip: Int) -> Drill {
+  var drill = Drill(kind, 1)
+  drill.nudge(drill.compass.plate.turn_to(drill.crossing.course) + edge_slip)
+  for _ in Stage.all {
+    while drill.stage() != some(:edge) and drill.demonstrate() {}
+    drill.advance()
+  }
+
+  drill
+}
+
+test "the heading names the island that she ran into" {
+  aground = landed(:narrows, 8)
+  expect aground.landing().island is some(name) and headline(aground) == "Aground on {name}"
+}
+
+test "a landing that's in sight of the portage, but not at it, is given its distance" {
+  near = landed(:open_water, -2)
+  expect headline(near) == "You found the portage" and near.meters_off() > 10
+  expect outcome(near)
+    .ends_with("2° left of the line, and landed {near.meters_off()} m from the portage.")
 }
