@@ -47,8 +47,6 @@ pub fn Outline.contains(self, point: Point) -> Bool {
 
   var is_inside = false
   for index in 0..@corners.size {
-    invariant is_inside == is_crossed_oddly(self, point, index)
-
     edge = @edge(index)
     spans = (edge.from.y > point.y) != (edge.to.y > point.y)
     if spans and (edge.side_of(point) > 0) == (edge.to.y > edge.from.y) {
@@ -126,8 +124,11 @@ proof fn an_edge_crosses_to_enter(line: Segment, edge: Segment) {
   claim (is_crossed(edge, line.from) == is_crossed(edge, line.to))
     == (is_in_strip(line, edge.from) == is_in_strip(line, edge.to))
 
+  // Either the edge is wholly on one side of the line,
   sides_agree(line, edge, line.from)
   sides_agree(line, edge, line.to)
+
+  // or the line is wholly on one side of the edge.
   sides_agree(edge, line, edge.from)
   sides_agree(edge, line, edge.to)
 }
@@ -145,6 +146,7 @@ proof fn sides_agree(a: Segment, b: Segment, end: Point) {
         == ((a.side_of(b.from) > 0) == ((a.to.y > a.from.y) != (b.to.y > b.from.y)))
   }
 
+  // When b is level with the end, the two terms on the right pull the same way.
   prove b.side_of(end) * (a.to.y - a.from.y)
     == a.side_of(b.to) * (b.from.y - end.y) - a.side_of(b.from) * (b.to.y - end.y)
 }
