@@ -25,18 +25,19 @@ Chromium.
 | Stage | Compared with | Accurate | Mistakes that it names |
 |-|-|-|-|
 | Edge | the line to the portage | within 2° | sloppy (up to 20°), reversed (160° or more), not lined up |
-| Ring | the plate as you laid it | within 2° | the same, and turning to the needle in place of the map's lines |
+| Ring | the plate as you laid it | within 2° | the same, and following the needle (its N within 2° of the needle) |
 | Correction | the ring as you read it | exactly | backward (any turn the wrong way), skipped, miscounted |
 
 - Only the edge's direction is marked, since a parallel edge gives the same bearing.
 - Marks come after the landing, so a mistake is carried through as it would be on the water.
   Mistakes that cancel out are still marked. That includes turning the ring to the needle and
   skipping the correction, which works only on a map that's been turned to true north.
-- You find the portage if you land on the mainland within 150 m of it.
+- You find the portage if you land on the mainland within 150 m of it. Distances are shown to the
+  nearest 10 m, but one that's over 150 m is never rounded down to it.
 - Declinations run from 8° to 22°, east or west.
-- A stage needs work until it's been right twice running. The weak stage is the one of those that
-  you've missed most in your last 8 crossings. A tie goes to a miss in the latest crossing, and
-  then to the earlier stage.
+- Once missed, a stage needs work until it's been right twice running. The weak stage is the one of
+  those that you've missed most in your last 8 crossings. A tie goes to a miss in the latest
+  crossing, and then to the earlier stage.
 
 | Weak stage | The next lake has |
 |-|-|
@@ -51,29 +52,46 @@ Chromium.
 - **Each stage is marked from what you did before it.** Its mark depends only on the declination,
   what you did in it, and what the stage before left you with. It's accurate just when the table
   above says so, and the three errors add up to the canoe's whole drift.
-- **The three mistakes are told apart.** A sloppy edge, a reversed edge or ring, and a backward or
-  skipped correction are each named just when the table says.
-- **Earlier stages stay as you left them.** Moving the compass changes the plate only at the first
-  stage, the map bearing only at the second, and nothing once the canoe has left.
-- **Every portage can be reached by a straight line over water.** The line starts on water, and
-  shares no point with any shore, in exact arithmetic. Each invented lake is checked for that, and
-  no other kind can be built. The check that the start is on water is itself only tested, as is
-  that a lake is always found.
-- **Three accurate marks always find the portage,** because each lake is also checked for every
-  track within 4° of the line. Working out the line's bearing, and where a track lands, uses
-  floating point and is only tested.
-- **The next lesson is for the weak stage,** which is one that needs work and that no other such
-  stage has been missed more than. A mistake in the latest crossing always gives a weak stage. A
-  lesson's plan has the southward line, the reversed start or the correction through north that the
-  table lists, and each invented lake is checked to have its plan's course and declination.
-- **Practice gives no logbook entry,** and a landing gives at most one.
+- **The mistakes are told apart.** Each one in the table is named just when the table says.
+- **Earlier stages stay as you left them.** Short of "Try it again", nothing changes the plate's
+  direction after the first stage, the map bearing outside the second, or anything that's marked
+  once the canoe has left. Back takes the correction off. Each step of "Show me" gets nearer to the
+  answer, and it stops on an accurate one.
+- **Every portage can be reached by a straight line over water.** Both ends of the line are inside
+  the lake and outside every island, and it shares no point with any shore, in exact arithmetic.
+  Each invented lake is checked as it's made, and no other kind can be built. "Inside" means that a
+  ray crosses the shore an odd number of times. That this matches a shape's area is only tested, as
+  is that a lake is always found.
+- **Only a landing on the mainland within 150 m finds the portage,** and the distance that's worked
+  out for you agrees. **Three accurate marks always find it,** because each lake is also checked for
+  every track within 4° of the line. Working out the line's bearing, and where a track lands and on
+  what, uses floating point and is only tested.
+- **The weak stage and its lesson follow the rules above,** including the count of misses, the ties,
+  and the side of a correction. A mistake in the latest crossing always gives a weak stage.
+- **A drill is the one that its lesson calls for.** It has the southward line, the reversed start,
+  the declination of 15° or more, or the correction through north that the table lists. In the
+  narrows, a track 8° off either way hits an island. This holds because each invented lake is
+  checked against its plan. That the page asks for the chosen lesson is only tested.
+- **Practice gives no logbook entry,** and never turns back into a try that counts. Any other landing
+  gives one entry, with your own work and its outcome. Adding it drops only the oldest entry, and
+  only when there are already 100.
+- **Only a landing or "Clear it" writes to the logbook,** and it's never cleared unless you've agreed.
+  That a landing saves just its entry is only tested. Claims on a page's handlers are experimental.
 
 ## What's only tested
 
-All the rest: counting a stage's misses, breaking ties, which of a stage's lessons is picked, the
-narrows, the other names for mistakes, dragging, saving, the wording, and everything that's drawn.
-Page tests work the page by mouse, finger and keys, and read the shores, tracks, marks and logbook
-back from it.
+All the rest: the length of a line, the spread of lakes, dragging, saving, the wording, and everything
+that's drawn.
+
+- A drill is compared with a plain model on generated steps, and landings with a walk along the track.
+- Page tests work the page by mouse, finger and keys, on east and west lakes, and read the shores,
+  tracks, marks and logbook back from it. They can't see the lake behind the page, so they compare
+  the drawn parts with each other.
+- The north lines, the needle, the declination diagram, and the compass's arrows and lines are
+  measured as Chromium lays them out.
+
+Nothing checks the colors (such as which end of the needle is red), the icons, the map's trees and
+contours, or that a right click doesn't drag.
 
 ## The code
 
