@@ -75,8 +75,9 @@ Chromium.
 - **Practice gives no logbook entry,** and never turns back into a try that counts. Any other landing
   gives one entry, with your own work and its outcome. Adding it drops only the oldest entry, and
   only when there are already 100.
-- **Only a landing or "Clear it" writes to the logbook,** and it's never cleared unless you've agreed.
-  That a landing saves just its entry is only tested. Claims on a page's handlers are experimental.
+- **Only the canoe's crossing or "Clear it" writes to the logbook,** and the clearing waits until
+  you've agreed. That a crossing saves just its entry, once it has landed, is only tested. Claims on
+  a page's handlers are experimental.
 
 ## What's only tested
 
