@@ -118,3 +118,10 @@ test "a lake is soon found for any course" {
     expect tries <= 100
   }
 }
+
+// On each of these lakes, a stretch of an island's shore lies exactly in line with the track.
+test "a canoe on a diagonal track leaves its start" {
+  (kind, seed, degrees) = each((Lesson.fine_ring, 780, 45), (Lesson.upside_down, 389, 135))
+  made = invented(kind, seed)
+  expect made.landing(bearing.Bearing(degrees)).place.distance_to(vector.at(made.start)) > 40.0
+}
