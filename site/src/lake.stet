@@ -44,8 +44,12 @@ fn distance_ahead(shore: Outline, from: Vector, heading: Vector) -> F64? {
     (first, second) = (vector.at(edge.from) - from, vector.at(edge.to) - from)
 
     // Both edges at a corner put it on the same side, so no canoe can slip between them.
-    if (heading.cross(first) > 0.0) == (heading.cross(second) > 0.0) { continue }
-    distance = first.cross(second) / heading.cross(second - first)
+    (first_aside, second_aside) = (heading.cross(first), heading.cross(second))
+    if (first_aside > 0.0) == (second_aside > 0.0) { continue }
+
+    // The share is from 0 to 1, so this is a point of the edge even if the track runs along it.
+    share = first_aside / (first_aside - second_aside)
+    distance = heading.dot(first + (second - first) * share)
     if distance >= 0.0 { nearest = min(distance, nearest else distance) }
   }
 

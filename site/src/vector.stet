@@ -18,6 +18,7 @@ pub fn Vector.length(self) -> F64 { @x.hypot(@y) }
 pub fn Vector.distance_to(self, other: Vector) -> F64 { (other - self).length() }
 pub fn Vector.angle(self) -> F64 { @x.atan2(-@y).to_degrees() }
 pub fn Vector.bearing(self) -> Bearing { Bearing(@angle().round().to_int_clamped(-180, 180)) }
+pub fn Vector.dot(self, other: Vector) -> F64 { @x * other.x + @y * other.y }
 pub fn Vector.cross(self, other: Vector) -> F64 { @x * other.y - @y * other.x }
 
 pub fn Vector.rotated(self, angle: F64) -> Vector {
