@@ -95,3 +95,11 @@ test "she still gets her marks when the browser can't save them" {
   cross(tab)
   expect tab.is_visible("You found the portage") and tab.stored(:local, "logbook") is none
 }
+
+test "a crossing is kept if she reloads while the canoe is on its way" {
+  tab = open_tab("/")
+  for button in ["The edge is set", "The ring is set", "Paddle"] { tab.click(button) }
+  wait(700ms)
+  tab.reload()
+  expect tab.count(css(".hit")) + tab.count(css(".miss")) == 3
+}
