@@ -103,3 +103,34 @@ test "a crossing is kept if she reloads while the canoe is on its way" {
   tab.reload()
   expect tab.count(css(".hit")) + tab.count(css(".miss")) == 3
 }
+
+test "once she has pressed Paddle, the crossing is saved once, whenever and however she leaves" {
+  set_time_limit(120s)
+  is_practice = each(false, true)
+  tab = open_tab("/")
+  tab.set_frame_rate(10)
+  if is_practice { tab.click("Show me") }
+  for button in ["The edge is set", "The ring is set"] { tab.click(button) }
+  plate = rotation(tab, ".plate")
+  tab.click("Paddle")
+
+  // The camera is pulling back, the canoe is moving, or it has landed.
+  wait(each(0ms, 700ms, 8s))
+  match each("reload", "close", "hide", "hide and return") {
+    "reload" => tab.reload()
+    "close" => tab.close()
+    "hide" => tab.hide()
+    else => {
+      tab.hide()
+      tab.show()
+    }
+  }
+
+  wait(8s)
+  later = test_tabs.open_blank_tab()
+  if is_practice {
+    expect later.stored(:local, "logbook") is none
+  } else {
+    expect saved_logbook(later).entries.map(entry => Int(entry.attempt.plate.degrees)) == [plate]
+  }
+}
