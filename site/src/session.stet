@@ -105,7 +105,14 @@ task paddle {
   @paddled = 0.0
   distance = @current.landing().place.distance_to(vector.at(@current.crossing.start))
   Window.scroll_into_view("map")
-  if not Window.matches_media("(prefers-reduced-motion: reduce)") { await glide(distance) }
+  if not Window.matches_media("(prefers-reduced-motion: reduce)") {
+    // If she leaves the page, the canoe lands at once, so that the crossing is still saved.
+    await race(
+      () => await glide(distance),
+      () => await Window.wait_for(["visibilitychange", "pagehide"]),
+    )
+  }
+
   @paddled = distance
   entry = @current.land() else return
   @saved.change(it => it.add(entry))
@@ -118,7 +125,7 @@ fn glide(distance: F64) {
   while @paddled < distance {
     now = await Window.next_frame()
 
-    // A hidden tab gets no frames, so a long gap counts as a short one.
+    // A long gap between frames counts as a short one, so that the canoe doesn't jump.
     @paddled = min(distance, @paddled + canoe_speed * min(now - last_frame, 100.0) / 1000.0)
     last_frame = now
   }
