@@ -73,6 +73,16 @@ test "a demonstration keeps the edge on the canoe, even if it swings past the ma
   }
 }
 
+test "her own swing keeps the edge on the canoe, even if it passes the map's margin" {
+  var drill = Drill(:about_face, 422)
+  drill.set_on_canoe()
+  while drill.attempt().error(:edge) != 0 {
+    drill.nudge(-drill.attempt().error(:edge).clamp(-1, 1))
+  }
+
+  expect drill.compass.pivot(drill.pins()) == vector.at(drill.crossing.start)
+}
+
 test "the compass never begins with its ring over the canoe or the portage" {
   drill = Drill(:open_water, each(0..20))
   expect drill.pins().all(pin => pin.distance_to(drill.compass.center) > compass.ring_radius)
