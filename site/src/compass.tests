@@ -44,6 +44,34 @@ test "a plate that's set against a pin stays on it as it swings" (first: Bearing
   expect placed.plate == first and placed.swung(turn, pins).pivot(pins) is not none
 }
 
+type Percent = Int where 0 <= it <= 100
+
+fn is_on_map(held: Compass) -> Bool {
+  104.0 <= held.center.x <= 1096.0 and 104.0 <= held.center.y <= 896.0
+}
+
+// The pin is anywhere that a lake can reach, and either edge is caught on it at any point.
+test "an edge that rests on a pin stays on it, however it's swung" (
+  toward_pin: Bearing,
+  reach: Percent,
+  plate: Bearing,
+  along_edge: Percent,
+  is_left_edge: Bool,
+  turns: List<i8>,
+) {
+  ray = vector.along(toward_pin) * (F64(reach) / 100.0)
+  pin = place(600.0 + 570.0 * ray.x, 500.0 + 470.0 * ray.y)
+  caught = place(if is_left_edge { -112.0 } else { 112.0 }, 185.0 - 4.9 * F64(along_edge))
+  var held = Compass { ..lying(), plate, center: pin - caught.rotated(F64(plate.degrees)) }
+  if not is_on_map(held) { held = held.set_against(pin) }
+  for turn in turns {
+    swung = held.swung(turn, [pin])
+    expect swung.pivot([pin]) == pin and is_on_map(swung)
+    expect swung.plate == held.plate.turned(turn) and swung.reading == held.reading
+    held = swung
+  }
+}
+
 test "a plate can be set against a pin by any margin of the map, whichever way it points" {
   pin = each(place(600.0, 80.0), place(600.0, 920.0), place(80.0, 500.0), place(1120.0, 500.0))
   for degrees in 0..360 {
