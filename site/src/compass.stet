@@ -70,9 +70,12 @@ pub fn Compass.set_against(self, pin: Vector) -> Compass {
 
 // Swings the whole compass clockwise, about a pin if it's resting on one.
 pub fn Compass.swung(self, degrees: Int, pins: [Vector]) -> Compass {
-  pivot = @pivot(pins) else @center
-  center = pivot + (@center - pivot).rotated(F64(degrees))
-  Compass { ..self, plate: @plate.turned(degrees) }.centered_at(center)
+  turned = Compass { ..self, plate: @plate.turned(degrees) }
+  pin = @pivot(pins) else return turned
+  moved = turned.centered_at(pin + (@center - pin).rotated(F64(degrees)))
+
+  // The map's margin may have pushed it off the pin.
+  if moved.pivot([pin]) is none { moved.set_against(pin) } else { moved }
 }
 
 // Turning the ring clockwise brings smaller numbers to the arrow.

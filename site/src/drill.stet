@@ -223,9 +223,6 @@ pub fn Drill.demonstrate(edit self) -> Bool {
   prove 0 < step <= error or error <= step < 0
   spec before = @attempt()
   @nudge(if stage == :ring { step } else { -step })
-
-  // The map's margin can push the compass off its pin as it swings.
-  if stage == :edge and @compass.pivot(@pins()) is none { @set_on_canoe() }
   prove @attempt().wanted(stage) == before.wanted(stage)
   prove @attempt().given(stage) == before.given(stage).turned(-step)
   prove @attempt().error(stage) == error - step
