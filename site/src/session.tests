@@ -134,3 +134,11 @@ test "once she has pressed Paddle, the crossing is saved once, whenever and howe
     expect saved_logbook(later).entries.map(entry => Int(entry.attempt.plate.degrees)) == [plate]
   }
 }
+
+test "on a small phone, a second try begins with the whole map in view" {
+  tab = open_tab("/")
+  tab.resize(375, 600)
+  cross(tab)
+  tab.click("Try it again")
+  expect tab.bounding_box(css(map)).y > -1.0
+}
