@@ -135,10 +135,15 @@ test "once she has pressed Paddle, the crossing is saved once, whenever and howe
   }
 }
 
-test "on a small phone, a second try begins with the whole map in view" {
+test "on a small screen, every try begins with the whole map in view" {
+  set_time_limit(120s)
+  (width, height) = each((375, 600), (800, 360))
   tab = open_tab("/")
-  tab.resize(375, 600)
-  cross(tab)
-  tab.click("Try it again")
-  expect tab.bounding_box(css(map)).y > -1.0
+  tab.set_reduced_motion(true)
+  tab.resize(width, height)
+  for again in ["Try it again", "Next lake"] {
+    for button in ["The edge is set", "The ring is set", "Paddle", again] { tab.click(button) }
+    shown = tab.bounding_box(css(map))
+    expect shown.y > -1.0 and shown.y + shown.height < F64(height) + 1.0
+  }
 }
