@@ -90,7 +90,10 @@ pub fn go_back() {
   @current.go_back()
 }
 
-pub fn retry() { @current.retry() }
+pub fn retry() {
+  @current.retry()
+  Window.scroll_into_view("map")
+}
 
 pub fn next_lake() {
   @current = next_drill()
