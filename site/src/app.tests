@@ -122,3 +122,11 @@ test "each screen fits a phone, with the map and the buttons in view together" {
     tab.click(next)
   }
 }
+
+test "the page's background reaches the foot of the window" {
+  (width, height) = each((1280, 800), (1000, 1200), (390, 1100))
+  tab = open_tab("/")
+  tab.resize(width, height)
+  page = tab.bounding_box(css("body"))
+  expect page.y + page.height >= F64(height)
+}
