@@ -6,7 +6,7 @@
   --font-heading: "Iowan Old Style", "Palatino Linotype", Palatino, Georgia, "Liberation Serif", serif;
 }
 
-body { background: light-dark(#f3efe2, #151c1a) }
+body { min-height: 100dvh; background: light-dark(#f3efe2, #151c1a) }
 
 /* The map is as large as the window allows, with the panel beside it. */
 .desk {
