@@ -9,6 +9,8 @@ import ./history { History }
 import ./progress { Progress }
 import ./session
 
+with session.Seeds = session.RandomSeeds {}
+
 // The logbook changes only when the canoe lands, or when she has agreed to clear it.
 claim never uses Storage.set except [session.paddle, session.clear_logbook]
 claim before session.clear_logbook() { dialog.confirm returned true }

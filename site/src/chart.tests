@@ -1,8 +1,12 @@
 // Reads the map and the compass back as they're drawn.
 import test_tabs { BrowserTab, css, open_tab }
+import ./drill { Drill }
+import ./lesson { Lesson }
 import ./outline { Outline, Segment }
 import ./paddler { course, cross, declination, lay_edge, numbers, portage, rotation, start }
 import ./paddler { open_lake, seen_at, seen_bearing }
+import ./samples { attempt, logbook_of }
+import ./session { Seeds }
 
 with test_tabs
 
@@ -12,6 +16,33 @@ fn drawn_shores(tab: BrowserTab) -> List<Outline> {
     pairs = numbers(tab, ".chart > polygon:nth-of-type({index + 1})", "points").chunks(2)
     Outline { corners: pairs.map(pair => Vector { x: pair[0], y: pair[1] }.rounded()) }
   })
+}
+
+data FixedSeed { seed: Int }
+
+FixedSeed is Seeds {
+  fn next(self) -> Int { @seed }
+}
+
+test "the page draws the very lake and compass that her lesson is given"
+    with Seeds = FixedSeed { seed: 780 } {
+  (kind, made) = each(
+    (Lesson.open_water, attempt(70, 70, 70, 58)),
+    (Lesson.narrows, attempt(70, 76, 76, 64)),
+    (Lesson.about_face, attempt(70, 250, 250, 238)),
+    (Lesson.fine_ring, attempt(70, 70, 76, 64)),
+    (Lesson.upside_down, attempt(70, 70, 250, 238)),
+    (Lesson.far_east, attempt(70, 70, 70, 82)),
+    (Lesson.far_west, attempt(70, 70, 70, 58, declination: -12)),
+  )
+  tab = paddler.open_with(logbook_of([made]))
+  given = Drill(kind, 780)
+  water = given.crossing.lake
+  expect drawn_shores(tab) == [water.shore] + water.islands.map(island => island.shore)
+  expect [start(tab), portage(tab)] == given.pins() and course(tab) == given.crossing.course.degrees
+  expect declination(tab) == water.declination and tab.texts(css(".lake-name")) == [water.name]
+  expect rotation(tab, ".plate") == given.compass.plate.degrees
+  expect rotation(tab, ".ring") == given.compass.ring_north().degrees
 }
 
 test "the pencil line runs over drawn water to the portage" {

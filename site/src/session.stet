@@ -7,6 +7,17 @@ import ./lesson
 import ./logbook { Logbook }
 import ./vector { Vector }
 
+// A seed settles the whole lake, so a test that provides one knows what the page should draw.
+pub port Seeds {
+  next() -> Int
+}
+
+pub data RandomSeeds {}
+
+pub RandomSeeds is Seeds {
+  fn next(self) -> Int { Random.below(1_000_000_000) }
+}
+
 data Hand { pointer: Int, drag: Drag }
 
 // In map units a second.
@@ -32,7 +43,7 @@ pub live view_of_map = if @is_close_up {
   Camera {}
 }
 
-fn next_drill() -> Drill { Drill(lesson.choose(@book), Random.below(1_000_000_000)) }
+fn next_drill() -> Drill { Drill(lesson.choose(@book), Seeds.next()) }
 
 fn place_of(event: PointerEvent) -> Vector {
   @view_of_map.place_at(Vector { x: event.x, y: event.y }, event.width)
