@@ -71,6 +71,20 @@ test "the arrow keys adjust each stage, but not from inside the logbook" {
   expect tab.texts(css(".main dd")) == [label(course(tab) - 10)]
 }
 
+test "each turning button's icon curls the way that the button turns" {
+  tab = open_tab("/")
+  for place in 1..=4 {
+    button = ".nudges button:nth-child({place})"
+    plate = rotation(tab, ".plate")
+    tab.click(css(button))
+    is_clockwise = (rotation(tab, ".plate") - plate).floor_mod(360) < 180
+
+    // The icon begins with an arc, whose fifth number is 1 if it runs clockwise.
+    path = tab.attribute(css("{button} path:first-child"), "d") else panic("it has an icon")
+    expect path.contains(if is_clockwise { "a9 9 0 1 1" } else { "a9 9 0 1 0" })
+  }
+}
+
 test "Show me does each stage, and the crossing isn't logged" {
   tab = open_tab("/")
   for next in ["The edge is set", "The ring is set", ""] {

@@ -27,6 +27,4 @@
 .graduation.n { fill: #ff7563 }
 
 .needle { stroke: #1d272e; stroke-width: 0.6; opacity: 0.8 }
-.needle .north { fill: #d92b1c }
-.needle .south { fill: #fff }
 .needle circle { fill: #c9a44c }

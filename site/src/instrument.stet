@@ -26,8 +26,8 @@ pub view Instrument(lying: Compass, needle: Int, stage: Stage?) {
     </g>
     <g class="ring" transform="rotate({lying.ring_north().degrees})"><Ring/></g>
     <g class="needle" transform="rotate({needle})">
-      <path class="north" d="M 0 -60 L 5 0 H -5 Z"/>
-      <path class="south" d="M 0 60 L 5 0 H -5 Z"/>
+      <path class="north" fill="#d92b1c" d="M 0 -60 L 5 0 H -5 Z"/>
+      <path class="south" fill="#ffffff" d="M 0 60 L 5 0 H -5 Z"/>
       <circle r="3.5"/>
     </g>
     <path class="index" d="M 0 -97 l -5 -13 h 10 z" transform="rotate({lying.plate.degrees})"/>

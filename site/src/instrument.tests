@@ -41,6 +41,12 @@ test "before they're turned, the plate's edges and every arrow run straight up" 
   for arrow in [".travel", ".shed", ".needle .north"] { expect points_up(corners(tab, arrow)) }
 }
 
+test "the needle's north end is the red one" {
+  tab = open_tab("/")
+  fills = [".north", ".south"].map(end => tab.attribute(css(".needle {end}"), "fill") else "")
+  expect fills == ["#d92b1c", "#ffffff"]
+}
+
 test "the ring has a tick every two degrees, and a long one every ten" {
   tab = open_tab("/")
   for (ticks, spacing) in [(".ticks:not(.tens)", 2), (".ticks.tens", 10)] {

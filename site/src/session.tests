@@ -38,6 +38,16 @@ test "a demonstration stops when she turns the ring, takes hold of it, or goes b
   expect (rotation(tab, ".plate"), rotation(tab, ".ring")) == left_at and left_at.1 != 0
 }
 
+test "a right click doesn't take hold of the compass, so a demonstration goes on" {
+  tab = open_tab("/")
+  tab.click("Show me")
+  center = position(tab, ".compass")
+  tab.point_at(css(map), center.x, center.y)
+  tab.right_click(css(map))
+  wait(3s)
+  expect rotation(tab, ".plate") == course(tab)
+}
+
 test "a finger goes on dragging the compass after another is lifted" {
   tab = open_tab("/")
   center = position(tab, ".compass")
