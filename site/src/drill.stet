@@ -37,6 +37,8 @@ pub type Drill {
   claim every method {
     identical(@crossing, old @crossing) and if old @is_practice { @is_practice }
   }
+  // A try stops counting only if she's shown an answer, or starts again.
+  claim every method except [demonstrate, retry] { @is_practice == old @is_practice }
   // Once the canoe has left, the compass only comes back for practice.
   claim every method {
     if old @stage() is none and not @is_practice {
@@ -151,6 +153,15 @@ pub fn Drill.set_on_canoe(edit self) {
 pub fn Drill.advance(edit self) {
   claim @attempt() == old @attempt()
 
+  // She's never marked on a stage that she wasn't given.
+  claim if old @stage() is some(done) {
+    if @stage() is some(next) {
+      next.number == done.number + 1
+    } else {
+      done == :correction and @phase == :paddling
+    }
+  }
+
   @phase = match @stage() else return {
     :edge => :setting(:ring)
     :ring => :setting(:correction)
@@ -162,6 +173,7 @@ pub fn Drill.advance(edit self) {
 pub fn Drill.go_back(edit self) {
   claim @attempt().plate == old @attempt().plate and @attempt().reading == old @attempt().reading
   claim if @stage() is not none { @attempt().correction() == 0 }
+  claim if old @stage() is some(left) { @stage()?.number == max(1, left.number - 1) }
 
   if @phase == :setting(:ring) {
     @phase = :setting(:edge)
