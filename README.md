@@ -20,6 +20,26 @@ Chromium.
     stet prove
     stet release        # writes the site to site/dist
 
+## Questions for the owner
+
+The spec doesn't settle these. Each says what the page does today, and then the alternative.
+
+1. **Should "Show me" count as a miss?** It keeps the whole crossing out of the logbook, including
+   mistakes made before it. So someone who always asks for the correction, or who reverses the edge
+   and then asks, never gets a lake for that stage. The page could log her own stages, and count the
+   one that she was shown as missed.
+2. **Is setting the ring by the needle, with no correction, wrong?** It costs two marks and is called
+   luck, though it always works here, where the map faces true north. It could be accepted.
+3. **Is every wrong-way correction "Backward"?** Even a stray 1° is. That name could be kept for a
+   turn of about the declination's size.
+4. **Should an unfinished bearing outlast a reload?** Before Paddle, a reload gives a new lake. The
+   lake and the compass could be saved.
+5. **Is the logbook a record that the outfitter relies on?** It keeps only 100 crossings, has no
+   export, and is shared by everyone who uses the browser. If its saved text is damaged, it starts
+   afresh without saying so. Each of those could change.
+6. **Does a phone held sideways matter?** The map and the buttons then don't fit on the screen
+   together. They could go side by side.
+
 ## How it marks
 
 | Stage | Compared with | Accurate | Mistakes that it names |
@@ -32,6 +52,7 @@ Chromium.
 - Marks come after the landing, so a mistake is carried through as it would be on the water.
   Mistakes that cancel out are still marked. That includes turning the ring to the needle and
   skipping the correction, which works only on a map that's been turned to true north.
+- If you leave the page after pressing Paddle, the canoe lands at once and the crossing is saved.
 - You find the portage if you land on the mainland within 150 m of it. Distances are shown to the
   nearest 10 m, but one that's over 150 m is never rounded down to it.
 - Declinations run from 8° to 22°, east or west.
@@ -55,8 +76,8 @@ Chromium.
 - **The mistakes are told apart.** Each one in the table is named just when the table says.
 - **Earlier stages stay as you left them.** Short of "Try it again", nothing changes the plate's
   direction after the first stage, the map bearing outside the second, or anything that's marked
-  once the canoe has left. Back takes the correction off. Each step of "Show me" gets nearer to the
-  answer, and it stops on an accurate one.
+  once the canoe has left. Going on and going back each move one stage, and Back takes the
+  correction off. Each step of "Show me" gets nearer to the answer, and it stops on an accurate one.
 - **Every portage can be reached by a straight line over water.** Both ends of the line are inside
   the lake and outside every island, and it shares no point with any shore, in exact arithmetic.
   Each invented lake is checked as it's made, and no other kind can be built. "Inside" means that a
@@ -67,32 +88,34 @@ Chromium.
   every track within 4° of the line. Working out the line's bearing, and where a track lands and on
   what, uses floating point and is only tested.
 - **The weak stage and its lesson follow the rules above,** including the count of misses, the ties,
-  and the side of a correction. A mistake in the latest crossing always gives a weak stage.
+  and the side of a correction. A mistake in the logbook's last entry always gives a weak stage.
 - **A drill is the one that its lesson calls for.** It has the southward line, the reversed start,
   the declination of 15° or more, or the correction through north that the table lists. In the
   narrows, a track 8° off either way hits an island. This holds because each invented lake is
   checked against its plan. That the page asks for the chosen lesson is only tested.
-- **Practice gives no logbook entry,** and never turns back into a try that counts. Any other landing
-  gives one entry, with your own work and its outcome. Adding it drops only the oldest entry, and
-  only when there are already 100.
+- **Practice gives no logbook entry,** and never turns back into a try that counts. Only a
+  demonstration or a second try makes practice. Any other landing gives one entry, with your own work
+  and its outcome. Adding it drops only the oldest entry, and only when there are already 100.
 - **Only the canoe's crossing or "Clear it" writes to the logbook,** and the clearing waits until
-  you've agreed. That a crossing saves just its entry, once it has landed, is only tested. Claims on
-  a page's handlers are experimental.
+  you've agreed. That every crossing lands and saves just its entry, even if you leave the page, is
+  only tested. Claims on a page's handlers are experimental.
 
 ## What's only tested
 
 All the rest: the length of a line, the spread of lakes, dragging, saving, the wording, and everything
 that's drawn.
 
-- A drill is compared with a plain model on generated steps, and landings with a walk along the track.
+- A drill is compared with a plain model on generated steps, and landings with a walk along the track,
+  including tracks that graze a corner or run along a shore.
+- An edge that rests on the canoe or the portage stays there through generated swings.
 - Page tests work the page by mouse, finger and keys, on east and west lakes, and read the shores,
-  tracks, marks and logbook back from it. They can't see the lake behind the page, so they compare
-  the drawn parts with each other.
+  tracks, marks and logbook back from it. For each lesson, the drawn map and compass are compared
+  with the drill behind them.
 - The north lines, the needle, the declination diagram, and the compass's arrows and lines are
   measured as Chromium lays them out.
 
-Nothing checks the colors (such as which end of the needle is red), the icons, the map's trees and
-contours, or that a right click doesn't drag.
+Nothing checks the map's trees and contours, any color but the needle's, or any icon but those on
+the turning buttons.
 
 ## The code
 
