@@ -8,9 +8,8 @@ islands. You take a bearing in three stages, and a canoe follows it to the shore
 3. **Correction.** Turn it again for the map's declination: subtract east, add west.
 
 Each stage is then marked, and the next lake is picked to exercise your weak one. The buttons or
-the arrow keys can do all that dragging does to a bearing. "Show me" demonstrates a stage, and "Try
-it again" repeats a lake. Both make that try practice, which isn't recorded. The logbook keeps your
-last 100 crossings in this browser.
+the arrow keys can do all that dragging does to a bearing. "Show me" demonstrates a stage, which
+counts as missing it. "Try it again" repeats a lake as practice, which isn't recorded.
 
 It's written in Stet, whose pages are experimental. It has no server, and has only been tried in
 Chromium.
@@ -19,26 +18,6 @@ Chromium.
     stet test           # needs Node 22.15 or later, and Chromium
     stet prove
     stet release        # writes the site to site/dist
-
-## Questions for the owner
-
-The spec doesn't settle these. Each says what the page does today, and then the alternative.
-
-1. **Should "Show me" count as a miss?** It keeps the whole crossing out of the logbook, including
-   mistakes made before it. So someone who always asks for the correction, or who reverses the edge
-   and then asks, never gets a lake for that stage. The page could log her own stages, and count the
-   one that she was shown as missed.
-2. **Is setting the ring by the needle, with no correction, wrong?** It costs two marks and is called
-   luck, though it always works here, where the map faces true north. It could be accepted.
-3. **Is every wrong-way correction "Backward"?** Even a stray 1° is. That name could be kept for a
-   turn of about the declination's size.
-4. **Should an unfinished bearing outlast a reload?** Before Paddle, a reload gives a new lake. The
-   lake and the compass could be saved.
-5. **Is the logbook a record that the outfitter relies on?** It keeps only 100 crossings, has no
-   export, and is shared by everyone who uses the browser. If its saved text is damaged, it starts
-   afresh without saying so. Each of those could change.
-6. **Does a phone held sideways matter?** The map and the buttons then don't fit on the screen
-   together. They could go side by side.
 
 ## How it marks
 
@@ -50,9 +29,8 @@ The spec doesn't settle these. Each says what the page does today, and then the 
 
 - Only the edge's direction is marked, since a parallel edge gives the same bearing.
 - Marks come after the landing, so a mistake is carried through as it would be on the water.
-  Mistakes that cancel out are still marked. That includes turning the ring to the needle and
-  skipping the correction, which works only on a map that's been turned to true north.
-- If you leave the page after pressing Paddle, the canoe lands at once and the crossing is saved.
+  Mistakes that cancel out are still marked.
+- Any turn the wrong way is "Backward", even a stray 1°.
 - You find the portage if you land on the mainland within 150 m of it. Distances are shown to the
   nearest 10 m, but one that's over 150 m is never rounded down to it.
 - Declinations run from 8° to 22°, east or west.
@@ -65,6 +43,37 @@ The spec doesn't settle these. Each says what the page does today, and then the 
 | Edge or ring, last reversed | a southward line, with that part of the compass starting the wrong way round |
 | Edge or ring, otherwise | a long line between two islands, and for the ring a large declination |
 | Correction | a large declination that takes the bearing through north, on the same side until you get it right, and then on the other |
+
+### Show me
+
+- Pressing it marks that stage "Shown", whatever the compass read before or reads afterward, and the
+  page says so first. Stopping it or going Back doesn't undo that. The error beside the mark is that
+  of the compass as you left it.
+- Your other stages are marked as usual, and the crossing goes in the logbook. If you find the
+  portage, the headline is "You found it, with help".
+- "Shown" is a miss for the dots, the weak stage, the side of the next correction, and the count of
+  crossings with every stage right. It never counts as reversed.
+- The purple tracks show where the compass was off, so a stage that was shown and left right has none.
+- "Try it again" begins with no stage shown, and is marked in the same way.
+
+### The needle
+
+- A map on a canoe's floor lies any way round. So on each lake the needle points a whole number of
+  degrees from the map's north, from 45° to 135°, to either side, whatever the declination. It's the
+  same through all three stages, and on a second try.
+- With an accurate edge, setting the ring by the needle and skipping the correction never finds the
+  portage.
+
+## The logbook and the screen
+
+- The logbook keeps your last 100 crossings, and shows each lake's name whole. It has no export, and
+  is shared by everyone who uses the browser. If its saved text is damaged, it starts afresh without
+  saying so.
+- Crossings that were saved while the needle still showed the declination keep the marks they had.
+- A reload before Paddle gives a new lake. If you leave the page after pressing Paddle, the canoe
+  lands at once and the crossing is saved.
+- Once you're aground, the map names that island in full, clear of the canoe.
+- On a phone held sideways, at 844 by 390, the map and the stage's buttons are in view together.
 
 ## What's proved
 
