@@ -29,7 +29,11 @@ test "a double click finishes only one stage" {
   tab.double_click("The edge is set")
   expect tab.texts(css("[aria-current=step]")) == ["Ring"]
   tab.double_click("Back")
-  expect tab.texts(css("[aria-current=step]")) == ["Edge"] and not tab.is_visible("Practice:")
+  expect tab.texts(css("[aria-current=step]")) == ["Edge"]
+
+  // The second click on Back didn't land on Show me.
+  cross(tab)
+  expect tab.is_visible("You found the portage")
 }
 
 test "a held Enter finishes only one stage" {
@@ -85,19 +89,21 @@ test "each turning button's icon curls the way that the button turns" {
   }
 }
 
-test "Show me does each stage, and the crossing isn't logged" {
+test "Show me does each stage, and each is logged as a miss" {
   tab = open_tab("/")
   for next in ["The edge is set", "The ring is set", ""] {
+    expect tab.is_visible("“Show me” counts as a miss for this stage.")
     tab.click("Show me")
     wait(3s)
     if not next.is_empty() { tab.click(next) }
   }
 
   paddle(tab)
-  expect tab.is_visible("You found the portage") and tab.is_visible("Practice:")
-  expect tab.count(css(".hit")) == 0
+  expect tab.is_visible("You found it, with help") and not tab.is_visible("Practice:")
+  expect tab.count(css(".hit")) == 0 and tab.count(css(".miss")) == 3
   tab.click("Next lake")
-  expect not tab.is_visible("Practice:")
+  cross(tab)
+  expect tab.is_visible("You found the portage")
 }
 
 test "a demonstration stops when she moves on" {
@@ -116,8 +122,10 @@ test "a second try is on the same lake, and doesn't change her record" {
   tab.click("Try it again")
   expect course(tab) == first_course
   cross(tab)
-  expect tab.is_visible("You found the portage")
+  expect tab.is_visible("You found the portage") and tab.is_visible("Practice:")
   expect tab.count(css(".hit")) == 2 and tab.count(css(".miss")) == 1
+  tab.click("Next lake")
+  expect not tab.is_visible("Practice:")
 }
 
 test "nothing that she presses breaks the page" {

@@ -32,7 +32,8 @@
 .nudges { display: grid; grid-template-columns: repeat(4, 1fr); gap: 0.4rem }
 .nudges button { padding-inline: 0; touch-action: manipulation }
 
-.keys { font-size: 0.8rem; text-align: center; color: var(--muted-foreground) }
+.cost { margin-block: -0.3rem -0.4rem }
+.cost, .keys { font-size: 0.8rem; text-align: center; color: var(--muted-foreground) }
 
 @media (pointer: coarse) {
   .keys { display: none }

@@ -46,12 +46,13 @@ pub view Coach(stage: Stage) {
       :correction => <CorrectionHelp/>
     }
     <Nudges stage={stage}/>
+    <p id="cost-of-help" class="cost">"“Show me” counts as a miss for this stage."</p>
     <div class="actions">
       // This is drawn even at the first stage, so that Show me never slides under the pointer.
       <button disabled={stage == :edge} on.click={session.go_back()}>
         <Icon name={icons.arrow_left}/>"Back"
       </button>
-      <button on.click={session.demonstrate()}>"Show me"</button>
+      <button aria-describedby="cost-of-help" on.click={session.demonstrate()}>"Show me"</button>
       // A double click or a held key would otherwise pass over the next stage.
       <button
         class="primary"

@@ -88,10 +88,12 @@ pub proof fn both_ends_are_on_water(crossing: Crossing) {
   }
 }
 
-// Nobody earns three good marks and then watches her canoe miss.
+// Nobody earns three good marks, or is shown the answers, and then watches her canoe miss.
 pub proof fn clean_work_finds_the_portage(crossing: Crossing, attempt: Attempt) {
   require attempt.course == crossing.course
-  claim if attempt.is_clean() { crossing.finds_portage(attempt.track()) }
+  claim if attempt.is_clean() or marking.is_well_set(attempt) {
+    crossing.finds_portage(attempt.track())
+  }
 
   marking.errors_add_up(attempt)
 }

@@ -35,7 +35,7 @@ pub view Debrief(drill: Drill) {
     <ol class="marks">
       for stage in Stage.all { <Mark attempt={drill.attempt()} stage={stage}/> }
     </ol>
-    if drill.attempt().missed().size > 1 {
+    if drill.attempt().slips().size > 1 {
       <p class="key">"Purple tracks show where each mistake alone leads."</p>
     }
     <div class="actions">

@@ -1,11 +1,9 @@
 import test_tabs { BrowserTab, css, open_tab, wait }
 import ./paddler { add, course, cross, declination, label, lay_edge, numbers, portage, position }
-import ./paddler { open_lake, rotation, start, turn_ring }
+import ./paddler { open_lake, rotation, start, turn_ring, verdicts }
 import ./vector { Vector }
 
 with test_tabs
-
-fn verdicts(tab: BrowserTab) -> List<Text> { tab.texts(css(".marks .badge")) }
 
 fn landing(tab: BrowserTab) -> Vector {
   Vector { x: numbers(tab, ".landing", "cx")[0], y: numbers(tab, ".landing", "cy")[0] }

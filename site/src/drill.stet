@@ -18,9 +18,10 @@ pub type Drill {
   pub readonly compass: Compass,
   pub readonly phase: Phase = :setting(:edge),
 
-  // She has been shown an answer, so this attempt says nothing about her weak stage.
+  // She has seen this lake's marks, so a second try says nothing about her weak stage.
   pub readonly is_practice: Bool = false,
 
+  shown: Set<Stage> = Set(),
   uncorrected: Bearing,
   as_found: Compass,
 }
@@ -37,8 +38,10 @@ pub type Drill {
   claim every method {
     identical(@crossing, old @crossing) and if old @is_practice { @is_practice }
   }
-  // A try stops counting only if she's shown an answer, or starts again.
-  claim every method except [demonstrate, retry] { @is_practice == old @is_practice }
+  // A try stops counting only if she starts again.
+  claim every method except [retry] { @is_practice == old @is_practice }
+  // Only a demonstration makes a stage shown, and only starting again undoes that.
+  claim every method except [demonstrate, retry] { identical(@shown, old @shown) }
   // Once the canoe has left, the compass only comes back for practice.
   claim every method {
     if old @stage() is none and not @is_practice {
@@ -54,7 +57,7 @@ pub type Drill {
 
 pub fn Drill.new(kind: Lesson, seed: Int) -> Drill {
   claim result.lesson == kind and identical(result.compass, result.as_found)
-  claim result.phase == :setting(:edge) and not result.is_practice
+  claim result.phase == :setting(:edge) and not result.is_practice and result.shown.is_empty()
 
   var rng = random.new(seed)
   plan = lesson.plan(kind, edit rng)
@@ -87,6 +90,7 @@ pub fn Drill.stage(self) -> Stage? {
 pub fn Drill.attempt(self) -> Attempt {
   claim result.course == @crossing.course and result.declination == @crossing.lake.declination
   claim result.plate == @compass.plate and result.steered == @compass.reading
+  claim identical(result.shown, @shown)
 
   Attempt {
     course: @crossing.course,
@@ -94,6 +98,7 @@ pub fn Drill.attempt(self) -> Attempt {
     plate: @compass.plate,
     reading: @uncorrected,
     steered: @compass.reading,
+    shown: @shown,
   }
 }
 
@@ -190,7 +195,7 @@ pub fn Drill.found_portage(self) -> Bool {
     result == (landing.island is none and @meters_off() <= 150)
   }
 
-  claim if @attempt().is_clean() { result }
+  claim if @attempt().is_clean() or marking.is_well_set(@attempt()) { result }
 
   proof crossing.clean_work_finds_the_portage(@crossing, @attempt())
   @crossing.finds_portage(@attempt().track())
@@ -219,8 +224,11 @@ pub fn Drill.land(edit self) -> Entry? {
 
 // Moves this stage a little toward its answer, and returns false once it's there.
 pub fn Drill.demonstrate(edit self) -> Bool {
-  claim if old @stage() is not none { @is_practice }
-  claim if not result and @stage() is some(stage) { @attempt().is_accurate(stage) }
+  claim every stage: Stage {
+    @shown.has(stage) == ((old @shown).has(stage) or old @stage() == some(stage))
+  }
+
+  claim if not result and @stage() is some(stage) { @attempt().error(stage) == 0 }
 
   // Every step gets nearer, so a demonstration ends.
   claim if result {
@@ -228,7 +236,7 @@ pub fn Drill.demonstrate(edit self) -> Bool {
   }
 
   stage = @stage() else return false
-  @is_practice = true
+  @shown.add(stage)
   error = @attempt().error(stage)
   if error == 0 { return false }
   step = if error.abs() > 24 { error / 12 } else { error.clamp(-1, 1) }
@@ -243,6 +251,7 @@ pub fn Drill.demonstrate(edit self) -> Bool {
 
 pub fn Drill.retry(edit self) {
   claim @is_practice and @phase == :setting(:edge) and identical(@compass, old @as_found)
+  claim @shown.is_empty()
 
   self = Drill {
     ..self,
@@ -250,5 +259,6 @@ pub fn Drill.retry(edit self) {
     uncorrected: @as_found.reading,
     phase: :setting(:edge),
     is_practice: true,
+    shown: Set(),
   }
 }

@@ -53,7 +53,15 @@ test "a demonstration of every stage finds the portage" {
     drill.advance()
   }
 
-  expect drill.attempt().track() == drill.crossing.course and drill.is_practice
+  expect drill.attempt().track() == drill.crossing.course
+  expect drill.land() is some(entry) and entry.found_portage
+  expect Stage.all.all(stage => drill.attempt().verdict(stage) == Verdict.shown)
+}
+
+test "a stage is shown even if she had already set it right" {
+  var drill = worked(0, 0, 0)
+  expect not drill.demonstrate()
+  expect drill.attempt().verdict(:correction) == Verdict.shown
 }
 
 test "an edge can be put on the canoe, and catches on either end of the line" {
@@ -88,14 +96,14 @@ test "the compass never begins with its ring over the canoe or the portage" {
   expect drill.pins().all(pin => pin.distance_to(drill.compass.center) > compass.ring_radius)
 }
 
-type Step = nudge(i8) | set_on_canoe | advance | go_back | land | retry
+type Step = nudge(i8) | set_on_canoe | show_me | advance | go_back | land | retry
 
 // The model counts the phases from 0, the edge, to 4, landed, and doesn't wrap its bearings.
 test "a drill agrees with a plain model, whatever order she does things in" (steps: List<Step>) {
   var drill = Drill(:open_water, 1)
   as_found = (Int(drill.compass.plate.degrees), Int(drill.compass.reading.degrees), 0)
   var (plate, reading, correction) = as_found
-  var phase = 0, is_second_try = false
+  var phase = 0, is_second_try = false, shown = List.filled(3, false)
 
   // Few random lists would get as far as a landing, so each ends with one.
   for step in steps + [:advance, :advance, :advance, :land] {
@@ -107,6 +115,13 @@ test "a drill agrees with a plain model, whatever order she does things in" (ste
         if phase == 2 { correction += degrees }
       }
       :set_on_canoe => drill.set_on_canoe()
+      :show_me => {
+        while drill.demonstrate() {}
+        if phase == 0 { plate = drill.crossing.course.degrees }
+        if phase == 1 { reading = plate }
+        if phase == 2 { correction = -drill.crossing.lake.declination }
+        if phase < 3 { shown[phase] = true }
+      }
       :advance => {
         drill.advance()
         if phase < 3 { phase += 1 }
@@ -123,12 +138,14 @@ test "a drill agrees with a plain model, whatever order she does things in" (ste
         drill.retry()
         (plate, reading, correction) = as_found
         (phase, is_second_try) = (0, true)
+        shown.fill(false)
       }
     }
 
     made = drill.attempt()
     expect made.plate == Bearing(plate) and made.reading == Bearing(reading)
     expect made.steered == Bearing(reading + correction)
+    expect Stage.all.map(stage => made.verdict(stage) == Verdict.shown) == shown
     expect drill.stage() == Stage.all.get(phase) and (drill.phase == :landed) == (phase == 4)
   }
 }

@@ -73,7 +73,7 @@ pub view History(on.close) {
 
 fn tally(book: Logbook) -> Text {
   if book.entries.is_empty() {
-    return "Nothing yet. Each crossing that you finish unaided goes here."
+    return "Nothing yet. Each crossing that you finish goes here, unless it’s a second try."
   }
 
   found = book.entries.count(entry => entry.found_portage)

@@ -23,6 +23,14 @@ test "the lesson goes by the stage's latest mistake" {
   expect after([reversed_edge(), sloppy_edge()]) == :narrows
 }
 
+test "a stage that was shown is drilled as a miss, and never as reversed" {
+  expect after([attempt(70, 250, 250, 238, shown: [:edge])]) == :narrows
+  expect after([reversed_edge(), attempt(70, 70, 70, 58, shown: [:edge])]) == :narrows
+  expect after([attempt(70, 70, 250, 238, shown: [:ring])]) == :fine_ring
+  expect after(List.filled(5, attempt(70, 70, 70, 58, shown: [:correction]))) == :far_east
+  expect after([attempt(70, 70, 70, 82, declination: -12, shown: [:correction])]) == :far_west
+}
+
 test "a correction is drilled on both sides before it's cleared" {
   expect after([backward_east(), clean()]) == :far_west
   expect after([backward_east(), clean(), clean()]) == :open_water

@@ -16,6 +16,8 @@ pub table Stage | number: Int | title: Str {
   correction    | 3           | "Correction"
 }
 
+pub Stage is Json
+
 pub table Verdict | title: Str {
   accurate        | "Accurate"
   sloppy          | "Sloppy"
@@ -25,14 +27,16 @@ pub table Verdict | title: Str {
   backward        | "Backward"
   skipped         | "Skipped"
   miscounted      | "Miscounted"
+  shown           | "Shown"
 }
 
 pub data Attempt {
   course: Bearing,  // The map bearing from the canoe to the portage.
   declination: Declination,
-  plate: Bearing,    // Where she pointed the baseplate's arrow on the map.
-  reading: Bearing,  // What the ring read when she had turned it to the map's north.
-  steered: Bearing,  // What it read when she had corrected it.
+  plate: Bearing,             // Where she pointed the baseplate's arrow on the map.
+  reading: Bearing,           // What the ring read when she had turned it to the map's north.
+  steered: Bearing,           // What it read when she had corrected it.
+  shown: Set<Stage> = Set(),  // The stages at which she pressed "Show me".
 }
 
 pub Attempt is Json
@@ -68,6 +72,11 @@ pub fn Attempt.given(self, stage: Stage) -> Bearing {
 pub fn Attempt.error(self, stage: Stage) -> Turn { @wanted(stage).turn_to(@given(stage)) }
 
 pub fn Attempt.verdict(self, stage: Stage) -> Verdict {
+  if @shown.has(stage) { :shown } else { @mark_compass(stage) }
+}
+
+// The mark for the compass as she left it, whoever set it.
+fn Attempt.mark_compass(self, stage: Stage) -> Verdict {
   match stage {
     :edge => mark_alignment(@error(:edge))
     :ring => mark_ring(@error(:ring), @declination)
@@ -77,7 +86,17 @@ pub fn Attempt.verdict(self, stage: Stage) -> Verdict {
 
 pub fn Attempt.is_accurate(self, stage: Stage) -> Bool { @verdict(stage) == :accurate }
 
-pub fn Attempt.missed(self) -> List<Stage> { Stage.all.filter(stage => not @is_accurate(stage)) }
+// The stages that sent the canoe off its line. One that she was shown, and left right, didn't.
+pub fn Attempt.slips(self) -> List<Stage> {
+  Stage.all.filter(stage => @mark_compass(stage) != :accurate)
+}
+
+pub fn Attempt.had_help(self) -> Bool { not @shown.is_empty() }
+
+// The compass was left right at every stage, with help or without.
+pub spec fn is_well_set(a: Attempt) -> Bool {
+  a.course.gap(a.plate) <= 2 and a.plate.gap(a.reading) <= 2 and a.track() == a.reading
+}
 
 pub fn Attempt.is_clean(self) -> Bool {
   claim result == every stage: Stage { @verdict(stage) == :accurate }
@@ -102,26 +121,38 @@ fn mark_correction(turn: Turn, declination: Declination) -> Verdict {
   if (turn > 0) == (declination > 0) { :backward } else { :miscounted }
 }
 
-// A stage's mark depends only on what she did in it, and on what the stage before left her with.
-pub proof fn stages_are_marked_apart(a: Attempt, b: Attempt) {
-  claim if a.course == b.course and a.plate == b.plate { a.verdict(:edge) == b.verdict(:edge) }
-  claim if a.declination == b.declination and a.plate == b.plate and a.reading == b.reading {
-    a.verdict(:ring) == b.verdict(:ring)
+// A stage's mark depends only on what she did in it, and on what the stage before left her with. So
+// help in one stage never changes the mark of another.
+pub proof fn stages_are_marked_apart(a: Attempt, b: Attempt, stage: Stage) {
+  spec is_same_work = match stage {
+    :edge => a.course == b.course and a.plate == b.plate
+    :ring => a.declination == b.declination and a.plate == b.plate and a.reading == b.reading
+    :correction =>
+      a.declination == b.declination and a.reading == b.reading and a.steered == b.steered
   }
 
-  claim if a.declination == b.declination and a.reading == b.reading and a.steered == b.steered {
-    a.verdict(:correction) == b.verdict(:correction)
+  claim if is_same_work and a.shown.has(stage) == b.shown.has(stage) {
+    a.verdict(stage) == b.verdict(stage)
+  }
+}
+
+pub proof fn help_never_counts_as_right(a: Attempt, stage: Stage) {
+  claim (a.verdict(stage) == :shown) == a.shown.has(stage)
+  claim if a.shown.has(stage) {
+    not a.is_accurate(stage) and not a.is_clean() and a.had_help()
   }
 }
 
 pub proof fn good_work_is_never_blamed(a: Attempt) {
-  claim a.is_accurate(:edge) == (a.course.gap(a.plate) <= 2)
-  claim a.is_accurate(:ring) == (a.plate.gap(a.reading) <= 2)
-  claim a.is_accurate(:correction) == (a.track() == a.reading)
+  claim a.is_accurate(:edge) == (not a.shown.has(:edge) and a.course.gap(a.plate) <= 2)
+  claim a.is_accurate(:ring) == (not a.shown.has(:ring) and a.plate.gap(a.reading) <= 2)
+  claim a.is_accurate(:correction) == (not a.shown.has(:correction) and a.track() == a.reading)
 }
 
 // These give README.md's numbers, and not the constants above, so that a changed limit is refused.
 pub proof fn edge_mistakes_are_told_apart(a: Attempt) {
+  require not a.shown.has(:edge)
+
   spec off = a.course.gap(a.plate)
   claim (a.verdict(:edge) == :sloppy) == (3 <= off <= 20)
   claim (a.verdict(:edge) == :astray) == (21 <= off < 160)
@@ -130,6 +161,8 @@ pub proof fn edge_mistakes_are_told_apart(a: Attempt) {
 
 // The ring is judged by where its N points on the map. The needle points along the declination.
 pub proof fn ring_mistakes_are_told_apart(a: Attempt) {
+  require not a.shown.has(:ring)
+
   spec north = Bearing(a.plate.degrees - a.reading.degrees)
   spec off = north.gap(Bearing(0))
   spec is_on_needle = north.gap(Bearing(a.declination)) <= 2
@@ -140,6 +173,8 @@ pub proof fn ring_mistakes_are_told_apart(a: Attempt) {
 }
 
 pub proof fn correction_mistakes_are_told_apart(a: Attempt) {
+  require not a.shown.has(:correction)
+
   spec turn = a.reading.turn_to(a.steered)
   claim (a.verdict(:correction) == :skipped) == (a.steered == a.reading)
   claim (a.verdict(:correction) == :backward) == (turn * a.declination > 0)
@@ -157,5 +192,6 @@ pub proof fn errors_stay_with_their_stages(a: Attempt) {
 // No part of a miss goes unexplained, and three good marks never hide a bad track.
 pub proof fn errors_add_up(a: Attempt) {
   claim a.course.turned(a.error(:edge) + a.error(:ring) + a.error(:correction)) == a.track()
-  claim if a.is_clean() { a.course.gap(a.track()) <= 4 }
+  claim if a.is_clean() { is_well_set(a) }
+  claim if is_well_set(a) { a.course.gap(a.track()) <= 4 }
 }

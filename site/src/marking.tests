@@ -40,10 +40,19 @@ test "a ring is on the needle within two degrees of it, and beyond that is only 
   expect marks == [:sloppy, :followed_needle, :followed_needle, :sloppy]
 }
 
-test "only the stages that went wrong are listed as missed" {
-  expect attempt(70, 70, 70, 58).missed() == []
-  expect attempt(70, 70, 58, 46).missed() == [:ring]
-  expect attempt(70, 76, 76, 76).missed() == [:edge, :correction]
+test "only the stages that went wrong are listed as slips" {
+  expect attempt(70, 70, 70, 58).slips() == []
+  expect attempt(70, 70, 58, 46).slips() == [:ring]
+  expect attempt(70, 76, 76, 76).slips() == [:edge, :correction]
+  expect attempt(70, 76, 76, 64, shown: [:edge, :ring]).slips() == [:edge]
+}
+
+test "a stage that was shown is a miss however the compass was left, and keeps its error" {
+  helped = attempt(70, 70, 70, 58, shown: [:correction])
+  expect verdicts(helped) == [:accurate, :accurate, :shown] and not helped.is_clean()
+
+  stopped = attempt(70, 250, 256, 268, shown: [:edge])
+  expect verdicts(stopped) == [:shown, :sloppy, :backward] and stopped.error(:edge) == 180
 }
 
 test "a backward correction misses by twice the declination" {
@@ -61,6 +70,6 @@ test "each mark is shown by its own name" {
   expect Verdict.all.map(verdict => "{verdict.name}: {verdict.title}") == [
     "accurate: Accurate", "sloppy: Sloppy", "astray: Not lined up", "reversed: Reversed",
     "followed_needle: Followed the needle", "backward: Backward", "skipped: Skipped",
-    "miscounted: Miscounted",
+    "miscounted: Miscounted", "shown: Shown",
   ]
 }

@@ -1,6 +1,6 @@
 // Works the page as a person would, going only by what's drawn and written on it.
 import json
-import test_tabs { BrowserTab, becomes_true, css, open_blank_tab }
+import test_tabs { BrowserTab, becomes_true, css, open_blank_tab, wait }
 import ./logbook { Logbook }
 import ./samples { attempt, logbook_of }
 import ./vector { Vector }
@@ -101,6 +101,11 @@ pub fn turn_ring(tab: BrowserTab, north_at: Int = 0) {
 
 pub fn add(tab: BrowserTab, degrees: Int) { press_for(tab, degrees, "Add #°", "Subtract #°") }
 
+pub fn watch_demonstration(tab: BrowserTab) {
+  tab.click("Show me")
+  wait(3s)
+}
+
 pub fn paddle(tab: BrowserTab) {
   tab.click("Paddle")
   expect becomes_true(10s, () => tab.is_visible("Next lake"))
@@ -112,4 +117,10 @@ pub fn cross(tab: BrowserTab, edge: Int = 0, ring_north: Int = 0, correction: In
   turn_ring(tab, north_at: ring_north)
   add(tab, -declination(tab) * correction)
   paddle(tab)
+}
+
+pub fn verdicts(tab: BrowserTab) -> List<Text> { tab.texts(css(".marks .badge")) }
+
+pub fn weak_stage(tab: BrowserTab) -> List<Text> {
+  tab.texts(css(".stages li:has(.badge) > span:first-child"))
 }

@@ -1,12 +1,8 @@
 import test_tabs { BrowserTab, css, open_blank_tab, open_tab }
-import ./paddler { course, cross, declination, open_with, rotation }
+import ./paddler { course, cross, declination, open_with, rotation, weak_stage }
 import ./samples { attempt, logbook_of }
 
 with test_tabs
-
-fn weak_stage(tab: BrowserTab) -> List<Text> {
-  tab.texts(css(".stages li:has(.badge) > span:first-child"))
-}
 
 fn dots(tab: BrowserTab, row: Int) -> (Int, Int) {
   stage = ".stages li:nth-child({row})"

@@ -3,7 +3,7 @@ import ./bearing { Bearing, Declination }
 import ./crossing { Crossing }
 import ./lake { Island, Lake }
 import ./logbook { Entry, Logbook }
-import ./marking { Attempt }
+import ./marking { Attempt, Stage }
 import ./outline { Coordinate, Outline, Point }
 
 pub fn box(west: Coordinate, north: Coordinate, east: Coordinate, south: Coordinate) -> Outline {
@@ -34,6 +34,7 @@ pub fn attempt(
   reading: Int,
   steered: Int,
   declination: Declination = 12,
+  shown: List<Stage> = [],
 ) -> Attempt {
   Attempt {
     course: Bearing(course),
@@ -41,6 +42,7 @@ pub fn attempt(
     plate: Bearing(plate),
     reading: Bearing(reading),
     steered: Bearing(steered),
+    shown: Set.of(shown),
   }
 }
 

@@ -116,10 +116,17 @@ test "a crossing is kept if she reloads while the canoe is on its way" {
 
 test "once she has pressed Paddle, the crossing is saved once, whenever and however she leaves" {
   set_time_limit(120s)
-  is_practice = each(false, true)
+  kind = each("unaided", "helped", "practice")
   tab = open_tab("/")
   tab.set_frame_rate(10)
-  if is_practice { tab.click("Show me") }
+  if kind == "helped" { tab.click("Show me") }
+  if kind == "practice" {
+    for button in ["The edge is set", "The ring is set"] { tab.click(button) }
+    paddler.paddle(tab)
+    tab.click("Try it again")
+    tab.store(:local, "logbook", none)
+  }
+
   for button in ["The edge is set", "The ring is set"] { tab.click(button) }
   plate = rotation(tab, ".plate")
   tab.click("Paddle")
@@ -138,10 +145,11 @@ test "once she has pressed Paddle, the crossing is saved once, whenever and howe
 
   wait(8s)
   later = test_tabs.open_blank_tab()
-  if is_practice {
+  if kind == "practice" {
     expect later.stored(:local, "logbook") is none
   } else {
     expect saved_logbook(later).entries.map(entry => Int(entry.attempt.plate.degrees)) == [plate]
+    expect saved_logbook(later).entries[0].attempt.had_help() == (kind == "helped")
   }
 }
 

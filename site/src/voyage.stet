@@ -45,8 +45,8 @@ view SeparateSlips(drill: Drill) {
   live attempt = drill.attempt()
   live start = vector.at(drill.crossing.start)
 
-  if @attempt.missed().size > 1 {
-    for stage in @attempt.missed() {
+  if @attempt.slips().size > 1 {
+    for stage in @attempt.slips() {
       end = drill.crossing.landing(@attempt.course.turned(@attempt.error(stage))).place
 
       // Each number has its own place along its track, since two tracks may run together.

@@ -3,6 +3,8 @@ import ./bearing { Declination }
 import ./drill { Drill }
 import ./marking { Attempt, Stage }
 
+const was_shown = "You asked to be shown, which counts as a miss."
+
 pub fn side(declination: Declination) -> Str {
   if declination > 0 { "east" } else { "west" }
 }
@@ -16,6 +18,7 @@ pub fn signed(degrees: Int) -> Text {
 pub fn headline(drill: Drill) -> Text {
   if drill.landing().island is some(island) { return "Aground on {island}" }
   if not drill.found_portage() { return "The wrong stretch of shore" }
+  if drill.attempt().had_help() { return "You found it, with help" }
   if drill.attempt().is_clean() { "You found the portage" } else { "You found it, with some luck" }
 }
 
@@ -44,6 +47,7 @@ fn explain_edge(attempt: Attempt) -> Text {
   facts = "The line runs {attempt.course.label()}, and your arrow pointed {attempt.plate.label()}."
   match attempt.verdict(:edge) {
     :accurate => facts
+    :shown => "{facts} {was_shown}"
     :sloppy => "{facts} Check both ends of the edge."
     :reversed => "{facts} It has to point from the canoe to the portage."
     else => "{facts} Swing the plate until its edge lies on the line."
@@ -54,6 +58,7 @@ fn explain_ring(attempt: Attempt) -> Text {
   facts = "Your plate lay at {attempt.plate.label()}, and you read {attempt.reading.label()}."
   match attempt.verdict(:ring) {
     :accurate => facts
+    :shown => "{facts} {was_shown}"
     :sloppy => "{facts} The ring’s lines weren’t quite parallel to the map’s."
     :reversed => "{facts} The ring’s N pointed down the map, to the south."
     :followed_needle => "{facts} The ring’s N was on the needle, and not on the map’s north."
@@ -69,6 +74,7 @@ fn explain_correction(attempt: Attempt) -> Text {
   done = "You {if turn > 0 { "added" } else { "subtracted" }} {turn.abs()}°"
   match attempt.verdict(:correction) {
     :accurate => facts
+    :shown => "{facts} {was_shown}"
     :skipped => "{facts} You left the ring as it was."
     :backward => "{facts} {done} instead. East is least, and west is best."
     else => "{facts} {done}."

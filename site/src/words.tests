@@ -39,15 +39,21 @@ test "a correction is explained from her own reading, even when that was wrong" 
     == "For 12° east, 080° − 12° is 068°. You added 12° instead. East is least, and west is best."
 }
 
+test "a stage that was shown says why it's a miss, and gives no advice" {
+  made = attempt(70, 250, 160, 160, shown: [:edge, :ring, :correction])
+  expect explanation(made, each(Stage.all))
+    .ends_with("°. You asked to be shown, which counts as a miss.")
+}
+
 // The edge is off by this much, and the other stages are right.
 fn landed(kind: lesson.Lesson, edge_slip: Int) -> Drill {
   var drill = Drill(kind, 1)
   drill.nudge(drill.compass.plate.turn_to(drill.crossing.course) + edge_slip)
-  for _ in Stage.all {
-    while drill.stage() != some(:edge) and drill.demonstrate() {}
-    drill.advance()
-  }
-
+  drill.advance()
+  drill.nudge(-drill.compass.ring_north().degrees)
+  drill.advance()
+  drill.nudge(-drill.crossing.lake.declination)
+  drill.advance()
   drill
 }
 
