@@ -51,6 +51,11 @@ pub type Declination = Int where -22 <= it <= -8 or 8 <= it <= 22
 
 claim every declination: Declination { 8 <= declination.abs() <= 22 }
 
+// How many degrees clockwise from the map's north the needle points, as the map lies in the canoe.
+pub type Needle = Int where -135 <= it <= -45 or 45 <= it <= 135
+
+claim every needle: Needle { 45 <= needle.abs() <= 135 }
+
 // The compass bearing that follows this map bearing. East is subtracted, and west is added.
 pub fn Bearing.to_magnetic(self, declination: Declination) -> Bearing {
   claim result.to_true(declination) == self

@@ -35,7 +35,7 @@ pub view Board() {
           <chart.Canoe place={vector.at(@to_cross.start)} angle={0.0}/>
           <Instrument
             lying={session.current.compass}
-            needle={@to_cross.lake.declination}
+            needle={session.current.needle}
             stage={@stage}
           />
           if @stage == some(:edge)

@@ -52,7 +52,7 @@ test "dragging the ring corrects her reading, and leaves the earlier stages alon
   wait(1s)
   [left, top, zoom] = numbers(tab, ".camera", "style") else panic("it has a transform")
   hub = position(tab, ".compass") * zoom + Vector { x: left, y: top }
-  drag(tab, hub + Vector { y: -250.0 }, hub + vector.toward(F64(rotation(tab, ".needle"))) * 250.0)
+  drag(tab, hub + Vector { y: -250.0 }, hub + vector.toward(F64(paddler.declination(tab))) * 250.0)
   expect tab.texts(css(".main dd")) == [label(course(tab) - paddler.declination(tab))]
   paddler.paddle(tab)
   expect tab.texts(css(".error")) == ["0°", "0°", "0°"]

@@ -4,7 +4,7 @@ import ./drill { Drill }
 import ./lesson { Lesson }
 import ./outline { Outline, Segment }
 import ./paddler { course, cross, declination, lay_edge, numbers, portage, rotation, start }
-import ./paddler { open_lake, seen_at, seen_bearing }
+import ./paddler { FixedSeed, open_lake, seen_at }
 import ./samples { attempt, logbook_of }
 import ./session { Seeds }
 
@@ -16,12 +16,6 @@ fn drawn_shores(tab: BrowserTab) -> List<Outline> {
     pairs = numbers(tab, ".chart > polygon:nth-of-type({index + 1})", "points").chunks(2)
     Outline { corners: pairs.map(pair => Vector { x: pair[0], y: pair[1] }.rounded()) }
   })
-}
-
-data FixedSeed { seed: Int }
-
-FixedSeed is Seeds {
-  fn next(self) -> Int { @seed }
 }
 
 test "the page draws the very lake and compass that her lesson is given"
@@ -43,6 +37,7 @@ test "the page draws the very lake and compass that her lesson is given"
   expect declination(tab) == water.declination and tab.texts(css(".lake-name")) == [water.name]
   expect rotation(tab, ".plate") == given.compass.plate.degrees
   expect rotation(tab, ".ring") == given.compass.ring_north().degrees
+  expect rotation(tab, ".needle") == given.needle
 }
 
 test "the pencil line runs over drawn water to the portage" {
@@ -85,12 +80,10 @@ test "the canoe lands on the first drawn shore in its way, and the heading says 
   expect tab.is_visible("The wrong stretch of shore") != shores[0].avoids(beyond)
 }
 
-test "the map's diagram and the needle lean the way that the map says" {
+test "the map's diagram leans the way that the map says" {
   side = each("east", "west")
   tab = open_lake(side)
   expect rotation(tab, ".magnetic-north") == declination(tab)
-  expect rotation(tab, ".needle") == declination(tab)
-  expect seen_bearing(tab, ".needle .north") == declination(tab).floor_mod(360)
 
   true_north = tab.bounding_box(css(".true-north"))
   expect true_north.width < true_north.height / 30.0

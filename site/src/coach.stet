@@ -86,7 +86,7 @@ view RingHelp() {
   <p>
     "Drag the black ring round until the lines inside it run with the map’s blue lines, and its "
     <strong>"N points up the map"</strong>
-    ". Pay no attention to the needle."
+    ". Ignore the needle: the map isn’t lying with its north to the north."
   </p>
   <dl class="figures">
     <div class="main">

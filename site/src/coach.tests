@@ -2,12 +2,14 @@
 import test_tabs { BrowserTab, css, open_tab }
 import ./paddler { add, course, cross, declination, lay_edge, paddle, rotation, turn_ring }
 import ./paddler { verdicts, watch_demonstration, weak_stage }
+import ./session { Seeds }
 
 with test_tabs
+with Seeds = paddler.known_lake
 
 fn open_first_lake() -> BrowserTab {
   tab = open_tab("/")
-  expect course(tab) == 46 and declination(tab) == 13
+  expect course(tab) == 46 and declination(tab) == 13 and rotation(tab, ".needle") == 70
   tab
 }
 

@@ -1,5 +1,5 @@
 // A crossing can only be made by `Crossing.of`, so whatever invents one needs no proof of its own.
-import ./bearing { Bearing }
+import ./bearing { Bearing, Needle }
 import ./lake { Lake, Landing }
 import ./marking { Attempt }
 import ./outline { Point, Segment }
@@ -56,6 +56,17 @@ pub fn Crossing.finds_portage(self, track: Bearing) -> Bool {
   arrives(@lake, @start, @portage, track)
 }
 
+// Whether a paddler who takes this needle for the map's north, and makes no correction, is sure to
+// miss the portage.
+pub fn Crossing.is_missed_by(self, needle: Needle) -> Bool {
+  aim = @course.turned(@lake.declination - needle)
+  for drift in -leeway..=leeway {
+    if @finds_portage(aim.turned(drift)) { return false }
+  }
+
+  true
+}
+
 pub fn Crossing.landing(self, track: Bearing) -> Landing {
   @lake.landing(@start, track) else panic("a crossing starts inside its lake")
 }
@@ -96,4 +107,12 @@ pub proof fn clean_work_finds_the_portage(crossing: Crossing, attempt: Attempt) 
   }
 
   marking.errors_add_up(attempt)
+}
+
+pub proof fn trusting_the_needle_misses(crossing: Crossing, attempt: Attempt, needle: Needle) {
+  require attempt.course == crossing.course and attempt.declination == crossing.lake.declination
+  require attempt.needle == needle and crossing.is_missed_by(needle)
+  claim if marking.trusts_the_needle(attempt) { not crossing.finds_portage(attempt.track()) }
+
+  if marking.trusts_the_needle(attempt) { marking.the_needle_leads_astray(attempt, needle) }
 }

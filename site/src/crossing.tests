@@ -68,3 +68,12 @@ test "a crossing is refused if a track that's four degrees off ends on an island
   expect is_accepted([box(880, 537, 895, 560)]) and not is_accepted([box(880, 530, 895, 560)])
   expect is_accepted([box(880, 440, 895, 463)]) and not is_accepted([box(880, 440, 895, 470)])
 }
+
+// From 64 units out, a track that's 33° off lands 42 units from the portage, and one at 54°
+// lands 88.
+test "a needle is refused on a route so short that following it could find the portage" {
+  start = Point { x: 836, y: 500 }
+  short = Crossing.of(square_lake([]), start, eastward().portage) else panic("it's clear")
+  expect not short.is_missed_by(45) and short.is_missed_by(70) and short.is_missed_by(-45)
+  expect eastward().is_missed_by(45)
+}

@@ -1,6 +1,6 @@
 // One crossing, from laying the compass down to reading the marks.
 import random
-import ./bearing { Bearing }
+import ./bearing { Bearing, Needle }
 import ./compass { Compass, Drag }
 import ./crossing { Crossing }
 import ./invent
@@ -15,6 +15,7 @@ pub type Phase = setting(Stage) | paddling | landed
 pub type Drill {
   pub readonly crossing: Crossing,
   pub readonly lesson: Lesson,
+  pub readonly needle: Needle,
   pub readonly compass: Compass,
   pub readonly phase: Phase = :setting(:edge),
 
@@ -34,6 +35,8 @@ pub type Drill {
     plate: @as_found.plate,
     reading: @as_found.reading,
   })
+  claim @crossing.is_missed_by(@needle)
+  claim every method { @needle == old @needle }
   // Nothing that she does swaps the lake, or turns practice back into a try that counts.
   claim every method {
     identical(@crossing, old @crossing) and if old @is_practice { @is_practice }
@@ -66,6 +69,7 @@ pub fn Drill.new(kind: Lesson, seed: Int) -> Drill {
   Drill {
     crossing: to_cross,
     lesson: kind,
+    needle: invent.needle_for(to_cross, edit rng),
     compass: found,
     uncorrected: found.reading,
     as_found: found,
@@ -90,7 +94,7 @@ pub fn Drill.stage(self) -> Stage? {
 pub fn Drill.attempt(self) -> Attempt {
   claim result.course == @crossing.course and result.declination == @crossing.lake.declination
   claim result.plate == @compass.plate and result.steered == @compass.reading
-  claim identical(result.shown, @shown)
+  claim identical(result.shown, @shown) and result.needle == @needle
 
   Attempt {
     course: @crossing.course,
@@ -99,6 +103,7 @@ pub fn Drill.attempt(self) -> Attempt {
     reading: @uncorrected,
     steered: @compass.reading,
     shown: @shown,
+    needle: @needle,
   }
 }
 
@@ -196,8 +201,10 @@ pub fn Drill.found_portage(self) -> Bool {
   }
 
   claim if @attempt().is_clean() or marking.is_well_set(@attempt()) { result }
+  claim if marking.trusts_the_needle(@attempt()) { not result }
 
   proof crossing.clean_work_finds_the_portage(@crossing, @attempt())
+  proof crossing.trusting_the_needle_misses(@crossing, @attempt(), @needle)
   @crossing.finds_portage(@attempt().track())
 }
 

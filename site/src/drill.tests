@@ -149,3 +149,8 @@ test "a drill agrees with a plain model, whatever order she does things in" (ste
     expect drill.stage() == Stage.all.get(phase) and (drill.phase == :landed) == (phase == 4)
   }
 }
+
+test "the needle varies from lake to lake, on either side of an east declination" {
+  needles = List.filled_by(12, seed => Int(Drill(:far_east, seed).needle))
+  expect Set.of(needles).size >= 10 and needles.any(it => it < 0) and needles.any(it => it > 0)
+}

@@ -2,7 +2,8 @@
 import test_tabs { BrowserTab, css, open_tab, wait }
 import ./bearing
 import ./paddler { course, declination, label, lay_edge, open_lake, paddle, rotation, seen_bearing }
-import ./paddler { turn_ring }
+import ./paddler { known_lake, turn_ring, verdicts }
+import ./session { Seeds }
 import ./vector { Vector }
 
 with test_tabs
@@ -94,16 +95,51 @@ test "a ring that's turned to the drawn needle is marked as following it" {
   lay_edge(tab)
   turn_ring(tab, north_at: rotation(tab, ".needle"))
   paddle(tab)
-  expect tab.texts(css(".marks .badge")) == ["Accurate", "Followed the needle", "Skipped"]
+  expect verdicts(tab) == ["Accurate", "Followed the needle", "Skipped"]
+  expect tab.count(css(".is-found")) == 0
+}
+
+test "following the needle sends the canoe far from the line" with Seeds = known_lake {
+  tab = open_tab("/")
+  lay_edge(tab)
+  expect tab.has_text(css(".coach"), "the map isn’t lying with its north to the north")
+  turn_ring(tab, north_at: rotation(tab, ".needle"))
+  paddle(tab)
+  expect verdicts(tab) == ["Accurate", "Followed the needle", "Skipped"]
+  expect tab.texts(css(".error")) == ["0°", "−70°", "+13°"]
+  expect tab.has_text(css(".outcome"), "You steered 336°, went 57° left of the line")
+  expect not tab.has_text(css("h2"), "found")
+}
+
+test "a ring that's off by the declination is only sloppy" with Seeds = known_lake {
+  tab = open_tab("/")
+  paddler.cross(tab, ring_north: 13, correction: 0)
+  expect verdicts(tab) == ["Accurate", "Sloppy", "Skipped"]
+  expect tab.texts(css(".error")) == ["0°", "−13°", "+13°"]
   expect tab.is_visible("You found it, with some luck")
 }
 
-test "a right correction puts the ring's N on the needle, and she paddles on that reading" {
+test "the needle is seen at the same angle in every stage, and on a second try"
+    with Seeds = known_lake {
+  tab = open_tab("/")
+  tab.set_reduced_motion(true)
+  for _ in 0..2 {
+    for next in ["The edge is set", "The ring is set", "Paddle"] {
+      tab.press("shift+right")
+      expect seen_bearing(tab, ".needle .north") == 70
+      tab.click(next)
+    }
+
+    tab.click("Try it again")
+  }
+}
+
+test "a right correction turns the ring's N by the declination, and she paddles on that reading" {
   tab = open_lake(each("east", "west"))
   lay_edge(tab)
   turn_ring(tab)
   paddler.add(tab, -declination(tab))
-  expect rotation(tab, ".ring") == rotation(tab, ".needle").floor_mod(360)
+  expect rotation(tab, ".ring") == declination(tab).floor_mod(360)
 
   tab.click("Paddle")
   steered = course(tab) - declination(tab)

@@ -1,5 +1,6 @@
 // Invents a lake round a plan. This only proposes, and `Crossing.of` decides.
 import random { Rng }
+import ./bearing { Needle }
 import ./crossing { Crossing }
 import ./lake { Island, Lake, map_height, map_width }
 import ./lesson { Plan }
@@ -35,6 +36,17 @@ pub fn crossing_for(plan: Plan, edit rng: Rng) -> Crossing {
   loop {
     proposed = propose(plan, edit rng) else continue
     if suits(proposed, plan) { return proposed }
+  }
+}
+
+// Routes are long enough for any needle to pass, so the choice owes nothing to the declination.
+pub fn needle_for(to_cross: Crossing, edit rng: Rng) -> Needle {
+  claim to_cross.is_missed_by(result)
+
+  loop {
+    size = 45 + rng.below(91)
+    proposed: Needle = if rng.chance(0.5) { size } else { -size }
+    if to_cross.is_missed_by(proposed) { return proposed }
   }
 }
 

@@ -125,3 +125,20 @@ test "a canoe on a diagonal track leaves its start" {
   made = invented(kind, seed)
   expect made.landing(bearing.Bearing(degrees)).place.distance_to(vector.at(made.start)) > 40.0
 }
+
+test "every lake can have every needle, so a needle says nothing of the declination" {
+  seed = each(0..14)
+  made = invented(Lesson.all[seed % Lesson.all.size], seed)
+  for size in 45..=135 { expect made.is_missed_by(size) and made.is_missed_by(-size) }
+}
+
+test "needles take every angle on both sides, and the same ones on an east lake as on a west" {
+  set_time_limit(120s)
+  [east, west] = [Lesson.far_east, Lesson.far_west].map(kind => {
+    made = invented(kind, 1)
+    var rng = random.new(1)
+    List.filled_by(1500, _ => Int(needle_for(made, edit rng)))
+  }) else panic("there are two")
+
+  expect east == west and Set.of(east).size == 2 * 91
+}

@@ -1,7 +1,7 @@
 // Marks the three stages of taking a bearing. Each stage is compared with what the learner had in
 // her hands when she began it, so one mistake costs one mark.
 import json { Json }
-import ./bearing { Bearing, Declination, Turn }
+import ./bearing { Bearing, Declination, Needle, Turn }
 
 // The edge and the ring are set by eye, so each may be this many degrees off. The correction is
 // arithmetic, and has to be exact.
@@ -37,6 +37,9 @@ pub data Attempt {
   reading: Bearing,           // What the ring read when she had turned it to the map's north.
   steered: Bearing,           // What it read when she had corrected it.
   shown: Set<Stage> = Set(),  // The stages at which she pressed "Show me".
+
+  // This is none in crossings that were saved while the needle still showed the declination.
+  needle: Needle? = none,
 }
 
 pub Attempt is Json
@@ -46,6 +49,11 @@ pub fn Attempt.track(self) -> Bearing {
   claim result == Bearing(@steered.degrees + @declination)
 
   @steered.to_true(@declination)
+}
+
+// Where she saw the needle on the map.
+fn Attempt.drawn_needle(self) -> Turn {
+  if @needle is some(needle) { needle } else { @declination }
 }
 
 // How far she turned the ring to correct it.
@@ -79,7 +87,7 @@ pub fn Attempt.verdict(self, stage: Stage) -> Verdict {
 fn Attempt.mark_compass(self, stage: Stage) -> Verdict {
   match stage {
     :edge => mark_alignment(@error(:edge))
-    :ring => mark_ring(@error(:ring), @declination)
+    :ring => mark_ring(@error(:ring), @drawn_needle())
     :correction => mark_correction(@correction(), @declination)
   }
 }
@@ -110,9 +118,9 @@ fn mark_alignment(error: Turn) -> Verdict {
   if error.abs() >= 180 - sloppy_limit { :reversed } else { :astray }
 }
 
-// A ring that's turned to the needle, and not to the map's lines, is off by the declination.
-fn mark_ring(error: Turn, declination: Declination) -> Verdict {
-  if (error + declination).abs() <= tolerance { :followed_needle } else { mark_alignment(error) }
+// A ring that's turned to the needle, and not to the map's lines, is off by the needle's angle.
+fn mark_ring(error: Turn, needle: Turn) -> Verdict {
+  if (error + needle).abs() <= tolerance { :followed_needle } else { mark_alignment(error) }
 }
 
 fn mark_correction(turn: Turn, declination: Declination) -> Verdict {
@@ -126,7 +134,7 @@ fn mark_correction(turn: Turn, declination: Declination) -> Verdict {
 pub proof fn stages_are_marked_apart(a: Attempt, b: Attempt, stage: Stage) {
   spec is_same_work = match stage {
     :edge => a.course == b.course and a.plate == b.plate
-    :ring => a.declination == b.declination and a.plate == b.plate and a.reading == b.reading
+    :ring => a.drawn_needle() == b.drawn_needle() and a.plate == b.plate and a.reading == b.reading
     :correction =>
       a.declination == b.declination and a.reading == b.reading and a.steered == b.steered
   }
@@ -159,13 +167,15 @@ pub proof fn edge_mistakes_are_told_apart(a: Attempt) {
   claim (a.verdict(:edge) == :reversed) == (a.course.opposite().gap(a.plate) <= 20)
 }
 
-// The ring is judged by where its N points on the map. The needle points along the declination.
+// The ring is judged by where its N points on the map. A crossing that was saved with no needle is
+// judged as it was then, when the needle pointed along the declination.
 pub proof fn ring_mistakes_are_told_apart(a: Attempt) {
   require not a.shown.has(:ring)
 
   spec north = Bearing(a.plate.degrees - a.reading.degrees)
   spec off = north.gap(Bearing(0))
-  spec is_on_needle = north.gap(Bearing(a.declination)) <= 2
+  spec needle = if a.needle is some(drawn) { Bearing(drawn) } else { Bearing(a.declination) }
+  spec is_on_needle = north.gap(needle) <= 2
   claim (a.verdict(:ring) == :followed_needle) == is_on_needle
   claim (a.verdict(:ring) == :sloppy) == (3 <= off <= 20 and not is_on_needle)
   claim (a.verdict(:ring) == :astray) == (21 <= off < 160 and not is_on_needle)
@@ -194,4 +204,19 @@ pub proof fn errors_add_up(a: Attempt) {
   claim a.course.turned(a.error(:edge) + a.error(:ring) + a.error(:correction)) == a.track()
   claim if a.is_clean() { is_well_set(a) }
   claim if is_well_set(a) { a.course.gap(a.track()) <= 4 }
+}
+
+// She laid the edge accurately, put the ring's N on the needle, and made no correction.
+pub spec fn trusts_the_needle(a: Attempt) -> Bool {
+  a.course.gap(a.plate) <= 2
+    and a.needle is some(needle)
+    and Bearing(a.plate.degrees - a.reading.degrees).gap(Bearing(needle)) <= 2
+    and a.steered == a.reading
+}
+
+// No declination comes near to making up for the needle.
+pub proof fn the_needle_leads_astray(a: Attempt, needle: Needle) {
+  require a.needle == needle and trusts_the_needle(a)
+  claim a.course.turned(a.declination - needle).gap(a.track()) <= 4
+  claim a.course.gap(a.track()) >= 19
 }

@@ -25,19 +25,31 @@ test "mistakes that cancel out are both marked" {
   expect verdicts(lucky) == [:reversed, :reversed, :accurate]
 }
 
-test "a ring that's turned to the needle is recognized on either side" {
-  expect attempt(70, 70, 58, 46).verdict(:ring) == :followed_needle
-  expect attempt(70, 70, 82, 94, declination: -12).verdict(:ring) == :followed_needle
-  expect attempt(70, 70, 82, 70).verdict(:ring) == :sloppy
+// The plate lies at 046°, so the ring's N is on the needle when it reads 046° less the needle's
+// angle.
+test "a ring is on the needle within two degrees of it, and beyond that isn't lined up" {
+  (needle, on_needle) = each((70, 336), (-70, 116), (45, 1), (-135, 181))
+  marks = [-3, -2, 0, 2, 3].map(off => {
+    attempt(46, 46, on_needle + off, 0, declination: 13, needle: needle).verdict(:ring)
+  })
+
+  expect marks == [:astray, :followed_needle, :followed_needle, :followed_needle, :astray]
 }
 
-// The plate lies at 070°, so the ring's N is on the needle when it reads 070° less the declination.
-test "a ring is on the needle within two degrees of it, and beyond that is only sloppy" {
-  (declination, on_needle) = each((12, 58), (-12, 82))
-  marks = [-3, -2, 2, 3].map(
-    off => attempt(70, 70, on_needle + off, 0, declination: declination).verdict(:ring)
-  )
-  expect marks == [:sloppy, :followed_needle, :followed_needle, :sloppy]
+test "a ring isn't on the needle if it's turned the other way, or by the declination, or shown" {
+  expect attempt(46, 46, 116, 116).verdict(:ring) == :astray
+  expect attempt(46, 46, 33, 33, declination: 13).verdict(:ring) == :sloppy
+  expect attempt(46, 46, 336, 336, shown: [:ring]).verdict(:ring) == :shown
+}
+
+test "in a crossing that was saved with no needle, the needle lay along the declination" {
+  (declination, on_needle, other_side) = each((12, 58, 82), (-12, 82, 58))
+  readings = [-3, -2, 0, 2, 3].map(off => on_needle + off) + [other_side]
+  marks = readings.map(reading => {
+    attempt(70, 70, reading, 0, declination: declination, needle: none).verdict(:ring)
+  })
+
+  expect marks == [:sloppy, :followed_needle, :followed_needle, :followed_needle, :sloppy, :sloppy]
 }
 
 test "only the stages that went wrong are listed as slips" {

@@ -3,7 +3,17 @@ import json
 import test_tabs { BrowserTab, becomes_true, css, open_blank_tab, wait }
 import ./logbook { Logbook }
 import ./samples { attempt, logbook_of }
+import ./session { Seeds }
 import ./vector { Vector }
+
+pub data FixedSeed { seed: Int }
+
+pub FixedSeed is Seeds {
+  fn next(self) -> Int { @seed }
+}
+
+// On open water its line runs 046°, with 13° east, and the needle 70° clockwise.
+pub const known_lake = FixedSeed { seed: 1_105_386 }
 
 pub fn open_with(book: Logbook) -> BrowserTab {
   tab = open_blank_tab()

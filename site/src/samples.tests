@@ -1,5 +1,5 @@
 // Lakes and attempts that are simple enough to work out by hand, for several modules' tests.
-import ./bearing { Bearing, Declination }
+import ./bearing { Bearing, Declination, Needle }
 import ./crossing { Crossing }
 import ./lake { Island, Lake }
 import ./logbook { Entry, Logbook }
@@ -27,13 +27,14 @@ pub fn eastward() -> Crossing {
   Crossing.of(water, Point { x: 400, y: 500 }, Point { x: 897, y: 500 }) else panic("it's clear")
 }
 
-// The declination is 12° east unless a test says otherwise.
+// The declination is 12° east, and the needle 70° clockwise, unless a test says otherwise.
 pub fn attempt(
   course: Int,
   plate: Int,
   reading: Int,
   steered: Int,
   declination: Declination = 12,
+  needle: Needle? = 70,
   shown: List<Stage> = [],
 ) -> Attempt {
   Attempt {
@@ -43,6 +44,7 @@ pub fn attempt(
     reading: Bearing(reading),
     steered: Bearing(steered),
     shown: Set.of(shown),
+    needle,
   }
 }
 

@@ -1,6 +1,7 @@
 // What happens when two things want the compass at once, and what a second crossing starts from.
 import json
 import test_tabs { BrowserTab, css, open_tab, wait }
+import ./bearing
 import ./paddler { course, cross, lay_edge, numbers, open_with, position, rotation, start }
 import ./samples { attempt, logbook_of }
 
@@ -79,11 +80,13 @@ test "on a second try, the canoe sets out from the start again" {
 
 test "a crossing is saved as she worked it, and practice saves nothing" {
   tab = open_tab("/")
+  needle = bearing.Needle.of(rotation(tab, ".needle")) else panic("it's far from north")
   cross(tab, edge: 7, ring_north: -3, correction: -1)
   (line, declination) = (course(tab), paddler.declination(tab))
   first_try = saved_logbook(tab)
-  expect first_try.entries.map(entry => entry.attempt)
-    == [attempt(line, line + 7, line + 10, line + 10 + declination, declination: 13)]
+  expect first_try.entries.map(entry => entry.attempt) == [
+    attempt(line, line + 7, line + 10, line + 10 + declination, declination: 13, needle: needle),
+  ]
 
   tab.click("Try it again")
   cross(tab)

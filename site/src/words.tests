@@ -2,12 +2,12 @@ import ./lesson
 import ./samples { attempt }
 
 test "the edge and the ring are explained by her own numbers" {
-  made = attempt(70, 250, 238, 226)
+  made = attempt(70, 250, 180, 168)
   expect explanation(made, :edge)
     == "The line runs 070°, and your arrow pointed 250°. "
       + "It has to point from the canoe to the portage."
   expect explanation(made, :ring)
-    == "Your plate lay at 250°, and you read 238°. "
+    == "Your plate lay at 250°, and you read 180°. "
       + "The ring’s N was on the needle, and not on the map’s north."
 }
 
