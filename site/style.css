@@ -60,4 +60,26 @@ dialog.logbook { width: min(61rem, 100vw - 1rem); max-width: none }
 
   .masthead h1 { grid-column: auto; font-size: 1.3rem }
   .masthead p { display: none }
+  .panel > section { gap: 0.45rem; padding: 0.6rem }
+  .actions button { padding-inline: 0.5rem }
+}
+
+/* On a phone held sideways, the map fills the height, and only the panel beside it scrolls. */
+@media (min-width: 46rem) and (max-height: 30rem) {
+  .desk {
+    grid-template:
+      "board masthead" auto
+      "board panel" minmax(0, 1fr)
+      / minmax(0, calc((100dvh - 1rem) * 1.2)) 23.5rem;
+    gap: 0.25rem 0.5rem;
+    height: 100dvh;
+    padding: 0.5rem;
+  }
+
+  .desk > .board { position: relative; top: 0 }
+  .masthead h1 { grid-column: auto; font-size: 1.15rem }
+  .masthead p { display: none }
+  .panel { max-height: 100%; overflow-y: auto }
+  .panel > section { gap: 0.3rem; padding: 0.5rem; font-size: 0.875rem; line-height: 1.3 }
+  .panel h2 { font-size: 1.05rem }
 }

@@ -31,7 +31,7 @@ view Page() {
       </button>
     </header>
     <Board/>
-    <div class="panel" tabindex="-1">
+    <div id="panel" class="panel" tabindex="-1">
       match session.current.phase {
         :setting(stage) => <Coach stage={stage}/>
         :paddling => <Underway drill={session.current}/>

@@ -1,4 +1,4 @@
-import test_tabs { css, open_tab, wait }
+import test_tabs { BoundingBox, css, open_tab, wait }
 import ./paddler { add, course, cross, label, lay_edge, paddle, rotation, turn_ring }
 
 with test_tabs
@@ -134,8 +134,10 @@ test "nothing that she presses breaks the page" {
 }
 
 test "each screen fits a phone, with the map and the buttons in view together" {
-  tab = open_tab("/")
+  tab = test_tabs.open_blank_tab()
+  if each(false, true) { tab.add_touch_screen() }
   tab.resize(360, 740)
+  tab.visit("/")
   for next in ["The edge is set", "The ring is set", "Paddle"] {
     expect not tab.overflows_horizontally(css("html"))
     button = tab.bounding_box(next)
@@ -151,4 +153,35 @@ test "the page's background reaches the foot of the window" {
   tab.resize(width, height)
   page = tab.bounding_box(css("body"))
   expect page.y + page.height >= F64(height)
+}
+
+fn is_within(part: BoundingBox, frame: BoundingBox) -> Bool {
+  part.x >= frame.x
+    and part.y >= frame.y
+    and part.x + part.width <= frame.x + frame.width
+    and part.y + part.height <= frame.y + frame.height
+}
+
+test "on a phone held sideways, the map and the stage are wholly in view together, on every try" {
+  set_time_limit(120s)
+  screen = BoundingBox { x: 0.0, y: 0.0, width: 844.0, height: 390.0 }
+  tab = test_tabs.open_blank_tab()
+  if each(false, true) { tab.add_touch_screen() }
+  tab.resize(844, 390)
+  tab.set_reduced_motion(true)
+  tab.visit("/")
+  for again in ["Try it again", "Next lake", "Next lake"] {
+    for next in ["The edge is set", "The ring is set", "Paddle"] {
+      (map, panel) = (tab.bounding_box(css("#map")), tab.bounding_box(css(".panel")))
+      expect is_within(map, screen) and is_within(panel, screen) and not map.overlaps(panel)
+      expect map.height > 350.0 and not tab.overflows_horizontally(css(".panel"))
+      parts = tab.bounding_boxes(css(".coach button, .coach h2, .cost"))
+      expect parts.size >= 9 and parts.all(part => is_within(part, panel))
+      tab.click(next)
+    }
+
+    // She reads down to her progress before she goes on.
+    tab.hover(css(".lesson:last-child"))
+    tab.click(again)
+  }
 }

@@ -32,9 +32,14 @@
 .nudges { display: grid; grid-template-columns: repeat(4, 1fr); gap: 0.4rem }
 .nudges button { padding-inline: 0; touch-action: manipulation }
 
-.cost { margin-block: -0.3rem -0.4rem }
 .cost, .keys { font-size: 0.8rem; text-align: center; color: var(--muted-foreground) }
 
 @media (pointer: coarse) {
   .keys { display: none }
+}
+
+@media (min-width: 46rem) and (max-height: 30rem) {
+  .steps li { padding-top: 0.1rem }
+  .figures { padding: 0.15rem }
+  .figures .main dd { font-size: 1.4rem }
 }

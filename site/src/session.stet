@@ -103,12 +103,18 @@ pub fn go_back() {
 
 pub fn retry() {
   @current.retry()
-  Window.scroll_into_view("map")
+  scroll_to_start()
 }
 
 pub fn next_lake() {
   @current = next_drill()
+  scroll_to_start()
+}
+
+// On a phone held sideways, the panel scrolls by itself.
+fn scroll_to_start() {
   Window.scroll_into_view("map")
+  Window.scroll("panel", 0, 0)
 }
 
 pub fn clear_logbook() { @saved.set(Logbook {}) }

@@ -158,7 +158,7 @@ test "once she has pressed Paddle, the crossing is saved once, whenever and howe
 
 test "on a small screen, every try begins with the whole map in view" {
   set_time_limit(120s)
-  (width, height) = each((375, 600), (800, 360))
+  (width, height) = each((375, 600), (667, 375), (800, 360))
   tab = open_tab("/")
   tab.set_reduced_motion(true)
   tab.resize(width, height)
