@@ -45,7 +45,7 @@ body { min-height: 100dvh; background: light-dark(#f3efe2, #151c1a) }
 .actions { display: flex; gap: 0.4rem }
 .actions .primary { flex: 1 }
 
-dialog.logbook { width: min(61rem, 100vw - 1rem); max-width: none }
+dialog.logbook { width: min(65rem, 100vw - 1rem); max-width: none }
 
 @media (min-width: 52.01rem) {
   .desk > .board { position: sticky; top: 1rem }

@@ -36,9 +36,9 @@ fn mark(attempt: Attempt, stage: Stage) -> Text {
 pub view History(on.close) {
   live columns = [
     data_table.column("number", "No.", width: 72, numeric: true),
-    data_table.column("lake", "Lake", width: 160),
+    data_table.column("lake", "Lake", width: 220),
     data_table.column("edge", "Edge", width: 175),
-    data_table.column("ring", "Ring", width: 210),
+    data_table.column("ring", "Ring", width: 235),
     data_table.column("correction", "Correction", width: 165),
     data_table.column("landing", "Landing", sortable: false, width: 115),
   ]

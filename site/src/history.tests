@@ -1,3 +1,4 @@
+import json
 import test_tabs { BrowserTab, css, open_tab }
 import ./paddler { cross, open_with }
 import ./samples { attempt, logbook_of }
@@ -80,4 +81,28 @@ test "an earlier logbook keeps its marks and its weak stage, also once it's save
   tab.reload()
   tab.click("Logbook")
   expect tab.texts(css("tbody td span"))[6..] == row and paddler.weak_stage(tab) == ["Ring"]
+}
+
+test "the longest lake names and marks are shown whole" {
+  (width, height) = each((1280, 800), (844, 390), (360, 740))
+  var book = logbook_of(List.filled(3, attempt(70, 190, 325, 95, needle: -135)))
+  for index, name in ["Whiskey Jack Lake", "Crooked Pine Lake", "Wolf Willow Lake"] {
+    book.entries[index].lake = name
+  }
+
+  // A touch screen has larger text.
+  tab = test_tabs.open_blank_tab()
+  if each(false, true) { tab.add_touch_screen() }
+  tab.resize(width, height)
+  tab.store(:local, "logbook", json.encode(book))
+  tab.visit("/")
+  tab.click("Logbook")
+  for row in 1..=3 {
+    for column in 1..=6 {
+      cell = "tbody tr:nth-child({row} of :has(span)) td:nth-child({column})"
+      expect not tab.overflows_horizontally(css(cell))
+    }
+  }
+
+  if width == 1280 { expect not tab.overflows_horizontally(css(":has(> table)")) }
 }
