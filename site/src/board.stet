@@ -9,6 +9,12 @@ import ./voyage { Sight, Voyage }
 pub view Board() {
   live to_cross = session.current.crossing
   live stage = session.current.stage()
+  live aground_on = if session.current.phase == :landed {
+    session.current.landing().island
+  } else {
+    none
+  }
+
   live shift = session.view_of_map.corner * -session.view_of_map.zoom
 
   <div class="board" class.is-live={@stage is not none}>
@@ -26,7 +32,7 @@ pub view Board() {
         class="camera"
         style.transform="translate({@shift.x}px, {@shift.y}px) scale({session.view_of_map.zoom})"
       >
-        <chart.Chart crossing={@to_cross}/>
+        <chart.Chart crossing={@to_cross} aground_on={@aground_on}/>
         if session.current.phase == :landed { <Sight drill={session.current}/> }
         <chart.Route crossing={@to_cross}/>
         if @stage is none {

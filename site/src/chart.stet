@@ -9,9 +9,9 @@ import ./words
 // They're close enough that there's always one under the compass's ring.
 const north_line_spacing = 100
 
-pub view Chart(crossing: Crossing) {
+pub view Chart(crossing: Crossing, aground_on: Text?) {
   <g class="chart">
-    <Terrain water={crossing.lake}/>
+    <Terrain water={crossing.lake} aground_on={aground_on}/>
     <path class="trail" d={scenery.trail(crossing)}/>
     <NorthLines/>
     <Title name={crossing.lake.name}/>
@@ -20,7 +20,7 @@ pub view Chart(crossing: Crossing) {
   </g>
 }
 
-view Terrain(water: Lake) {
+view Terrain(water: Lake, aground_on: Text?) {
   live shore = scenery.points(water.shore)
 
   <rect class="land" width={map_width} height={map_height}/>
@@ -41,7 +41,7 @@ view Terrain(water: Lake) {
   }
   <path class="contours" d={scenery.contours(water)}/>
   <path class="trees" d={scenery.trees(water)}/>
-  for label in scenery.island_labels(water) key label.text {
+  for label in scenery.island_labels(water, aground_on) key label.text {
     <text class="place-name" x={label.place.x} y={label.place.y + 5.0}>{label.text}</text>
   }
 }

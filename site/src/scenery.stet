@@ -8,6 +8,9 @@ import ./vector { Vector }
 
 pub data Label { text: Text, place: Vector }
 
+// Half of the width and the height of the portage's sign, with a little room round it.
+pub const sign_reach = Vector { x: 60.0, y: 20.0 }
+
 pub fn points(shore: Outline) -> Text {
   shore.corners.map(corner => "{corner.x},{corner.y}").join(" ")
 }
@@ -19,7 +22,7 @@ fn closed_path(places: [Vector]) -> Text { "M {places.map(pair).join(" ")} Z" }
 // A lake always gets the same decoration.
 fn rng_for(water: Lake) -> Rng { random.new(water.shore.corners.sum(corner => corner.x)) }
 
-fn center_of(shore: Outline) -> Vector {
+pub fn center_of(shore: Outline) -> Vector {
   var total = Vector {}
   for corner in shore.corners { total += vector.at(corner) }
   total / F64(shore.corners.size)
@@ -85,8 +88,9 @@ fn is_inland(water: Lake, place: Vector) -> Bool {
 // An island has corners in proportion to its size.
 fn is_large(island: Island) -> Bool { island.shore.corners.size >= 34 }
 
-pub fn island_labels(water: Lake) -> List<Label> {
-  water.islands.filter(is_large).map(island => {
+// The island that she's aground on has a name tag instead.
+pub fn island_labels(water: Lake, aground_on: Text?) -> List<Label> {
+  water.islands.filter(island => is_large(island) and island.name != aground_on).map(island => {
     Label { text: island.name.replace("Island", "I."), place: center_of(island.shore) }
   })
 }
@@ -114,10 +118,14 @@ pub fn signpost(to_cross: Crossing) -> Vector {
   places.first_where(has_room_for_sign) else places[0]
 }
 
-fn has_room_for_sign(place: Vector) -> Bool {
-  is_on_map = 60.0 <= place.x <= map_width - 60.0 and 20.0 <= place.y <= map_height - 20.0
-  is_on_title = place.x < 385.0 and place.y < 110.0
-  is_on_diagram = place.x > 990.0 and place.y < 232.0
-  is_on_scale = place.x < 312.0 and place.y > 904.0
+fn has_room_for_sign(place: Vector) -> Bool { has_room(place, sign_reach) }
+
+// Whether a box that reaches this far each way is on the map, and off its legends.
+pub fn has_room(place: Vector, reach: Vector) -> Bool {
+  (low, high) = (place - reach, place + reach)
+  is_on_map = low.x >= 0.0 and low.y >= 0.0 and high.x <= map_width and high.y <= map_height
+  is_on_title = low.x < 325.0 and low.y < 90.0
+  is_on_diagram = high.x > 1050.0 and low.y < 212.0
+  is_on_scale = low.x < 252.0 and high.y > 924.0
   is_on_map and not (is_on_title or is_on_diagram or is_on_scale)
 }

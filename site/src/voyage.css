@@ -8,6 +8,11 @@
 .landing { fill: none; stroke: #b3261a; stroke-width: 4; transform-box: fill-box; transform-origin: center }
 .landing.is-found { stroke: #14693a }
 
+.island-name { fill: #b3261a }
+.island-name line { stroke: #b3261a; stroke-width: 2 }
+.island-name rect { fill: #fbf7e6; stroke: #b3261a; stroke-width: 2 }
+.island-name text { font: italic 700 25px var(--font-heading); fill: #7d1a12; text-anchor: middle }
+
 .slip { fill: #5b2a86 }
 .slip line { stroke: #5b2a86; stroke-width: 2.5; stroke-dasharray: 10 7 }
 
