@@ -79,31 +79,40 @@ Chromium.
 
 - **Bearings wrap.** They're whole degrees from 0 to 359, the gap between two is the short way
   round, and correcting for declination and then following the needle gives the map bearing back.
-- **Each stage is marked from what you did before it.** Its mark depends only on the declination,
-  what you did in it, and what the stage before left you with. It's accurate just when the table
-  above says so, and the three errors add up to the canoe's whole drift.
-- **The mistakes are told apart.** Each one in the table is named just when the table says.
+- **Each stage is marked from what you did before it.** Its mark depends only on the declination or
+  the needle, what you did in it, and what the stage before left you with. Unless it was shown, it's
+  accurate just when the table above says so. The three errors add up to the canoe's whole drift.
+- **The mistakes are told apart.** In a stage that wasn't shown, each one in the table is named just
+  when the table says. A crossing that was saved with no needle is marked as if the needle lay along
+  the declination, as it did then. Reading such a logbook's text is only tested.
+- **A stage that you were shown never counts as right.** It's marked "Shown" just when a
+  demonstration has begun in it on this try, and that never changes another stage's mark for the
+  same work. That the button begins one, and the dots, the count and the headline, are only tested.
+- **The needle is 45° to 135° from north, and never moves on a lake.** With an accurate edge,
+  following it and skipping the correction sends the canoe at least 19° off the line, and never
+  finds the portage, because each needle is checked against its lake. That it varies, says nothing of
+  the declination, and is drawn where it's marked, is only tested.
 - **Earlier stages stay as you left them.** Short of "Try it again", nothing changes the plate's
   direction after the first stage, the map bearing outside the second, or anything that's marked
   once the canoe has left. Going on and going back each move one stage, and Back takes the
-  correction off. Each step of "Show me" gets nearer to the answer, and it stops on an accurate one.
+  correction off. Each step of "Show me" gets nearer to the answer, and it stops on the exact one.
 - **Every portage can be reached by a straight line over water.** Both ends of the line are inside
   the lake and outside every island, and it shares no point with any shore, in exact arithmetic.
   Each invented lake is checked as it's made, and no other kind can be built. "Inside" means that a
   ray crosses the shore an odd number of times. That this matches a shape's area is only tested, as
   is that a lake is always found.
 - **Only a landing on the mainland within 150 m finds the portage,** and the distance that's worked
-  out for you agrees. **Three accurate marks always find it,** because each lake is also checked for
-  every track within 4° of the line. Working out the line's bearing, and where a track lands and on
-  what, uses floating point and is only tested.
+  out for you agrees. **Three stages that are set accurately always find it,** shown or not,
+  because each lake is also checked for every track within 4° of the line. Working out the line's
+  bearing, and where a track lands and on what, uses floating point and is only tested.
 - **The weak stage and its lesson follow the rules above,** including the count of misses, the ties,
   and the side of a correction. A mistake in the logbook's last entry always gives a weak stage.
 - **A drill is the one that its lesson calls for.** It has the southward line, the reversed start,
   the declination of 15° or more, or the correction through north that the table lists. In the
   narrows, a track 8° off either way hits an island. This holds because each invented lake is
   checked against its plan. That the page asks for the chosen lesson is only tested.
-- **Practice gives no logbook entry,** and never turns back into a try that counts. Only a
-  demonstration or a second try makes practice. Any other landing gives one entry, with your own work
+- **Practice gives no logbook entry,** and never turns back into a try that counts. Only a second
+  try makes practice. Any other landing gives one entry, with your work, the stages that were shown,
   and its outcome. Adding it drops only the oldest entry, and only when there are already 100.
 - **Only the canoe's crossing or "Clear it" writes to the logbook,** and the clearing waits until
   you've agreed. That every crossing lands and saves just its entry, even if you leave the page, is
@@ -121,7 +130,9 @@ that's drawn.
   tracks, marks and logbook back from it. For each lesson, the drawn map and compass are compared
   with the drill behind them.
 - The north lines, the needle, the declination diagram, and the compass's arrows and lines are
-  measured as Chromium lays them out.
+  measured as Chromium lays them out. So are a phone's screen, upright and sideways, and the
+  logbook's cells.
+- An island's name tag is checked against the canoe and the map's other writing, on many lakes.
 
 Nothing checks the map's trees and contours, any color but the needle's, or any icon but those on
 the turning buttons.
@@ -135,7 +146,7 @@ It's all in site/src.
 | Rules | bearing, marking, outline, vector, lake, crossing, logbook, lesson, compass, drill |
 | Inventing a lake | invent, shapes, names |
 | State | session |
-| The map | board, camera, chart, scenery, instrument, voyage |
+| The map | board, camera, chart, scenery, name_tag, instrument, voyage |
 | The panel | app, coach, debrief, progress, history, words |
 | Test helpers | samples.tests, and paddler.tests, which works the page by what's drawn on it |
 

@@ -35,6 +35,7 @@ pub type Drill {
     plate: @as_found.plate,
     reading: @as_found.reading,
   })
+  // The needle is no shortcut to the portage, and it stays put, even for a second try.
   claim @crossing.is_missed_by(@needle)
   claim every method { @needle == old @needle }
   // Nothing that she does swaps the lake, or turns practice back into a try that counts.
