@@ -11,6 +11,8 @@ Each stage is then marked, and the next lake is picked to exercise your weak one
 the arrow keys can do all that dragging does to a bearing. "Show me" demonstrates a stage, which
 counts as missing it. "Try it again" repeats a lake as practice, which isn't recorded.
 
+A party can share the page, taking turns, and a checkout of five lakes with no hints says who's ready.
+
 It's written in Stet, whose pages are experimental. It has no server, and has only been tried in
 Chromium.
 
@@ -64,11 +66,52 @@ Chromium.
 - With an accurate edge, setting the ring by the needle and skipping the correction never finds the
   portage.
 
+## The party
+
+- A party has 1 to 12 paddlers, who can be added, renamed and removed. Removing asks first.
+- A name has 1 to 20 characters, as a reader would count them, without the spaces at its ends. No two
+  are alike, ignoring case. A refusal says why.
+- Each paddler has her own logbook, dots, weak stage and lessons. "Clear the logbook" clears only
+  hers, and her standing, even in the middle of a checkout.
+- The page always shows whose turn it is. Changing it drops an unfinished lake, or lands a canoe
+  that's under way, and gives the new paddler her own lake. Adding or renaming leaves the turn and
+  the lake alone. Removing the paddler whose turn it is gives it to the first one.
+- The list has everyone, in the order added, with her crossings, weak stage and standing. The count
+  includes crossings that no longer fit in her logbook.
+- A browser begins with "Paddler 1", who gets any logbook from before there were parties.
+- A reload keeps the party and the turn, and all of a browser's tabs share them. If what's saved is
+  damaged, the page says so, and saves nothing until you start afresh, with an empty "Paddler 1".
+
+## The checkout
+
+- A paddler may begin one whenever no canoe is under way, and is first told what it takes to pass.
+  If she's in the middle of one, she gives that up first.
+- It has five lakes, shuffled: the narrows, a southward line with the plate starting the wrong way
+  round, one with the ring starting so, and a large east and a large west correction through north.
+- While she takes a bearing, there are no instructions but the stage's heading, no "Show me", and no
+  word of what the lake exercises. She sees its number, and keeps the figures and the other controls.
+- Each lake is marked as usual, counts for her dots and weak stage, and is labeled in her logbook.
+  There's no "Try it again" until the checkout ends. Then it's ordinary practice, with the hints.
+- She's "Ready" if she finds all five portages, and her fifteen marks are all Accurate, or all but one
+  that's Sloppy. It ends as "Not yet" at the first landing that rules that out, and says what did.
+  "Give up" asks first, and ends it in the same way. Her next lake is then an ordinary drill.
+- A reload or another paddler's turn only pauses it. She comes back to a new lake of the same kind.
+- If a lake's checkout has moved on by the time that its canoe lands, as it can in another tab, the
+  crossing is logged as an ordinary one.
+- Her latest checkout gives her standing: "Not checked", "Checking, 2 of 5" (lakes finished), "Not yet"
+  or "Ready". Ordinary drills never change it, even when they push the checkout out of her logbook.
+
+These must always hold:
+
+- Nobody is "Ready" unless she herself finished all five lakes of one checkout, without hints, to
+  that standard.
+- A crossing counts only for the paddler who took its bearing. Nothing that she does on a lake changes
+  another's logbook, weak stage or standing.
+- A logbook from before there were parties opens with the same marks and the same weak stage.
+
 ## The logbook and the screen
 
-- The logbook keeps your last 100 crossings, and shows each lake's name whole. It has no export, and
-  is shared by everyone who uses the browser. If its saved text is damaged, it starts afresh without
-  saying so.
+- Your logbook keeps your last 100 crossings, and shows each lake's name whole. It has no export.
 - Crossings that were saved while the needle still showed the declination keep the marks they had.
 - A reload before Paddle gives a new lake. If you leave the page after pressing Paddle, the canoe
   lands at once and the crossing is saved.
