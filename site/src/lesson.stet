@@ -8,7 +8,7 @@ pub type Lesson =
   | open_water
   | narrows      // A long line between two islands, which punishes a sloppy edge.
   | about_face   // A southward line, with the compass lying the wrong way round.
-  | fine_ring    // The narrows again, with the needle well away from the map's lines.
+  | fine_ring    // The narrows again, with a large declination.
   | upside_down  // A southward line, with the ring's N nearer to south than to north.
   | far_east     // A large correction that takes the bearing back through north.
   | far_west     // The same the other way.

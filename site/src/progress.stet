@@ -9,7 +9,7 @@ table purpose(kind: Lesson) -> Str {
   :open_water  => "open water, in any direction. Miss a stage, and later lakes will exercise it."
   :narrows     => "a long line through the narrows, where a sloppy edge can run you aground."
   :about_face  => "a line to the south. Watch which way the arrow points."
-  :fine_ring   => "the narrows, with the needle far from the map’s lines. Set the ring with care."
+  :fine_ring   => "the narrows. Set the ring with care."
   :upside_down => "a line to the south. Watch which way the ring’s N points."
   :far_east    => "a large east declination, with a correction that passes through north."
   :far_west    => "a large west declination, with a correction that passes through north."

@@ -33,7 +33,7 @@ test "each mistake names its stage as the weak one, and says what the lake is fo
   (made, stage, told) = each(
     (attempt(70, 76, 76, 64), "Edge", "the narrows, where a sloppy edge"),
     (attempt(70, 250, 250, 238), "Edge", "south. Watch which way the arrow points."),
-    (attempt(70, 70, 76, 64), "Ring", "the narrows, with the needle far from"),
+    (attempt(70, 70, 76, 64), "Ring", "This lake: the narrows. Set the ring with care."),
     (attempt(70, 70, 250, 238), "Ring", "south. Watch which way the ring’s N points."),
   )
   tab = open_with(logbook_of([made]))
