@@ -5,6 +5,7 @@ import ./lake { Island, Lake }
 import ./logbook { Entry, Logbook }
 import ./marking { Attempt, Stage }
 import ./outline { Coordinate, Outline, Point }
+import ./party { Party }
 
 pub fn box(west: Coordinate, north: Coordinate, east: Coordinate, south: Coordinate) -> Outline {
   corners = [(west, north), (east, north), (east, south), (west, south)]
@@ -55,4 +56,14 @@ pub fn logbook_of(attempts: List<Attempt>) -> Logbook {
   }
 
   book
+}
+
+// Their ids count from 1, their logbooks are empty, and it's the first one's turn.
+pub fn party_of(names: List<Text>) -> Party {
+  var made = Party(Logbook {})
+  for index, name in names {
+    { if index == 0 { made.rename(1, name) } else { made.add(name) } } catch _ { panic("{name} was refused") }
+  }
+
+  made
 }

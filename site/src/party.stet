@@ -1,0 +1,152 @@
+// The paddlers who share the page, and whose turn it is.
+import json { Json }
+import unicode
+import ./lesson { Lesson }
+import ./logbook { Entry, Logbook }
+
+pub const most_paddlers = 12
+pub const longest_name = 20
+
+pub type Refusal = blank_name | long_name | taken_name(Text) | full
+
+pub data Paddler { id: Int, name: Text, book: Logbook }
+pub Paddler is Json
+
+// Who a lake is for, and what it's to exercise. It's settled before she touches the compass.
+pub data Assignment { paddler: Int, lesson: Lesson }
+
+// The paddlers are in the order that they were added, and `turn` is a position among them.
+pub type Party { pub readonly paddlers: List<Paddler>, turn: Int, next_id: Int }
+  claim 1 <= @paddlers.size <= 12 and 0 <= @turn < @paddlers.size
+  // An id is never used again, so a lake can't pass to someone who joined later.
+  claim every paddler in @paddlers { paddler.id < @next_id }
+  claim every method { @next_id >= old @next_id }
+  // allow(slow-guard): there are at most 12.
+  claim every later in 0..@paddlers.size {
+    every earlier in 0..later { @paddlers[earlier].id < @paddlers[later].id }
+  }
+  claim every paddler in @paddlers { 1 <= unicode.grapheme_count(paddler.name) <= 20 }
+  claim every method {
+    if has_no_namesakes(old self) { has_no_namesakes(self) }
+  }
+
+pub Party is Json
+
+pub fn Party.new(take book: Logbook) -> Party {
+  claim result.paddlers.size == 1 and result.whose_turn().name == "Paddler 1"
+  claim identical(result.whose_turn().book, book) and has_no_namesakes(result)
+
+  Party { paddlers: [Paddler { id: 1, name: "Paddler 1", book }], turn: 0, next_id: 2 }
+}
+
+pub fn Party.whose_turn(self) -> read Paddler { @paddlers[@turn] }
+
+// This is none for a paddler who has been removed, as she may have been in another tab.
+fn Party.position(self, id: Int) -> Size? { @paddlers.find_where(paddler => paddler.id == id) }
+
+// The name that paddler `id` gets for typing this.
+fn Party.vet_name(self, id: Int, typed: Str) -> Text {
+  name = unicode.trim(typed)
+  length = unicode.grapheme_count(name)
+  if length < 1 { fail Refusal.blank_name }
+  if length > longest_name { fail Refusal.long_name }
+  for other in @paddlers {
+    if other.id != id and unicode.name_key(other.name) == unicode.name_key(name) {
+      fail Refusal.taken_name(other.name)
+    }
+  }
+
+  name
+}
+
+pub fn Party.add(edit self, typed: Str) {
+  claim if fails { identical(self, old self) } else { @paddlers.size == old @paddlers.size + 1 }
+  claim every at, paddler in old @paddlers { identical(@paddlers[at], paddler) }
+  claim @turn == old @turn
+
+  if @paddlers.size >= most_paddlers { fail Refusal.full }
+  name = @vet_name(@next_id, typed)
+  @paddlers.push(Paddler { id: @next_id, name, book: Logbook {} })
+  @next_id += 1
+}
+
+pub fn Party.rename(edit self, id: Int, typed: Str) {
+  claim if fails { identical(self, old self) }
+  claim leaves_the_others(old self, self, id)
+  claim every at, was in old @paddlers {
+    identical(@paddlers[at], Paddler { ..was, name: @paddlers[at].name })
+  }
+
+  at = @position(id) else return
+  @paddlers[at].name = @vet_name(id, typed)
+}
+
+// The last paddler stays.
+pub fn Party.remove(edit self, id: Int) {
+  claim if old @paddlers.size > 1 {
+    every paddler in @paddlers { paddler.id != id }
+  }
+
+  claim every was in old @paddlers {
+    was.id == id or any now in @paddlers { identical(now, was) }
+  }
+
+  claim if old @whose_turn().id == id {
+    @turn == 0
+  } else {
+    @whose_turn().id == old @whose_turn().id
+  }
+
+  at = @position(id) else return
+  if @paddlers.size == 1 { return }
+  _ = @paddlers.remove(at)
+  if at == @turn { @turn = 0 } else if at < @turn { @turn -= 1 }
+}
+
+pub fn Party.give_turn(edit self, id: Int) {
+  claim identical(@paddlers, old @paddlers)
+  claim if @paddlers.any(paddler => paddler.id == id) { @whose_turn().id == id }
+
+  @turn = @position(id) else return
+}
+
+pub fn Party.clear_logbook(edit self, id: Int) {
+  claim leaves_the_others(old self, self, id)
+  claim every paddler in @paddlers {
+    if paddler.id == id { paddler.book.entries.is_empty() }
+  }
+
+  at = @position(id) else return
+  @paddlers[at].book = Logbook {}
+}
+
+pub fn Party.next_assignment(self) -> Assignment {
+  claim result.paddler == @whose_turn().id and result.lesson == lesson.choose(@whose_turn().book)
+
+  Assignment { paddler: @whose_turn().id, lesson: lesson.choose(@whose_turn().book) }
+}
+
+// A crossing goes to the paddler who was given its lake, whoever's turn it is by now.
+pub fn Party.record(edit self, assigned: Assignment, entry: Entry) {
+  claim leaves_the_others(old self, self, assigned.paddler)
+
+  at = @position(assigned.paddler) else return
+  @paddlers[at].book.add(entry)
+}
+
+spec fn has_no_namesakes(party: Party) -> Bool {
+  every later in 0..party.paddlers.size {
+    every earlier in 0..later {
+      unicode.name_key(party.paddlers[earlier].name) != unicode.name_key(party.paddlers[later].name)
+    }
+  }
+}
+
+// The turn, the order and everyone but paddler `id` are just as they were.
+spec fn leaves_the_others(before: Party, after: Party, id: Int) -> Bool {
+  after.turn == before.turn
+    and after.paddlers.size == before.paddlers.size
+    and every at, was in before.paddlers {
+      after.paddlers[at].id == was.id and (was.id == id or identical(after.paddlers[at], was))
+    }
+}
