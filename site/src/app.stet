@@ -11,9 +11,9 @@ import ./session
 
 with session.Seeds = session.RandomSeeds {}
 
-// The logbook changes only when the canoe lands, or when she has agreed to clear it.
-claim never uses Storage.set except [session.paddle, session.clear_logbook]
-claim before session.clear_logbook() { dialog.confirm returned true }
+// A logbook changes only when the canoe lands, or when she has agreed to clear it.
+claim never uses Storage.set except [session.land, session.clear_logbook, session.start_afresh]
+claim before session.clear_logbook(_) { dialog.confirm returned true }
 
 view Page() {
   var shows_logbook = false
@@ -41,5 +41,19 @@ view Page() {
     </div>
     if @shows_logbook { <History on.close={@shows_logbook = false}/> }
     <dialog.ConfirmDialog/>
+    if session.is_damaged { <Damage/> }
   </main>
+}
+
+// Escape doesn't close this, since nothing can be saved until she has started afresh.
+view Damage() {
+  <dialog.AlertDialog aria-labelledby="damage" on.close={}>
+    <h2 id="damage">"What’s saved here is damaged"</h2>
+    <p>
+      "The party and its logbooks can’t be read, so the page has to begin again with Paddler 1."
+    </p>
+    <footer>
+      <button class="primary" on.click={session.start_afresh()}>"Start afresh"</button>
+    </footer>
+  </dialog.AlertDialog>
 }

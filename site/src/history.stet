@@ -83,11 +83,13 @@ fn tally(book: Logbook) -> Text {
 }
 
 fn ask_to_clear() {
+  // Another tab may change the turn while she's being asked.
+  id = session.whose_turn.id
   is_sure = await dialog.confirm(
     "Clear the logbook?",
     detail: "This forgets every crossing, and your weak stage with them.",
     accept: "Clear it",
     is_destructive: true,
   )
-  if is_sure { session.clear_logbook() }
+  if is_sure { session.clear_logbook(id) }
 }

@@ -1,3 +1,4 @@
+import json
 import test_tabs { BrowserTab, css, open_blank_tab, open_tab }
 import ./paddler { course, cross, declination, open_with, rotation, weak_stage }
 import ./samples { attempt, logbook_of }
@@ -66,9 +67,35 @@ test "two tabs that land together both get into the logbook" {
   for tab in tabs { expect dots(tab, 3) == (0, 2) }
 }
 
-test "a damaged logbook starts afresh" {
+const damage = "What’s saved here is damaged"
+
+test "if what's saved is damaged, the page says so before it starts afresh" {
+  (key, text) =
+    each(("logbook", `{"entries": [{"lake": 7}]}`), ("party", `{"paddl`), ("party", `{}`))
   tab = open_blank_tab()
-  tab.store(:local, "logbook", `{"entries": [{"lake": 7}]}`)
+  tab.store(:local, "logbook", json.encode(logbook_of([attempt(70, 76, 76, 64)])))
+  tab.store(:local, key, text)
   tab.visit("/")
-  expect dots(tab, 1) == (0, 0) and tab.is_visible("The edge is set")
+  for _ in 0..3 { tab.press("escape") }
+  expect tab.is_visible(damage) and tab.stored(:local, key) == text
+  tab.click("Start afresh")
+  expect tab.has_text(css(".lesson"), "This lake: open water") and not tab.is_visible(damage)
+  tab.reload()
+  expect dots(tab, 1) == (0, 0) and tab.is_visible("The edge is set") and not tab.is_visible(damage)
+}
+
+test "a canoe that lands after the damage doesn't save over it" {
+  tab = open_tab("/")
+  for button in ["The edge is set", "The ring is set", "Paddle"] { tab.click(button) }
+  tab.store(:local, "party", "?")
+  test_tabs.wait(8s)
+  expect tab.is_visible(damage) and tab.stored(:local, "party") == "?"
+}
+
+test "the logbook from before there were parties doesn't come back once it's cleared" {
+  tab = open_with(logbook_of([attempt(70, 76, 76, 64)]))
+  expect dots(tab, 1) == (0, 1)
+  for button in ["Logbook", "Clear the logbook", "Clear it"] { tab.click(button) }
+  tab.reload()
+  expect dots(tab, 1) == (0, 0)
 }

@@ -62,7 +62,11 @@ pub fn logbook_of(attempts: List<Attempt>) -> Logbook {
 pub fn party_of(names: List<Text>) -> Party {
   var made = Party(Logbook {})
   for index, name in names {
-    { if index == 0 { made.rename(1, name) } else { made.add(name) } } catch _ { panic("{name} was refused") }
+    {
+      if index == 0 { made.rename(1, name) } else { made.add(name) }
+    } catch _ {
+      panic("{name} was refused")
+    }
   }
 
   made

@@ -3,8 +3,8 @@ import storage
 import ./camera { Camera }
 import ./compass { Drag }
 import ./drill { Drill }
-import ./lesson
 import ./logbook { Logbook }
+import ./party { Party }
 import ./vector { Vector }
 
 // A seed settles the whole lake, so a test that provides one knows what the page should draw.
@@ -23,10 +23,18 @@ data Hand { pointer: Int, drag: Drag }
 // In map units a second.
 const canoe_speed = 190.0
 
-live saved = storage.slot("logbook", Logbook {})
-pub live book = @saved.value
+// The one logbook from before there were parties. It's never written, and only counts until a party
+// has been saved. The party has its own key, so that a tab with the old page can't overwrite it.
+live earlier = storage.slot("logbook", Logbook {})
+live saved = storage.slot("party", Party(@earlier.value))
 
-pub var current = next_drill()
+pub live is_damaged = @saved.is_unreadable or (@saved.found is none and @earlier.is_unreadable)
+pub live whose_turn = @saved.value.whose_turn()
+pub live book = @whose_turn.book
+
+// These two are replaced together.
+var assigned = @saved.value.next_assignment()
+pub var current = Drill(@assigned.lesson, Seeds.next())
 
 // How far the canoe has gone, in map units.
 pub var paddled = 0.0
@@ -42,8 +50,6 @@ pub live view_of_map = if @is_close_up {
 } else {
   Camera {}
 }
-
-fn next_drill() -> Drill { Drill(lesson.choose(@book), Seeds.next()) }
 
 fn place_of(event: PointerEvent) -> Vector {
   @view_of_map.place_at(Vector { x: event.x, y: event.y }, event.width)
@@ -107,7 +113,9 @@ pub fn retry() {
 }
 
 pub fn next_lake() {
-  @current = next_drill()
+  interrupt()
+  @assigned = @saved.value.next_assignment()
+  @current = Drill(@assigned.lesson, Seeds.next())
   scroll_to_start()
 }
 
@@ -117,7 +125,12 @@ fn scroll_to_start() {
   Window.scroll("panel", 0, 0)
 }
 
-pub fn clear_logbook() { @saved.set(Logbook {}) }
+pub fn clear_logbook(id: Int) { @saved.change(it => it.clear_logbook(id)) }
+
+pub fn start_afresh() {
+  @saved.set(Party(Logbook {}))
+  next_lake()
+}
 
 task paddle {
   run while @current.phase == :paddling
@@ -134,8 +147,13 @@ task paddle {
   }
 
   @paddled = distance
+  land()
+}
+
+fn land() {
   entry = @current.land() else return
-  @saved.change(it => it.add(entry))
+  assignment = @assigned
+  if not @is_damaged { @saved.change(it => it.record(assignment, entry)) }
 }
 
 fn glide(distance: F64) {

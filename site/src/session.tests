@@ -10,7 +10,8 @@ with test_tabs
 const map = "#map"
 
 fn saved_logbook(tab: BrowserTab) -> Logbook {
-  json.try_decode<Logbook>(tab.stored(:local, "logbook") else "") else panic("none was saved")
+  kept = json.try_decode<Party>(tab.stored(:local, "party") else "") else panic("none was saved")
+  kept.whose_turn().book
 }
 
 test "Show me lays the edge on the canoe, and along the line" {
@@ -106,7 +107,7 @@ test "she still gets her marks when the browser can't save them" {
   tab = open_tab("/")
   tab.set_storage_full(true)
   cross(tab)
-  expect tab.is_visible("You found the portage") and tab.stored(:local, "logbook") is none
+  expect tab.is_visible("You found the portage") and tab.stored(:local, "party") is none
 }
 
 test "a crossing is kept if she reloads while the canoe is on its way" {
@@ -127,7 +128,7 @@ test "once she has pressed Paddle, the crossing is saved once, whenever and howe
     for button in ["The edge is set", "The ring is set"] { tab.click(button) }
     paddler.paddle(tab)
     tab.click("Try it again")
-    tab.store(:local, "logbook", none)
+    tab.store(:local, "party", none)
   }
 
   for button in ["The edge is set", "The ring is set"] { tab.click(button) }
@@ -149,7 +150,7 @@ test "once she has pressed Paddle, the crossing is saved once, whenever and howe
   wait(8s)
   later = test_tabs.open_blank_tab()
   if kind == "practice" {
-    expect later.stored(:local, "logbook") is none
+    expect later.stored(:local, "party") is none
   } else {
     expect saved_logbook(later).entries.map(entry => Int(entry.attempt.plate.degrees)) == [plate]
     expect saved_logbook(later).entries[0].attempt.had_help() == (kind == "helped")
