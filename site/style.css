@@ -22,10 +22,13 @@ body { min-height: 100dvh; background: light-dark(#f3efe2, #151c1a) }
 }
 
 .desk > .board { grid-area: board }
-.masthead { grid-area: masthead; display: grid; grid-template-columns: 1fr auto; align-items: center; gap: 0 0.5rem }
-.masthead h1 { grid-column: span 2; margin: 0; font-size: 1.75rem; line-height: 1.2 }
+.masthead { grid-area: masthead; display: grid; grid-template-columns: minmax(0, 1fr) auto auto; align-items: center; gap: 0 0.4rem }
+.masthead h1 { grid-column: 1 / -1; margin: 0; font-size: 1.75rem; line-height: 1.2 }
 .masthead button { background: var(--card); box-shadow: 0 0 0 1px var(--border) }
-.masthead p { margin: 0; font-size: 0.9rem; color: var(--muted-foreground) }
+.masthead p { grid-column: 1 / -1; margin: 0 0 0.5rem; font-size: 0.9rem; color: var(--muted-foreground) }
+
+.turn { display: flex; align-items: center; gap: 0.5rem; line-height: 1.1 }
+.turn, dialog h2 { overflow-wrap: anywhere }
 
 .panel { grid-area: panel; display: grid; gap: 0.8rem }
 .panel h2 { margin: 0; font-size: 1.35rem; line-height: 1.2 }
@@ -54,12 +57,13 @@ dialog.logbook { width: min(65rem, 100vw - 1rem); max-width: none }
 @media (max-width: 52rem) {
   .desk {
     grid-template: "masthead" "board" "panel" / minmax(0, max(24rem, 75dvh));
-    gap: 0.6rem;
-    padding: 0.5rem;
+    gap: 0.4rem;
+    padding: 0.25rem 0.5rem 0.5rem;
   }
 
-  .masthead h1 { grid-column: auto; font-size: 1.3rem }
-  .masthead p { display: none }
+  .masthead h1 { font-size: 1.05rem }
+  .masthead p, .turn .avatar { display: none }
+  .turn { font-size: 0.9rem; color: var(--primary-text) }
   .panel > section { gap: 0.45rem; padding: 0.6rem }
   .actions button { padding-inline: 0.5rem }
 }
@@ -77,8 +81,9 @@ dialog.logbook { width: min(65rem, 100vw - 1rem); max-width: none }
   }
 
   .desk > .board { position: relative; top: 0 }
-  .masthead h1 { grid-column: auto; font-size: 1.15rem }
-  .masthead p { display: none }
+  .masthead h1 { font-size: 1rem; line-height: 1 }
+  .masthead p, .turn .avatar { display: none }
+  .turn { font-size: 0.9rem; color: var(--primary-text) }
   .panel { max-height: 100%; overflow-y: auto }
   .panel > section { gap: 0.3rem; padding: 0.5rem; font-size: 0.875rem; line-height: 1.3 }
   .panel h2 { font-size: 1.05rem }

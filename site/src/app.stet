@@ -1,4 +1,5 @@
 // A map and compass drill. README.md says how the files fit together.
+import avatar { Avatar }
 import icons { Icon }
 import widgets/dialog
 import widgets/shortcuts
@@ -7,16 +8,28 @@ import ./coach { Coach }
 import ./debrief { Debrief, Underway }
 import ./history { History }
 import ./progress { Progress }
+import ./roster { Roster }
 import ./session
 
 with session.Seeds = session.RandomSeeds {}
 
-// A logbook changes only when the canoe lands, or when she has agreed to clear it.
-claim never uses Storage.set except [session.land, session.clear_logbook, session.start_afresh]
+// Only these save anything, and those that forget a logbook wait until she has agreed.
+claim never uses Storage.set except [
+  session.land,
+  session.clear_logbook,
+  session.start_afresh,
+  session.add_paddler,
+  session.rename_paddler,
+  session.remove_paddler,
+  session.give_turn,
+]
+
 claim before session.clear_logbook(_) { dialog.confirm returned true }
+claim before session.remove_paddler(_) { dialog.confirm returned true }
 
 view Page() {
   var shows_logbook = false
+  var shows_party = false
   var listener = shortcuts.Listener()
 
   <main
@@ -26,6 +39,13 @@ view Page() {
     <header class="masthead">
       <h1>"Bearings Across the Lake"</h1>
       <p>"Take a bearing, and see where it lands you."</p>
+      <div class="turn">
+        <Avatar name={session.whose_turn.name} aria-hidden="true"/>
+        <strong role="status">"{session.whose_turn.name}’s turn"</strong>
+      </div>
+      <button class="small" on.click={@shows_party = true}>
+        <Icon name={icons.users}/>"Party"
+      </button>
       <button class="small" on.click={@shows_logbook = true}>
         <Icon name={icons.book_open}/>"Logbook"
       </button>
@@ -39,6 +59,7 @@ view Page() {
       }
       <Progress/>
     </div>
+    if @shows_party { <Roster on.close={@shows_party = false}/> }
     if @shows_logbook { <History on.close={@shows_logbook = false}/> }
     <dialog.ConfirmDialog/>
     if session.is_damaged { <Damage/> }

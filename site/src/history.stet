@@ -51,7 +51,7 @@ pub view History(on.close) {
   )
 
   <dialog.Dialog class="logbook" aria-label="Logbook" on.close={on.close()}>
-    <h2>"Logbook"</h2>
+    <h2>"{session.whose_turn.name}’s logbook"</h2>
     <p class="tally">{tally(session.book)}</p>
     if not session.book.entries.is_empty() {
       <data_table.Table table={@table} label="Crossings" style.max-height="55dvh">
@@ -86,7 +86,7 @@ fn ask_to_clear() {
   // Another tab may change the turn while she's being asked.
   id = session.whose_turn.id
   is_sure = await dialog.confirm(
-    "Clear the logbook?",
+    "Clear {session.whose_turn.name}’s logbook?",
     detail: "This forgets every crossing, and your weak stage with them.",
     accept: "Clear it",
     is_destructive: true,

@@ -2,6 +2,7 @@
 import json
 import test_tabs { BrowserTab, becomes_true, css, open_blank_tab, wait }
 import ./logbook { Logbook }
+import ./party { Party }
 import ./samples { attempt, logbook_of }
 import ./session { Seeds }
 import ./vector { Vector }
@@ -19,6 +20,14 @@ pub fn open_with(book: Logbook) -> BrowserTab {
   tab = open_blank_tab()
   tab.store(:local, "logbook", json.encode(book))
   tab.visit("/")
+  tab
+}
+
+pub fn open_party(party: Party = samples.party_of(["Bow", "Stern"])) -> BrowserTab {
+  tab = open_blank_tab()
+  tab.store(:local, "party", json.encode(party))
+  tab.visit("/")
+  tab.set_frame_rate(10)
   tab
 }
 
@@ -133,4 +142,19 @@ pub fn verdicts(tab: BrowserTab) -> List<Text> { tab.texts(css(".marks .badge"))
 
 pub fn weak_stage(tab: BrowserTab) -> List<Text> {
   tab.texts(css(".stages li:has(.badge) > span:first-child"))
+}
+
+pub fn whose_turn(tab: BrowserTab) -> Text { tab.texts(css(".turn strong"))[0] }
+
+pub fn give_turn(tab: BrowserTab, name: Str) {
+  tab.click("Party")
+  tab.click("Take the turn, {name}")
+}
+
+// A line for each paddler.
+pub fn read_party(tab: BrowserTab) -> List<Text> {
+  tab.click("Party")
+  lines = tab.texts(css(".party .fact")).chunks(3).map(cells => cells.join(" | "))
+  tab.click("Close")
+  lines
 }

@@ -4,7 +4,7 @@ import ./camera { Camera }
 import ./compass { Drag }
 import ./drill { Drill }
 import ./logbook { Logbook }
-import ./party { Party }
+import ./party { Party, Refusal }
 import ./vector { Vector }
 
 // A seed settles the whole lake, so a test that provides one knows what the page should draw.
@@ -26,9 +26,10 @@ const canoe_speed = 190.0
 // The one logbook from before there were parties. It's never written, and only counts until a party
 // has been saved. The party has its own key, so that a tab with the old page can't overwrite it.
 live earlier = storage.slot("logbook", Logbook {})
-live saved = storage.slot("party", Party(@earlier.value))
+live saved = storage.slot("party", Party(@earlier.value), on.outside_change: follow_party())
 
 pub live is_damaged = @saved.is_unreadable or (@saved.found is none and @earlier.is_unreadable)
+pub live paddlers = @saved.value.paddlers
 pub live whose_turn = @saved.value.whose_turn()
 pub live book = @whose_turn.book
 
@@ -123,6 +124,34 @@ pub fn next_lake() {
 fn scroll_to_start() {
   Window.scroll_into_view("map")
   Window.scroll("panel", 0, 0)
+}
+
+// Once the party has changed, here or in another tab, the lake may no longer be the one to show.
+fn follow_party() {
+  if @is_damaged or @whose_turn.id != @assigned.paddler {
+    land()
+    next_lake()
+  }
+}
+
+pub fn add_paddler(name: Str) -> Refusal? {
+  @saved.change(it => it.add(name)) catch refusal { return refusal }
+  none
+}
+
+pub fn rename_paddler(id: Int, name: Str) -> Refusal? {
+  @saved.change(it => it.rename(id, name)) catch refusal { return refusal }
+  none
+}
+
+pub fn remove_paddler(id: Int) {
+  @saved.change(it => it.remove(id))
+  follow_party()
+}
+
+pub fn give_turn(id: Int) {
+  @saved.change(it => it.give_turn(id))
+  follow_party()
 }
 
 pub fn clear_logbook(id: Int) { @saved.change(it => it.clear_logbook(id)) }

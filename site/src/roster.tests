@@ -1,0 +1,167 @@
+import test_tabs { BrowserTab, css, open_tab, wait }
+import ./paddler { add, course, cross, declination, give_turn, lay_edge, open_party, read_party }
+import ./paddler { rotation, turn_ring, verdicts, whose_turn }
+import ./samples { attempt, logbook_of, party_of }
+
+with test_tabs
+
+fn join(tab: BrowserTab, name: Str) {
+  tab.type("New paddler’s name", name)
+  tab.click("Add")
+}
+
+fn rename(tab: BrowserTab, from: Str, to: Str) {
+  tab.click("Rename {from}")
+  tab.type("New name", to)
+  tab.click("Rename")
+}
+
+fn refusals(tab: BrowserTab) -> List<Text> { tab.texts(css(".refusal")) }
+
+fn set_off(tab: BrowserTab) {
+  for button in ["The edge is set", "The ring is set", "Paddle"] { tab.click(button) }
+}
+
+// The page wrote this text before there were parties.
+const shared_logbook =
+  `{"entries":[{"lake":"Heron Lake","attempt":{"course":{"degrees":46},"declination":13,`
+    + `"plate":{"degrees":46},"reading":{"degrees":46},"steered":{"degrees":33},"shown":["ring"],`
+    + `"needle":70},"found_portage":true,"meters_off":10}],"forgotten":0}`
+
+test "an earlier logbook is Paddler 1's, and stays hers when she's renamed" {
+  tab = test_tabs.open_blank_tab()
+  tab.store(:local, "logbook", shared_logbook)
+  tab.visit("/")
+  expect read_party(tab) == ["Paddler 1 | 1 | Ring"] and whose_turn(tab) == "Paddler 1’s turn"
+  tab.click("Party")
+  expect tab.is_disabled("Remove Paddler 1")
+  rename(tab, "Paddler 1", "Bow")
+  tab.click("Close")
+  for _ in 0..2 {
+    expect read_party(tab) == ["Bow | 1 | Ring"] and whose_turn(tab) == "Bow’s turn"
+    tab.click("Logbook")
+    expect tab.texts(css("tbody td span"))[2..5] == ["Accurate", "Shown, 0°", "Accurate"]
+    tab.reload()
+  }
+}
+
+test "each paddler keeps her own crossings and lessons, even if the turn changes under way" {
+  set_time_limit(120s)
+  tab = open_party()
+  expect declination(tab) > 0
+  lay_edge(tab)
+  turn_ring(tab)
+  add(tab, declination(tab))
+  tab.click("Paddle")
+  wait(700ms)
+  give_turn(tab, "Stern")
+  expect read_party(tab) == ["Bow | 1 | Correction", "Stern | 0 | None"]
+  expect tab.has_text(css(".lesson"), "This lake: open water")
+    and tab.count(css(".hit, .miss")) == 0
+  cross(tab, edge: 6)
+  tab.reload()
+  expect whose_turn(tab) == "Stern’s turn" and tab.has_text(css(".lesson"), "through the narrows")
+
+  give_turn(tab, "Bow")
+  expect declination(tab) >= 15
+  tab.click("Logbook")
+  expect tab.is_visible("Bow’s logbook") and tab.has_text(css(".tally"), "Out of 1 crossing,")
+  expect tab.texts(css("tbody td span"))[4].starts_with("Backward")
+  for button in ["Clear the logbook", "Clear it", "Close"] { tab.click(button) }
+  expect read_party(tab) == ["Bow | 0 | None", "Stern | 1 | Edge"]
+}
+
+test "a name or a thirteenth paddler that's refused gets the reason" {
+  tab = open_party()
+  tab.click("Party")
+  for (name, why) in [
+    (" bow ", "There’s already a paddler named Bow."),
+    ("   ", "A name needs at least one character that isn’t a space."),
+    ("abcdefghijklmnopqrstu", "A name can have at most 20 characters."),
+  ] {
+    join(tab, name)
+    expect refusals(tab) == [why]
+  }
+
+  join(tab, "abcdefghijklmnopqrst")
+  rename(tab, "Stern", "BOW")
+  expect refusals(tab) == ["There’s already a paddler named Bow."]
+  tab.click("Cancel")
+  rename(tab, "Bow", "BOW")
+  others = List.filled_by(9, n => "{12 - n}")
+  for name in others { join(tab, name) }
+  expect refusals(tab) == []
+  join(tab, "Thirteenth")
+  expect refusals(tab) == ["A party can have at most 12 paddlers."]
+  names = tab.texts(css(".who .fact"))
+  expect names[..3] == ["BOW", "Stern", "abcdefghijklmnopqrst"] and names[3..] == others
+}
+
+test "adding, renaming, or removing someone else leaves the turn and the lake alone" {
+  tab = open_party()
+  give_turn(tab, "Stern")
+  lay_edge(tab)
+  before = (course(tab), rotation(tab, ".plate"))
+  tab.click("Party")
+  join(tab, "Duffer")
+  rename(tab, "Stern", "Helm")
+  for button in ["Remove Bow", "Remove", "Close"] { tab.click(button) }
+  expect whose_turn(tab) == "Helm’s turn" and tab.is_visible("The ring is set")
+  expect (course(tab), rotation(tab, ".plate")) == before
+}
+
+test "removing asks first, and gives her turn, but not her canoe's crossing, to the first paddler" {
+  tab = open_party(party: party_of(["Bow", "Duffer", "Stern"]))
+  give_turn(tab, "Stern")
+  for button in ["Party", "Remove Stern", "Cancel", "Close"] { tab.click(button) }
+  expect whose_turn(tab) == "Stern’s turn"
+  set_off(tab)
+  for button in ["Party", "Remove Stern", "Remove", "Close"] { tab.click(button) }
+  wait(8s)
+  expect whose_turn(tab) == "Bow’s turn" and tab.is_visible("The edge is set")
+  expect read_party(tab) == ["Bow | 0 | None", "Duffer | 0 | None"]
+}
+
+test "a change of turn drops an unfinished lake, and its demonstration" {
+  tab = open_party()
+  tab.click("Show me")
+  give_turn(tab, "Stern")
+  wait(3s)
+  cross(tab)
+  expect read_party(tab) == ["Bow | 0 | None", "Stern | 1 | None"]
+}
+
+test "a change of turn in one tab lands the canoes in all of them, for the paddler who sent them" {
+  tabs = [open_party(), open_tab("/"), open_tab("/")]
+  for tab in tabs[..2] { set_off(tab) }
+  lay_edge(tabs[2])
+  give_turn(tabs[0], "Stern")
+  wait(8s)
+  for tab in tabs {
+    expect whose_turn(tab) == "Stern’s turn" and tab.is_visible("The edge is set")
+    lines = read_party(tab)
+    expect lines[0].starts_with("Bow | 2 |") and lines[1].starts_with("Stern | 0 |")
+  }
+}
+
+test "the logbook that's cleared is the one that she was asked about" {
+  tabs = [open_party(), open_tab("/")]
+  for name in ["Stern", "Bow"] {
+    give_turn(tabs[0], name)
+    cross(tabs[0])
+  }
+
+  for button in ["Logbook", "Clear the logbook"] { tabs[0].click(button) }
+  give_turn(tabs[1], "Stern")
+  tabs[0].click("Clear it")
+  expect read_party(tabs[1]) == ["Bow | 0 | None", "Stern | 1 | None"]
+}
+
+test "the arrow keys in a name's field don't turn the compass" {
+  tab = open_party()
+  plate = rotation(tab, ".plate")
+  tab.click("Party")
+  tab.press_in("New paddler’s name", "left")
+  tab.click("Close")
+  expect rotation(tab, ".plate") == plate
+}
