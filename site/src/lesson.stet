@@ -1,4 +1,5 @@
 // Chooses what the next crossing should teach, and the numbers that make it do so.
+import json { Json }
 import random { Rng }
 import ./bearing { Bearing, Declination }
 import ./logbook { Logbook }
@@ -12,6 +13,8 @@ pub type Lesson =
   | upside_down  // A southward line, with the ring's N nearer to south than to north.
   | far_east     // A large correction that takes the bearing back through north.
   | far_west     // The same the other way.
+
+pub Lesson is Json
 
 pub table stage_of(lesson: Lesson) -> Stage? {
   :open_water                => none

@@ -71,3 +71,7 @@ pub fn party_of(names: List<Text>) -> Party {
 
   made
 }
+
+pub fn landed(made: Attempt) -> Entry {
+  Entry { lake: "Square Lake", attempt: made, found_portage: true, meters_off: 10 }
+}
