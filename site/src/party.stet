@@ -1,6 +1,7 @@
 // The paddlers who share the page, and whose turn it is.
 import json { Json }
 import unicode
+import ./checkout { Checkout, Leg, Standing }
 import ./lesson { Lesson }
 import ./logbook { Entry, Logbook }
 
@@ -9,16 +10,29 @@ pub const longest_name = 20
 
 pub type Refusal = blank_name | long_name | taken_name(Text) | full
 
-pub data Paddler { id: Int, name: Text, book: Logbook }
+// Only her latest checkout is kept.
+pub data Paddler { id: Int, name: Text, book: Logbook, checkout: Checkout? = none }
 pub Paddler is Json
 
+pub fn Paddler.standing(self) -> Standing {
+  claim result == if @checkout is some(latest) { latest.standing() } else { :not_checked }
+
+  @checkout?.standing() else :not_checked
+}
+
+spec fn Paddler.checked_lakes(self) -> [Entry] {
+  if @checkout is some(latest) { latest.finished } else { [] }
+}
+
+fn Paddler.next_leg(self) -> Leg? { (try @checkout).next_leg() }
+
 // Who a lake is for, and what it's to exercise. It's settled before she touches the compass.
-pub data Assignment { paddler: Int, lesson: Lesson }
+pub data Assignment { paddler: Int, lesson: Lesson, leg: Leg? }
 
 // The paddlers are in the order that they were added, and `turn` is a position among them.
 pub type Party { pub readonly paddlers: List<Paddler>, turn: Int, next_id: Int }
   claim 1 <= @paddlers.size <= 12 and 0 <= @turn < @paddlers.size
-  // An id is never used again, so a lake can't pass to someone who joined later.
+  // An id is never used again, so a lake can't pass to a later paddler or a later checkout.
   claim every paddler in @paddlers { paddler.id < @next_id }
   claim every method { @next_id >= old @next_id }
   // allow(slow-guard): there are at most 12.
@@ -28,6 +42,14 @@ pub type Party { pub readonly paddlers: List<Paddler>, turn: Int, next_id: Int }
   claim every paddler in @paddlers { 1 <= unicode.grapheme_count(paddler.name) <= 20 }
   claim every method {
     if has_no_namesakes(old self) { has_no_namesakes(self) }
+  }
+  // Only a landing adds to a checkout, so nothing else can make anyone "Ready".
+  claim every method except [record] {
+    every now in @paddlers {
+      now.checked_lakes().is_empty() or any was in old @paddlers {
+        was.id == now.id and was.checked_lakes() == now.checked_lakes()
+      }
+    }
   }
 
 pub Party is Json
@@ -113,25 +135,87 @@ pub fn Party.give_turn(edit self, id: Int) {
 pub fn Party.clear_logbook(edit self, id: Int) {
   claim leaves_the_others(old self, self, id)
   claim every paddler in @paddlers {
-    if paddler.id == id { paddler.book.entries.is_empty() }
+    if paddler.id == id {
+      paddler.book.entries.is_empty() and paddler.standing() == :not_checked
+    }
   }
 
   at = @position(id) else return
   @paddlers[at].book = Logbook {}
+  @paddlers[at].checkout = none
 }
 
-pub fn Party.next_assignment(self) -> Assignment {
-  claim result.paddler == @whose_turn().id and result.lesson == lesson.choose(@whose_turn().book)
+pub fn Party.begin_checkout(edit self, id: Int, seed: Int) {
+  claim leaves_the_others(old self, self, id)
+  claim every at, was in old @paddlers {
+    if was.id == id {
+      @paddlers[at].standing() == :checking(0) and identical(@paddlers[at].book, was.book)
+    }
+  }
 
-  Assignment { paddler: @whose_turn().id, lesson: lesson.choose(@whose_turn().book) }
+  at = @position(id) else return
+  @paddlers[at].checkout = Checkout(@next_id, seed)
+  @next_id += 1
+}
+
+pub fn Party.give_up(edit self, id: Int) {
+  claim leaves_the_others(old self, self, id)
+  claim every at, was in old @paddlers {
+    if was.id == id and was.standing() is :checking(_) {
+      @paddlers[at].standing() == :not_yet(:gave_up)
+    }
+  }
+
+  at = @position(id) else return
+  if edit @paddlers[at].checkout is some(latest) { latest.give_up() }
+}
+
+// A checkout's lake comes before her weak stage.
+pub fn Party.next_assignment(self) -> Assignment {
+  claim result.paddler == @whose_turn().id and result.leg == @whose_turn().next_leg()
+  claim (result.leg is not none) == (@whose_turn().standing() is :checking(_))
+  claim result.lesson
+    == if result.leg is some(awaited) { awaited.lesson } else { lesson.choose(@whose_turn().book) }
+
+  paddler = @whose_turn()
+  leg = paddler.next_leg()
+  Assignment { paddler: paddler.id, lesson: leg?.lesson else lesson.choose(paddler.book), leg }
 }
 
 // A crossing goes to the paddler who was given its lake, whoever's turn it is by now.
 pub fn Party.record(edit self, assigned: Assignment, entry: Entry) {
   claim leaves_the_others(old self, self, assigned.paddler)
+  claim every at, was in old @paddlers {
+    if was.id == assigned.paddler { has_recorded(was, @paddlers[at], assigned.leg, entry) }
+  }
 
   at = @position(assigned.paddler) else return
-  @paddlers[at].book.add(entry)
+  @paddlers[at].record(assigned.leg, entry)
+}
+
+fn Paddler.record(edit self, leg: Leg?, entry: Entry) {
+  claim has_recorded(old self, self, leg, entry) and @id == old @id and @name == old @name
+
+  var is_checkout = false
+  if leg is some(crossed) and edit @checkout is some(latest) {
+    is_checkout = latest.finish(crossed, entry)
+  }
+
+  @book.add(Entry { ..entry, is_checkout })
+}
+
+// The crossing is the latest in her logbook. It's in her checkout too, and labeled so, just if it
+// was of the lake that the checkout awaited.
+spec fn has_recorded(before: Paddler, after: Paddler, leg: Leg?, entry: Entry) -> Bool {
+  is_checkout = leg is not none and leg == before.next_leg()
+  after.book.entries.last() == Entry { ..entry, is_checkout }
+    and if is_checkout {
+      before.checkout is some(was)
+        and after.checkout is some(now)
+        and now.finished == was.finished + [entry]
+    } else {
+      identical(after.checkout, before.checkout)
+    }
 }
 
 spec fn has_no_namesakes(party: Party) -> Bool {

@@ -1,4 +1,4 @@
-import ./samples { attempt, logbook_of, party_of }
+import ./samples { attempt, landed, logbook_of, party_of }
 
 fn names(party: Party) -> List<Text> { party.paddlers.map(paddler => paddler.name) }
 
@@ -66,4 +66,121 @@ test "saved text that breaks the party's rules can't be read" {
     ("Stern", ""),
   )
   expect json.try_decode<Party>(text.replace(good, bad)) is none
+}
+
+test "ordinary drills never change her standing, even once the checkout has left her logbook" {
+  var party = party_of(["Bow"])
+  party.begin_checkout(1, 0)
+  for _ in 0..5 {
+    party.record(party.next_assignment(), landed(attempt(70, 70, 70, 58)))
+  }
+
+  for _ in 0..101 {
+    party.record(party.next_assignment(), landed(attempt(70, 250, 250, 238)))
+  }
+
+  reloaded = json.decode<Party>(json.encode(party))
+  expect reloaded.whose_turn().standing() == :ready
+  expect not reloaded.whose_turn().book.entries.any(entry => entry.is_checkout)
+}
+
+type Seat = Int where 0 <= it <= 2
+type Run = Int where 1 <= it <= 5
+type Work = right | sloppy | helped | lost
+
+// A lake that's held is landed later, as it might be in a second tab.
+type Step = turn(Seat) | begin | give_up | clear | run(Run) | cross(Work) | hold | land_held
+
+fn entry_for(work: Work) -> Entry {
+  match work {
+    :right => landed(attempt(70, 70, 70, 58))
+    :sloppy => landed(attempt(70, 74, 74, 62))
+    :helped => landed(attempt(70, 70, 70, 58, shown: [:edge]))
+    :lost => Entry { ..landed(attempt(70, 78, 78, 66)), found_portage: false }
+  }
+}
+
+// One paddler, from the ticket's words.
+data Model {
+  crossings: Int = 0,
+  labeled: Int = 0,
+  state: Text = "not checked",
+  done: Int = 0,
+  sloppy: Int = 0,
+}
+
+fn Model.cross(edit self, work: Work) {
+  @crossings += 1
+  if @state != "checking" { return }
+  @labeled += 1
+  @done += 1
+  if work == :sloppy { @sloppy += 1 }
+  if work is :helped | :lost or @sloppy > 1 {
+    @state = "not yet"
+  } else if @done == 5 {
+    @state = "ready"
+  }
+}
+
+test "a party agrees with a plain model, whatever its paddlers do in turn" (steps: List<Step>) {
+  var party = party_of(["Bow", "Duffer", "Stern"])
+  var models = List.filled(3, Model {}), turn = 0
+  var held = party.next_assignment(), holder = 0, is_held_awaited = false
+  for step in [Step.begin] + steps {
+    before = copy models[holder]
+    match step {
+      :turn(seat) => {
+        party.give_turn(seat + 1)
+        turn = seat
+      }
+      :begin => {
+        party.begin_checkout(turn + 1, 0)
+        models[turn] = Model { ..models[turn], state: "checking", done: 0, sloppy: 0 }
+        if turn == holder { is_held_awaited = false }
+      }
+      :give_up => {
+        party.give_up(turn + 1)
+        if models[turn].state == "checking" { models[turn].state = "not yet" }
+      }
+      :clear => {
+        party.clear_logbook(turn + 1)
+        models[turn] = Model {}
+      }
+      :run(count) => for _ in 0..count {
+        party.record(party.next_assignment(), entry_for(:right))
+        models[turn].cross(:right)
+      }
+      :cross(work) => {
+        party.record(party.next_assignment(), entry_for(work))
+        models[turn].cross(work)
+      }
+      :hold => {
+        (held, holder) = (party.next_assignment(), turn)
+        is_held_awaited = models[turn].state == "checking"
+        continue
+      }
+      :land_held => {
+        party.record(held, entry_for(:right))
+        if is_held_awaited { models[holder].cross(:right) } else { models[holder].crossings += 1 }
+      }
+    }
+
+    if models[holder] != before { is_held_awaited = false }
+    for seat, model in models {
+      paddler = party.paddlers[seat]
+      expect paddler.book.forgotten + paddler.book.entries.size == model.crossings
+      if model.crossings <= 100 {
+        expect paddler.book.entries.count(entry => entry.is_checkout) == model.labeled
+      }
+
+      expect match paddler.standing() {
+        :not_checked => model.state == "not checked"
+        :checking(done) => model.state == "checking" and model.done == done
+        :not_yet(_) => model.state == "not yet"
+        :ready => model.state == "ready"
+      }
+    }
+  }
+
+  expect json.try_decode<Party>(json.encode(party)) == party
 }
