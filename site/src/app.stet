@@ -6,6 +6,7 @@ import widgets/shortcuts
 import ./board { Board }
 import ./coach { Coach }
 import ./debrief { Debrief, Underway }
+import ./examiner { Examiner }
 import ./history { History }
 import ./progress { Progress }
 import ./roster { Roster }
@@ -13,7 +14,8 @@ import ./session
 
 with session.Seeds = session.RandomSeeds {}
 
-// Only these save anything, and those that forget a logbook wait until she has agreed.
+// Only these save anything, and those that forget a logbook or a standing wait until she has
+// agreed.
 claim never uses Storage.set except [
   session.land,
   session.clear_logbook,
@@ -22,15 +24,21 @@ claim never uses Storage.set except [
   session.rename_paddler,
   session.remove_paddler,
   session.give_turn,
+  session.begin_checkout,
+  session.give_up,
 ]
 
 claim before session.clear_logbook(_) { dialog.confirm returned true }
 claim before session.remove_paddler(_) { dialog.confirm returned true }
+claim before session.begin_checkout(_) { dialog.confirm returned true }
+claim before session.give_up(_) { dialog.confirm returned true }
 
 view Page() {
   var shows_logbook = false
   var shows_party = false
   var listener = shortcuts.Listener()
+
+  live is_checkout_first = session.is_checking or session.assigned.leg is not none
 
   <main
     class="desk"
@@ -52,12 +60,14 @@ view Page() {
     </header>
     <Board/>
     <div id="panel" class="panel" tabindex="-1">
+      if @is_checkout_first { <Examiner/> }
       match session.current.phase {
         :setting(stage) => <Coach stage={stage}/>
         :paddling => <Underway drill={session.current}/>
         :landed => <Debrief drill={session.current}/>
       }
       <Progress/>
+      if not @is_checkout_first { <Examiner/> }
     </div>
     if @shows_party { <Roster on.close={@shows_party = false}/> }
     if @shows_logbook { <History on.close={@shows_logbook = false}/> }

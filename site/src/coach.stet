@@ -46,13 +46,17 @@ pub view Coach(stage: Stage) {
       :correction => <CorrectionHelp/>
     }
     <Nudges stage={stage}/>
-    <p id="cost-of-help" class="cost">"“Show me” counts as a miss for this stage."</p>
+    if session.has_hints {
+      <p id="cost-of-help" class="cost">"“Show me” counts as a miss for this stage."</p>
+    }
     <div class="actions">
       // This is drawn even at the first stage, so that Show me never slides under the pointer.
       <button disabled={stage == :edge} on.click={session.go_back()}>
         <Icon name={icons.arrow_left}/>"Back"
       </button>
-      <button aria-describedby="cost-of-help" on.click={session.demonstrate()}>"Show me"</button>
+      if session.has_hints {
+        <button aria-describedby="cost-of-help" on.click={session.demonstrate()}>"Show me"</button>
+      }
       // A double click or a held key would otherwise pass over the next stage.
       <button
         class="primary"
@@ -70,24 +74,28 @@ pub view Coach(stage: Stage) {
   </section>
 }
 
+view Hint(children: view()) {
+  if session.has_hints { <p>children()</p> }
+}
+
 view EdgeHelp() {
-  <p>
+  <Hint>
     "Drag the compass until an orange edge catches on the canoe. Then swing it by a green handle "
     "until that edge lies along the pencil line, with the arrow pointing "
     <strong>"toward the portage"</strong>
     "."
-  </p>
+  </Hint>
   <button class="wide" on.click={session.set_on_canoe()}>
     <Icon name={icons.pin}/>"Put an edge on the canoe"
   </button>
 }
 
 view RingHelp() {
-  <p>
+  <Hint>
     "Drag the black ring round until the lines inside it run with the map’s blue lines, and its "
     <strong>"N points up the map"</strong>
     ". Ignore the needle: the map isn’t lying with its north to the north."
-  </p>
+  </Hint>
   <dl class="figures">
     <div class="main">
       <dt>"The ring reads"</dt><dd>{session.current.compass.reading.label()}</dd>
@@ -98,12 +106,12 @@ view RingHelp() {
 view CorrectionHelp() {
   live attempt = session.current.attempt()
 
-  <p>
+  <Hint>
     "The map uses true north, but in the canoe you’ll follow the needle. Change the reading to allow "
     "for the gap: "
     <strong>"subtract east, add west"</strong>
     "."
-  </p>
+  </Hint>
   <dl class="figures">
     <div><dt>"From the map"</dt><dd>{@attempt.reading.label()}</dd></div>
     <div><dt>"Declination"</dt><dd>{words.declination(@attempt.declination)}</dd></div>

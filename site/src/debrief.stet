@@ -39,7 +39,9 @@ pub view Debrief(drill: Drill) {
       <p class="key">"Purple tracks show where each mistake alone leads."</p>
     }
     <div class="actions">
-      <button on.click={session.retry()}><Icon name={icons.undo_2}/>"Try it again"</button>
+      if not session.is_checking {
+        <button on.click={session.retry()}><Icon name={icons.undo_2}/>"Try it again"</button>
+      }
       <button class="primary" on.click={session.next_lake()}>
         "Next lake"
         <Icon name={icons.arrow_right}/>

@@ -7,7 +7,16 @@ import ./marking { Attempt, Stage }
 import ./session
 import ./words
 
-data Row { number: Int, lake: Text, edge: Text, ring: Text, correction: Text, landing: Text }
+data Row {
+  number: Int,
+  lake: Text,
+  edge: Text,
+  ring: Text,
+  correction: Text,
+  landing: Text,
+  is_checkout: Bool,
+}
+
 Row is fields.Fields
 
 fn rows_of(book: Logbook) -> List<Row> {
@@ -24,6 +33,7 @@ fn rows_of(book: Logbook) -> List<Row> {
       } else {
         "{entry.meters_off.with_commas()} m off"
       },
+      is_checkout: entry.is_checkout,
     }
   })
 }
@@ -34,9 +44,11 @@ fn mark(attempt: Attempt, stage: Stage) -> Text {
 }
 
 pub view History(on.close) {
+  live has_labels = session.book.entries.any(entry => entry.is_checkout)
+  live is_blank = session.book.entries.is_empty() and session.whose_turn.checkout is none
   live columns = [
     data_table.column("number", "No.", width: 72, numeric: true),
-    data_table.column("lake", "Lake", width: 220),
+    data_table.column("lake", "Lake", width: if @has_labels { 310 } else { 220 }),
     data_table.column("edge", "Edge", width: 175),
     data_table.column("ring", "Ring", width: 235),
     data_table.column("correction", "Correction", width: 165),
@@ -59,13 +71,14 @@ pub view History(on.close) {
           text = @table.cell_text(row, field)
           is_mistake = Stage.from_name(field) is not none and text != marking.Verdict.accurate.title
           <span class.danger={is_mistake}>{text}</span>
+          if field == "lake" and row.is_checkout {
+            " "<small class="badge hue-1">"Checkout"</small>
+          }
         }
       </data_table.Table>
     }
     <footer>
-      <button disabled={session.book.entries.is_empty()} on.click={await ask_to_clear()}>
-        "Clear the logbook"
-      </button>
+      <button disabled={@is_blank} on.click={await ask_to_clear()}>"Clear the logbook"</button>
       <button class="primary" autofocus on.click={on.close()}>"Close"</button>
     </footer>
   </dialog.Dialog>
@@ -87,7 +100,7 @@ fn ask_to_clear() {
   id = session.whose_turn.id
   is_sure = await dialog.confirm(
     "Clear {session.whose_turn.name}’s logbook?",
-    detail: "This forgets every crossing, and your weak stage with them.",
+    detail: "This forgets every crossing, and your weak stage and standing with them.",
     accept: "Clear it",
     is_destructive: true,
   )

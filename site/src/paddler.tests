@@ -154,7 +154,12 @@ pub fn give_turn(tab: BrowserTab, name: Str) {
 // A line for each paddler.
 pub fn read_party(tab: BrowserTab) -> List<Text> {
   tab.click("Party")
-  lines = tab.texts(css(".party .fact")).chunks(3).map(cells => cells.join(" | "))
+  lines = tab.texts(css(".party .fact")).chunks(4).map(cells => cells.join(" | "))
   tab.click("Close")
   lines
+}
+
+pub fn begin_checkout(tab: BrowserTab) {
+  tab.click("Begin a checkout")
+  tab.click("Begin")
 }

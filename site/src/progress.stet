@@ -15,6 +15,8 @@ table purpose(kind: Lesson) -> Str {
   :far_west    => "a large west declination, with a correction that passes through north."
 }
 
+const untold = "part of your checkout, so there are no hints."
+
 pub view Progress() {
   <section aria-label="Your progress">
     <h3>"Your last {logbook.memory} crossings"</h3>
@@ -24,10 +26,10 @@ pub view Progress() {
     <p class="lesson">
       if session.current.phase == :landed {
         <strong>"The next lake: "</strong>
-        {purpose(lesson.choose(session.book))}
+        {if session.is_checking { untold } else { purpose(lesson.choose(session.book)) }}
       } else {
         <strong>"This lake: "</strong>
-        {purpose(session.current.lesson)}
+        {if session.has_hints { purpose(session.current.lesson) } else { untold }}
       }
     </p>
     if session.current.is_practice {

@@ -4,6 +4,7 @@ import fields
 import icons { Icon }
 import extra/data_table
 import widgets/dialog
+import ./examiner { StandingBadge }
 import ./party { Paddler, Refusal }
 import ./session
 
@@ -26,6 +27,7 @@ pub view Roster(on.close) {
     data_table.column("name", "Paddler", sortable: false),
     data_table.column("crossings", "Crossings", sortable: false, numeric: true),
     data_table.column("weak_stage", "Weak stage", sortable: false),
+    data_table.column("standing", "Standing", sortable: false, has_data: false),
     data_table.actions_column("Actions", width: 230),
   ]
   live table = data_table.table(session.paddlers.map(row_of), row => "{row.id}", @columns)
@@ -38,6 +40,9 @@ pub view Roster(on.close) {
           "name" => <div class="who">
             <Avatar name={row.name} aria-hidden="true"/><span class="fact">{row.name}</span>
           </div>
+          "standing" => if session.paddlers.first_where(it => it.id == row.id) is some(paddler) {
+            <span class="fact"><StandingBadge standing={paddler.standing()}/></span>
+          }
           "actions" => <Actions row={row} on.turn={on.close()} on.rename={@renaming = row}/>
           else => <span class="fact">{@table.cell_text(row, field)}</span>
         }

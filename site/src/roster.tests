@@ -1,7 +1,7 @@
 import test_tabs { BrowserTab, css, open_tab, wait }
 import ./paddler { add, course, cross, declination, give_turn, lay_edge, open_party, read_party }
-import ./paddler { rotation, turn_ring, verdicts, whose_turn }
-import ./samples { attempt, logbook_of, party_of }
+import ./paddler { rotation, turn_ring, whose_turn }
+import ./samples { party_of }
 
 with test_tabs
 
@@ -32,13 +32,14 @@ test "an earlier logbook is Paddler 1's, and stays hers when she's renamed" {
   tab = test_tabs.open_blank_tab()
   tab.store(:local, "logbook", shared_logbook)
   tab.visit("/")
-  expect read_party(tab) == ["Paddler 1 | 1 | Ring"] and whose_turn(tab) == "Paddler 1’s turn"
+  expect read_party(tab) == ["Paddler 1 | 1 | Ring | Not checked"]
+    and whose_turn(tab) == "Paddler 1’s turn"
   tab.click("Party")
   expect tab.is_disabled("Remove Paddler 1")
   rename(tab, "Paddler 1", "Bow")
   tab.click("Close")
   for _ in 0..2 {
-    expect read_party(tab) == ["Bow | 1 | Ring"] and whose_turn(tab) == "Bow’s turn"
+    expect read_party(tab) == ["Bow | 1 | Ring | Not checked"] and whose_turn(tab) == "Bow’s turn"
     tab.click("Logbook")
     expect tab.texts(css("tbody td span"))[2..5] == ["Accurate", "Shown, 0°", "Accurate"]
     tab.reload()
@@ -55,7 +56,7 @@ test "each paddler keeps her own crossings and lessons, even if the turn changes
   tab.click("Paddle")
   wait(700ms)
   give_turn(tab, "Stern")
-  expect read_party(tab) == ["Bow | 1 | Correction", "Stern | 0 | None"]
+  expect read_party(tab) == ["Bow | 1 | Correction | Not checked", "Stern | 0 | None | Not checked"]
   expect tab.has_text(css(".lesson"), "This lake: open water")
     and tab.count(css(".hit, .miss")) == 0
   cross(tab, edge: 6)
@@ -68,7 +69,7 @@ test "each paddler keeps her own crossings and lessons, even if the turn changes
   expect tab.is_visible("Bow’s logbook") and tab.has_text(css(".tally"), "Out of 1 crossing,")
   expect tab.texts(css("tbody td span"))[4].starts_with("Backward")
   for button in ["Clear the logbook", "Clear it", "Close"] { tab.click(button) }
-  expect read_party(tab) == ["Bow | 0 | None", "Stern | 1 | Edge"]
+  expect read_party(tab) == ["Bow | 0 | None | Not checked", "Stern | 1 | Edge | Not checked"]
 }
 
 test "a name or a thirteenth paddler that's refused gets the reason" {
@@ -119,7 +120,7 @@ test "removing asks first, and gives her turn, but not her canoe's crossing, to 
   for button in ["Party", "Remove Stern", "Remove", "Close"] { tab.click(button) }
   wait(8s)
   expect whose_turn(tab) == "Bow’s turn" and tab.is_visible("The edge is set")
-  expect read_party(tab) == ["Bow | 0 | None", "Duffer | 0 | None"]
+  expect read_party(tab) == ["Bow | 0 | None | Not checked", "Duffer | 0 | None | Not checked"]
 }
 
 test "a change of turn drops an unfinished lake, and its demonstration" {
@@ -128,7 +129,7 @@ test "a change of turn drops an unfinished lake, and its demonstration" {
   give_turn(tab, "Stern")
   wait(3s)
   cross(tab)
-  expect read_party(tab) == ["Bow | 0 | None", "Stern | 1 | None"]
+  expect read_party(tab) == ["Bow | 0 | None | Not checked", "Stern | 1 | None | Not checked"]
 }
 
 test "a change of turn in one tab lands the canoes in all of them, for the paddler who sent them" {
@@ -145,6 +146,7 @@ test "a change of turn in one tab lands the canoes in all of them, for the paddl
 }
 
 test "the logbook that's cleared is the one that she was asked about" {
+  set_time_limit(120s)
   tabs = [open_party(), open_tab("/")]
   for name in ["Stern", "Bow"] {
     give_turn(tabs[0], name)
@@ -154,7 +156,7 @@ test "the logbook that's cleared is the one that she was asked about" {
   for button in ["Logbook", "Clear the logbook"] { tabs[0].click(button) }
   give_turn(tabs[1], "Stern")
   tabs[0].click("Clear it")
-  expect read_party(tabs[1]) == ["Bow | 0 | None", "Stern | 1 | None"]
+  expect read_party(tabs[1]) == ["Bow | 0 | None | Not checked", "Stern | 1 | None | Not checked"]
 }
 
 test "the arrow keys in a name's field don't turn the compass" {

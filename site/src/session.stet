@@ -32,10 +32,13 @@ pub live is_damaged = @saved.is_unreadable or (@saved.found is none and @earlier
 pub live paddlers = @saved.value.paddlers
 pub live whose_turn = @saved.value.whose_turn()
 pub live book = @whose_turn.book
+pub live is_checking = @whose_turn.standing() is :checking(_)
 
 // These two are replaced together.
-var assigned = @saved.value.next_assignment()
+pub var assigned = @saved.value.next_assignment()
 pub var current = Drill(@assigned.lesson, Seeds.next())
+
+pub live has_hints = @assigned.leg is none
 
 // How far the canoe has gone, in map units.
 pub var paddled = 0.0
@@ -83,6 +86,7 @@ fn interrupt() {
 pub action demonstrate() {
   skip if running
 
+  if not @has_hints { return }
   @hand = none
   if @current.stage() == some(:edge) { @current.set_on_canoe() }
   while @current.demonstrate() { await sleep(25ms) }
@@ -108,7 +112,10 @@ pub fn go_back() {
   @current.go_back()
 }
 
+// A second try at a checkout's last lake is ordinary practice.
 pub fn retry() {
+  if @is_checking { return }
+  @assigned.leg = none
   @current.retry()
   scroll_to_start()
 }
@@ -128,7 +135,9 @@ fn scroll_to_start() {
 
 // Once the party has changed, here or in another tab, the lake may no longer be the one to show.
 fn follow_party() {
-  if @is_damaged or @whose_turn.id != @assigned.paddler {
+  due = @saved.value.next_assignment()
+  is_outdated = @current.stage() is not none and due.leg != @assigned.leg
+  if @is_damaged or due.paddler != @assigned.paddler or is_outdated {
     land()
     next_lake()
   }
@@ -154,7 +163,21 @@ pub fn give_turn(id: Int) {
   follow_party()
 }
 
-pub fn clear_logbook(id: Int) { @saved.change(it => it.clear_logbook(id)) }
+pub fn clear_logbook(id: Int) {
+  @saved.change(it => it.clear_logbook(id))
+  follow_party()
+}
+
+pub fn begin_checkout(id: Int) {
+  seed = Seeds.next()
+  @saved.change(it => it.begin_checkout(id, seed))
+  next_lake()
+}
+
+pub fn give_up(id: Int) {
+  @saved.change(it => it.give_up(id))
+  follow_party()
+}
 
 pub fn start_afresh() {
   @saved.set(Party(Logbook {}))
