@@ -4,9 +4,10 @@
 
 :root {
   --font-heading: "Iowan Old Style", "Palatino Linotype", Palatino, Georgia, "Liberation Serif", serif;
+  --paper: light-dark(#f3efe2, #151c1a);
 }
 
-body { min-height: 100dvh; background: light-dark(#f3efe2, #151c1a) }
+body { min-height: 100dvh; background: var(--paper) }
 
 /* The map is as large as the window allows, with the panel beside it. */
 .desk {
@@ -49,18 +50,26 @@ body { min-height: 100dvh; background: light-dark(#f3efe2, #151c1a) }
 .actions .primary { flex: 1 }
 
 dialog.logbook { width: min(65rem, 100vw - 1rem); max-width: none }
+dialog.logbook.has-labels { width: min(71rem, 100vw - 1rem) }
 
+/* Only the panel scrolls, so that the map and whose turn it is stay in view. */
 @media (min-width: 52.01rem) {
-  .desk > .board { position: sticky; top: 1rem }
+  .desk { grid-template-rows: auto minmax(0, 1fr); height: 100dvh }
+  .panel { max-height: 100%; overflow-y: auto }
 }
 
 @media (max-width: 52rem) {
   .desk {
-    grid-template: "masthead" "board" "panel" / minmax(0, max(24rem, 75dvh));
-    gap: 0.4rem;
-    padding: 0.25rem 0.5rem 0.5rem;
+    display: block;
+    max-width: calc(clamp(21.5rem, (100dvh - 4.4rem) * 1.2, max(24rem, 75dvh)) + 1rem);
+    margin-inline: auto;
+    padding: 0 0.5rem 0.5rem;
   }
 
+  /* The title scrolls away, and whose turn it is stays. */
+  :root { scroll-padding-top: 2.75rem }
+  .masthead { position: sticky; top: -1.5rem; z-index: 1; margin-inline: -0.5rem; padding: 0.25rem 0.5rem; row-gap: 0.15rem; background: var(--paper) }
+  .panel { margin-top: 0.4rem }
   .masthead h1 { font-size: 1.05rem }
   .masthead p, .turn .avatar { display: none }
   .turn { font-size: 0.9rem; color: var(--primary-text) }
@@ -71,20 +80,22 @@ dialog.logbook { width: min(65rem, 100vw - 1rem); max-width: none }
 /* On a phone held sideways, the map fills the height, and only the panel beside it scrolls. */
 @media (min-width: 46rem) and (max-height: 30rem) {
   .desk {
+    display: grid;
     grid-template:
       "board masthead" auto
       "board panel" minmax(0, 1fr)
       / minmax(0, calc((100dvh - 1rem) * 1.2)) 23.5rem;
     gap: 0.25rem 0.5rem;
+    max-width: none;
     height: 100dvh;
     padding: 0.5rem;
   }
 
-  .desk > .board { position: relative; top: 0 }
+  .masthead { margin: 0; padding: 0; row-gap: 0 }
   .masthead h1 { font-size: 1rem; line-height: 1 }
   .masthead p, .turn .avatar { display: none }
   .turn { font-size: 0.9rem; color: var(--primary-text) }
-  .panel { max-height: 100%; overflow-y: auto }
+  .panel { max-height: 100%; margin: 0; overflow-y: auto }
   .panel > section { gap: 0.3rem; padding: 0.5rem; font-size: 0.875rem; line-height: 1.3 }
   .panel h2 { font-size: 1.05rem }
 }

@@ -1,5 +1,7 @@
+import json
 import test_tabs { BoundingBox, css, open_tab, wait }
 import ./paddler { add, course, cross, label, lay_edge, paddle, rotation, turn_ring }
+import ./samples
 
 with test_tabs
 
@@ -184,4 +186,49 @@ test "on a phone held sideways, the map and the stage are wholly in view togethe
     tab.hover(css(".lesson:last-child"))
     tab.click(again)
   }
+}
+
+// A full party, with names of 20 letters, on a touch screen.
+fn open_full_party(width: Int, height: Int) -> test_tabs.BrowserTab {
+  names = List.filled_by(12, n => "Wilhelmina Woodman{n + 10}")
+  tab = test_tabs.open_blank_tab()
+  tab.add_touch_screen()
+  tab.resize(width, height)
+  tab.set_reduced_motion(true)
+  tab.store(:local, "party", json.encode(samples.party_of(names)))
+  tab.visit("/")
+  tab
+}
+
+test "whose turn it is stays in view, and so do a checkout's count, map, buttons and result" {
+  set_time_limit(120s)
+  (width, height) = each((360, 740), (844, 390), (768, 1024), (1024, 600))
+  screen = BoundingBox { x: 0.0, y: 0.0, width: F64(width), height: F64(height) }
+  tab = open_full_party(width, height)
+  expect is_within(tab.bounding_box("The edge is set"), screen)
+  tab.hover("Begin a checkout")
+  expect is_within(tab.bounding_box(css(".turn")), screen)
+  paddler.begin_checkout(tab)
+  for next in ["The edge is set", "The ring is set", "Paddle", "Next lake"] {
+    parts = tab.bounding_boxes(css(".turn, #map, .examiner, .coach button"))
+    expect parts.size >= 3 and parts.all(part => is_within(part, screen))
+    expect not tab.bounding_box(css(".masthead")).overlaps(tab.bounding_box(css("#map")))
+    for part in ["html", ".panel", ".turn"] { expect not tab.overflows_horizontally(css(part)) }
+    tab.click(next)
+  }
+}
+
+test "a full party's list fits a phone, upright or sideways" {
+  set_time_limit(120s)
+  (width, height) = each((360, 740), (667, 375), (844, 390), (1280, 800))
+  tab = open_full_party(width, height)
+  paddler.begin_checkout(tab)
+  tab.click("Party")
+  for part in [".party", ":has(> table)"] { expect not tab.overflows_horizontally(css(part)) }
+  parts = tab.bounding_boxes(css(".party .fact, .party button, .party input"))
+  expect parts.size >= 12 * 7
+    and parts.all(part => part.x >= 0.0 and part.x + part.width <= F64(width))
+
+  // No name is squeezed into more than two lines.
+  expect tab.bounding_boxes(css(".who .fact")).all(name => name.height < 55.0)
 }

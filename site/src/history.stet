@@ -62,7 +62,12 @@ pub view History(on.close) {
     is_paged: false,
   )
 
-  <dialog.Dialog class="logbook" aria-label="Logbook" on.close={on.close()}>
+  <dialog.Dialog
+    class="logbook"
+    class.has-labels={@has_labels}
+    aria-label="Logbook"
+    on.close={on.close()}
+  >
     <h2>"{session.whose_turn.name}’s logbook"</h2>
     <p class="tally">{tally(session.book)}</p>
     if not session.book.entries.is_empty() {

@@ -84,10 +84,13 @@ test "an earlier logbook keeps its marks and its weak stage, also once it's save
 }
 
 test "the longest lake names and marks are shown whole" {
+  set_time_limit(120s)
+  is_checkout = each(false, true)
   (width, height) = each((1280, 800), (844, 390), (360, 740))
   var book = logbook_of(List.filled(3, attempt(70, 190, 325, 95, needle: -135)))
   for index, name in ["Whiskey Jack Lake", "Crooked Pine Lake", "Wolf Willow Lake"] {
     book.entries[index].lake = name
+    book.entries[index].is_checkout = is_checkout
   }
 
   // A touch screen has larger text.

@@ -33,7 +33,11 @@ pub view Roster(on.close) {
   live table = data_table.table(session.paddlers.map(row_of), row => "{row.id}", @columns)
 
   <dialog.Dialog class="party" aria-label="The party" on.close={on.close()}>
-    <h2 tabindex="-1" autofocus>"The party"</h2>
+    // Close is at the top, since a full party runs to several screens on a phone.
+    <div class="heading">
+      <h2>"The party"</h2>
+      <button class="primary" on.click={on.close()}>"Close"</button>
+    </div>
     <data_table.Table table={@table} label="Paddlers">
       view cell(row, field) {
         match field {
@@ -49,7 +53,6 @@ pub view Roster(on.close) {
       }
     </data_table.Table>
     <Joining/>
-    <footer><button class="primary" on.click={on.close()}>"Close"</button></footer>
   </dialog.Dialog>
   if @renaming is some(row) { <Renaming row={row} on.close={@renaming = none}/> }
 }

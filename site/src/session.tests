@@ -163,6 +163,8 @@ test "on a small screen, every try begins with the whole map in view" {
   tab = open_tab("/")
   tab.set_reduced_motion(true)
   tab.resize(width, height)
+  first = tab.bounding_box(css(map))
+  expect first.y + first.height < F64(height) + 1.0
   for again in ["Try it again", "Next lake"] {
     for button in ["The edge is set", "The ring is set", "Paddle", again] { tab.click(button) }
     shown = tab.bounding_box(css(map))
