@@ -42,12 +42,15 @@ pub fn Checkout.new(id: Int, seed: Int) -> Checkout {
   Checkout { id, order, finished: [], was_given_up: false }
 }
 
-// Every portage was found, and every mark is Accurate, or all but one that's Sloppy.
-pub spec fn is_up_to_standard(entries: [Entry]) -> Bool {
-  slips = entries.count(entry => entry.attempt.verdict(:edge) != :accurate)
+spec fn inaccurate_marks(entries: [Entry]) -> Int {
+  entries.count(entry => entry.attempt.verdict(:edge) != :accurate)
     + entries.count(entry => entry.attempt.verdict(:ring) != :accurate)
     + entries.count(entry => entry.attempt.verdict(:correction) != :accurate)
-  slips <= 1 and every entry in entries {
+}
+
+// Every portage was found, and every mark is Accurate, or all but one that's Sloppy.
+pub spec fn is_up_to_standard(entries: [Entry]) -> Bool {
+  inaccurate_marks(entries) <= 1 and every entry in entries {
     entry.found_portage
       and every stage: Stage { entry.attempt.verdict(stage) is :accurate | :sloppy }
   }
@@ -58,7 +61,10 @@ fn first_shortfall(entries: [Entry]) -> Shortfall? {
   claim (result is none) == is_up_to_standard(entries)
 
   var has_slipped = false
-  for entry in entries {
+  for at, entry in entries {
+    invariant is_up_to_standard(entries[..at])
+    invariant has_slipped == (inaccurate_marks(entries[..at]) == 1)
+
     for stage in Stage.all {
       match entry.attempt.verdict(stage) {
         :accurate => {}

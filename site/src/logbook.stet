@@ -10,7 +10,14 @@ pub const streak_to_clear = 2
 // Stages are compared over this many of the latest crossings.
 pub const memory = 8
 
-pub data Entry { lake: Text, attempt: Attempt, found_portage: Bool, meters_off: Int, is_checkout: Bool = false }
+pub data Entry {
+  lake: Text,
+  attempt: Attempt,
+  found_portage: Bool,
+  meters_off: Int,
+  is_checkout: Bool = false,
+}
+
 pub Entry is Json
 
 // The entries are oldest first. Those that no longer fit are only counted.

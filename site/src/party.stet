@@ -24,7 +24,11 @@ spec fn Paddler.checked_lakes(self) -> [Entry] {
   if @checkout is some(latest) { latest.finished } else { [] }
 }
 
-fn Paddler.next_leg(self) -> Leg? { (try @checkout).next_leg() }
+fn Paddler.next_leg(self) -> Leg? {
+  claim result == if @checkout is some(latest) { latest.next_leg() } else { none }
+
+  (try @checkout).next_leg()
+}
 
 // Who a lake is for, and what it's to exercise. It's settled before she touches the compass.
 pub data Assignment { paddler: Int, lesson: Lesson, leg: Leg? }
@@ -81,7 +85,14 @@ fn Party.vet_name(self, id: Int, typed: Str) -> Text {
   name
 }
 
+spec fn Party.allows_name(self, id: Int, typed: Str) -> Bool {
+  1 <= unicode.grapheme_count(unicode.trim(typed)) <= 20 and every other in @paddlers {
+    other.id == id or unicode.name_key(other.name) != unicode.name_key(unicode.trim(typed))
+  }
+}
+
 pub fn Party.add(edit self, typed: Str) {
+  claim succeeds == (old @paddlers.size < 12 and (old self).allows_name(old @next_id, typed))
   claim if fails { identical(self, old self) } else { @paddlers.size == old @paddlers.size + 1 }
   claim every at, paddler in old @paddlers { identical(@paddlers[at], paddler) }
   claim @turn == old @turn
@@ -93,7 +104,12 @@ pub fn Party.add(edit self, typed: Str) {
 }
 
 pub fn Party.rename(edit self, id: Int, typed: Str) {
+  claim if (old self).allows_name(id, typed) { succeeds }
   claim if fails { identical(self, old self) }
+  claim if succeeds {
+    every now in @paddlers { now.id != id or now.name == unicode.trim(typed) }
+  }
+
   claim leaves_the_others(old self, self, id)
   claim every at, was in old @paddlers {
     identical(@paddlers[at], Paddler { ..was, name: @paddlers[at].name })

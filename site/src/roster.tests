@@ -167,3 +167,21 @@ test "the arrow keys in a name's field don't turn the compass" {
   tab.click("Close")
   expect rotation(tab, ".plate") == plate
 }
+
+test "the largest party, with every logbook full, takes another crossing" {
+  set_time_limit(120s)
+  var full = party_of(List.filled_by(12, n => "P{n}"))
+  for id in 1..=12 {
+    full.give_turn(id)
+    full.begin_checkout(id, id)
+    for n in 0..100 {
+      full.record(full.next_assignment(), samples.landed(samples.attempt(n, n, n, n - 12)))
+    }
+  }
+
+  tab = open_party(party: full)
+  cross(tab, edge: 6)
+  tab.reload()
+  expect read_party(tab)
+    == List.filled_by(11, n => "P{n} | 100 | None | Ready") + ["P11 | 101 | Edge | Ready"]
+}
