@@ -78,7 +78,8 @@ Chromium.
   the lake alone. Removing the paddler whose turn it is gives it to the first one.
 - The list has everyone, in the order added, with her crossings, weak stage and standing. The count
   includes crossings that no longer fit in her logbook.
-- A browser begins with "Paddler 1", who gets any logbook from before there were parties.
+- A browser begins with "Paddler 1", who gets any logbook from before there were parties. Once a party
+  has been saved, a tab that still has the old page no longer adds to it.
 - A reload keeps the party and the turn, and all of a browser's tabs share them. If what's saved is
   damaged, the page says so, and saves nothing until you start afresh, with an empty "Paddler 1".
 
@@ -157,9 +158,27 @@ These must always hold:
 - **Practice gives no logbook entry,** and never turns back into a try that counts. Only a second
   try makes practice. Any other landing gives one entry, with your work, the stages that were shown,
   and its outcome. Adding it drops only the oldest entry, and only when there are already 100.
-- **Only the canoe's crossing or "Clear it" writes to the logbook,** and the clearing waits until
-  you've agreed. That every crossing lands and saves just its entry, even if you leave the page, is
-  only tested. Claims on a page's handlers are experimental.
+- **A party has 1 to 12 paddlers, with names of 1 to 20 characters.** No change makes two names alike,
+  a name within the rules is accepted if there's room, and a refusal changes nothing. Adding and
+  renaming leave the turn, and removing moves it only if it was hers, and then to the first paddler.
+  The reason that's given for a refusal is only tested.
+- **A crossing counts only for the paddler who was given its lake.** It becomes her latest entry.
+  Recording it, clearing her logbook, and beginning or giving up her checkout all leave everyone else
+  exactly as they were. That the page replaces the lake when the turn changes is only tested.
+- **She's "Ready" just when her latest checkout has five crossings that meet the standard,** and
+  wasn't given up. So none of them had a stage shown, a missed portage, a wrong correction, or an edge
+  or a ring more than 20° off. It's "Not yet" as soon as its crossings rule that out or she gives up,
+  and nothing changes a checkout that has ended. Which reason it gives is only tested.
+- **A checkout has each of the five kinds of lake once,** and only a landing on the lake that it awaits
+  adds to it, or is labeled as a checkout's. Any other crossing leaves her standing as it was. That
+  the page draws the lake that's asked for, and hides the hints and "Try it again", is only tested.
+- **A new party's one paddler has just the logbook that she's given.** That the page gives her the
+  earlier one, and reads a saved party back, is only tested.
+- **The page saves only for a landing, a change to the party or the turn, clearing a logbook,
+  beginning or giving up a checkout, and starting afresh.** Clearing, removing, beginning and giving
+  up wait until you've agreed. That every crossing lands and saves just its entry, even if you leave
+  the page, and that damage is reported first, are only tested. Claims on a page's handlers are
+  experimental.
 
 ## What's only tested
 
@@ -168,13 +187,15 @@ that's drawn.
 
 - A drill is compared with a plain model on generated steps, and landings with a walk along the track,
   including tracks that graze a corner or run along a shore.
+- A party is compared with a plain model on generated turns, checkouts and late landings. Page tests
+  have several tabs paddle, change the turn and begin a checkout at once.
 - An edge that rests on the canoe or the portage stays there through generated swings.
 - Page tests work the page by mouse, finger and keys, on east and west lakes, and read the shores,
   tracks, marks and logbook back from it. For each lesson, the drawn map and compass are compared
   with the drill behind them.
 - The north lines, the needle, the declination diagram, and the compass's arrows and lines are
-  measured as Chromium lays them out. So are a phone's screen, upright and sideways, and the
-  logbook's cells.
+  measured as Chromium lays them out. So are a phone's screen, upright and sideways, the party's list
+  and the logbook's cells.
 - An island's name tag is checked against the canoe and the map's other writing, on many lakes.
 
 Nothing checks the map's trees and contours, any color but the needle's, or any icon but those on
@@ -186,13 +207,15 @@ It's all in site/src.
 
 | | |
 |-|-|
-| Rules | bearing, marking, outline, vector, lake, crossing, logbook, lesson, compass, drill |
+| Rules | bearing, marking, outline, vector, lake, crossing, logbook, lesson, compass, drill, checkout, party |
 | Inventing a lake | invent, shapes, names |
 | State | session |
 | The map | board, camera, chart, scenery, name_tag, instrument, voyage |
-| The panel | app, coach, debrief, progress, history, words |
+| The panel | app, coach, debrief, progress, examiner, history, roster, words |
 | Test helpers | samples.tests, and paddler.tests, which works the page by what's drawn on it |
 
-It uses Stet's look, icons, dialog, shortcuts and extra/data_table. It leaves out extra/zoomable,
-because a drag on the map belongs to the compass and the stage sets the zoom, and extra/gestures,
-because that reports pans and pinches, and the compass needs a turn about a point.
+It uses Stet's look, icons, avatar, dialog, shortcuts and extra/data_table. It leaves out
+extra/zoomable, because a drag on the map belongs to the compass and the stage sets the zoom, and
+extra/gestures, because that reports pans and pinches, and the compass needs a turn about a point. It
+has no menus, because the turn is taken in the party's list, beside each standing, and no toasts,
+because a refusal or a checkout's result has to stay until it's read.
