@@ -9,7 +9,8 @@ islands. You take a bearing in three stages, and a canoe follows it to the shore
 
 Each stage is then marked, and the next lake is picked to exercise your weak one. The buttons or
 the arrow keys can do all that dragging does to a bearing. "Show me" demonstrates a stage, which
-counts as missing it. "Try it again" repeats a lake as practice, which isn't recorded.
+counts as missing it. "Try it again" repeats a bearing, and after a miss, "Carry on from here" takes
+a new one from where you landed. Both are practice, which isn't recorded.
 
 A party can share the page, taking turns, and a checkout of five lakes with no hints says who's ready.
 
@@ -62,9 +63,33 @@ Chromium.
 
 - A map on a canoe's floor lies any way round. So on each lake the needle points a whole number of
   degrees from the map's north, from 45° to 135°, to either side, whatever the declination. It's the
-  same through all three stages, and on a second try.
+  same through all three stages, on a second try, and when you carry on.
 - With an accurate edge, setting the ring by the needle and skipping the correction never finds the
   portage.
+
+### Carrying on
+
+- "Carry on from here" is offered after any landing that misses the portage, even in practice.
+- The canoe backs off along its own track until its bow is off the shore. As it's drawn, that puts
+  its middle 90 m from where it struck.
+- It backs farther only if it has to, 3 m at a time, to the first place that keeps every lake's
+  promises: the line to the portage is over water, three accurate stages find the portage, and
+  following the needle doesn't. If no place does, or the track was shorter than that, it goes back
+  to where it set out.
+- The pencil line runs from there to the same portage, and you're marked against it. The old track
+  and the island's tag go. The lake, its declination and the needle stay the same.
+- You have the instructions and "Show me", and no stage has been shown. The compass lies loose, with
+  its plate and its ring as far from right as they first were on this lake.
+- The page says that you're carrying on, in place of what the lake exercises, and that it's practice.
+- After another miss you may carry on again. "Try it again" repeats the bearing that you've just
+  taken, from the same place. A reload or a change of turn drops it, like any unfinished lake.
+
+These must always hold:
+
+- Carrying on changes nobody's logbook, weak stage or standing. The miss that led to it stays as it
+  was logged.
+- You always carry on from a place on the track that you've just paddled, as nearly as the map can
+  show it.
 
 ## The party
 
@@ -92,7 +117,8 @@ Chromium.
 - While she takes a bearing, there are no instructions but the stage's heading, no "Show me", and no
   word of what the lake exercises. She sees its number, and keeps the figures and the other controls.
 - Each lake is marked as usual, counts for her dots and weak stage, and is labeled in her logbook.
-  There's no "Try it again" until the checkout ends. Then it's ordinary practice, with the hints.
+  There's no "Try it again" or "Carry on from here" until the checkout ends. Then they're ordinary
+  practice, with the hints.
 - She's "Ready" if she finds all five portages, and her fifteen marks are all Accurate, or all but one
   that's Sloppy. It ends as "Not yet" at the first landing that rules that out, and says what did.
   "Give up" asks first, and ends it in the same way. Her next lake is then an ordinary drill.
@@ -118,6 +144,7 @@ These must always hold:
   lands at once and the crossing is saved.
 - Once you're aground, the map names that island in full, clear of the canoe.
 - On a phone held sideways, at 844 by 390, the map and the stage's buttons are in view together.
+- The three buttons that follow a miss fit a phone, upright or sideways.
 
 ## What's proved
 
