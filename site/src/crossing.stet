@@ -11,6 +11,9 @@ pub const sight = 50.0
 // The edge and the ring may each be a little off, and both the same way.
 const leeway = 2 * marking.tolerance
 
+// The canoe is drawn this many map units long, from its middle to its bow.
+const half_canoe = 30.0
+
 pub type Crossing {
   pub readonly lake: Lake,
   pub readonly start: Point,
@@ -69,6 +72,42 @@ pub fn Crossing.is_missed_by(self, needle: Needle) -> Bool {
 
 pub fn Crossing.landing(self, track: Bearing) -> Landing {
   @lake.landing(@start, track) else panic("a crossing starts inside its lake")
+}
+
+// The crossing that's left after a landing on this track. The canoe backs off only until it has a
+// fair line to the portage, which it had at the start, if nowhere else.
+pub fn Crossing.backed_off(self, track: Bearing, needle: Needle) -> Crossing {
+  proved require @is_missed_by(needle)
+  claim identical(result.lake, @lake) and result.portage == @portage and result.is_missed_by(needle)
+
+  // It starts at the farthest place along the track that will do.
+  claim any stop in 0..=@units_afloat(track) {
+    result.start == (if stop == 0 { @start } else { @point_along(track, stop) })
+      and every farther in stop + 1..=@units_afloat(track) {
+        @fair_crossing_from(@point_along(track, farther), needle) is none
+      }
+  }
+
+  for units in reverse 1..=@units_afloat(track) {
+    if @fair_crossing_from(@point_along(track, units), needle) is some(onward) { return onward }
+  }
+
+  self
+}
+
+// How far the canoe's middle goes along this track before its bow touches land.
+fn Crossing.units_afloat(self, track: Bearing) -> Int {
+  length = @landing(track).place.distance_to(vector.at(@start))
+  (length - half_canoe).floor().to_int_clamped(0, Int.max_value())
+}
+
+fn Crossing.point_along(self, track: Bearing, units: Int) -> Point {
+  (vector.at(@start) + vector.along(track) * F64(units)).rounded()
+}
+
+fn Crossing.fair_crossing_from(self, start: Point, needle: Needle) -> Crossing? {
+  onward = try Crossing.of(@lake, start, @portage)
+  if onward.is_missed_by(needle) { onward } else { none }
 }
 
 // To the nearest ten, except that a place which is out of sight is never rounded down into sight.

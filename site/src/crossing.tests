@@ -77,3 +77,40 @@ test "a needle is refused on a route so short that following it could find the p
   expect not short.is_missed_by(45) and short.is_missed_by(70) and short.is_missed_by(-45)
   expect eastward().is_missed_by(45)
 }
+
+// The track meets the island at (600, 572.8), after 212.8 units, and 182 units along is (571, 562).
+test "a canoe backs off only until its bow is clear, if it has a fair line from there" {
+  onward = eastward().backed_off(Bearing(110), 70)
+  expect onward.start == Point { x: 571, y: 562 } and onward.course == Bearing(79)
+  expect onward.portage == eastward().portage and onward.lake == eastward().lake
+}
+
+// The island's corner is at (600, 560). The line from (500, 600) meets the island at y = 575. That
+// from (474, 574) is clear, but a track 4° right of it isn't. From (473, 573), both are clear.
+test "a canoe backs farther if an island is in the way, or too near the line" {
+  expect eastward().backed_off(Bearing(135), 70).start == Point { x: 473, y: 573 }
+}
+
+// 713 tan 4° is 49.9 units, and the portage is 3 units off the shore.
+test "a canoe backs farther if accurate work could miss from so far away" {
+  expect eastward().backed_off(Bearing(270), 70).start == Point { x: 187, y: 500 }
+}
+
+// From (829, 462) the line runs 119°. A needle of 45° can send her due east, past the island, to
+// land 38 units from the portage.
+test "a canoe backs farther if following the needle could find the portage" {
+  water = square_lake([box(860, 440, 880, 460)])
+  near = Crossing.of(water, eastward().start, eastward().portage) else panic("it's clear")
+  (nearest, farther) = (near.backed_off(Bearing(85), 90), near.backed_off(Bearing(85), 45))
+  expect nearest.start == Point { x: 829, y: 462 } and not nearest.is_missed_by(45)
+  expect farther.start.x < 829 and farther.is_missed_by(45)
+}
+
+test "a canoe goes back to where it set out if its track was too short, or no other place will do" {
+  hemmed_in = eastward().backed_off(Bearing(110), 70)
+  expect hemmed_in.landing(Bearing(110)).island == "Island 600"
+  expect hemmed_in.backed_off(Bearing(110), 70) == hemmed_in
+
+  far_off = eastward().backed_off(Bearing(270), 70)
+  expect far_off.backed_off(Bearing(270), 70) == far_off
+}

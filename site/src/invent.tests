@@ -58,6 +58,46 @@ test "a canoe stays afloat until it lands, and its landing names what it struck"
   }
 }
 
+// The promises that README.md makes of a line, by trying each track.
+fn is_fair(made: Crossing, needle: Needle) -> Bool {
+  aim = made.course.turned(made.lake.declination - needle)
+  List.filled_by(9, n => n - 4).all(drift => {
+    made.finds_portage(made.course.turned(drift)) and not made.finds_portage(aim.turned(drift))
+  })
+}
+
+test "miss after miss, she carries on afloat, from her own track, and no farther back than she must" {
+  set_time_limit(120s)
+  seed = each(0..14)
+  var rng = random.new(seed), made = invented(Lesson.all[seed % Lesson.all.size], seed)
+  needle = needle_for(made, edit rng)
+  for _ in 0..12 {
+    track = made.course.turned(if rng.chance(0.5) { rng.below(61) - 30 } else { rng.below(360) })
+    if made.finds_portage(track) { continue }
+    onward = made.backed_off(track, needle)
+    (from, struck) = (vector.at(made.start), made.landing(track).place)
+    (start, portage) = (vector.at(onward.start), vector.at(made.portage))
+    length = struck.distance_to(from)
+    heading = (struck - from) / length
+
+    // Places on the map are whole numbers, so the nearest can be half a square's diagonal away.
+    gone = heading.dot(start - from)
+    expect heading.cross(start - from).abs() < 0.71
+    expect start == from or 0.0 < gone < length - 29.0
+    expect onward.lake == made.lake and onward.portage == made.portage and is_fair(onward, needle)
+    for step in 0..=40 {
+      expect is_afloat(made.lake, start + (portage - start) * (F64(step) / 40.0))
+    }
+
+    for units in gone.to_int_clamped() + 2..(length - 30.0).to_int_clamped() {
+      nearer = Crossing.of(made.lake, (from + heading * F64(units)).rounded(), made.portage)
+      expect not (nearer is some(passed) and passed != onward and is_fair(passed, needle))
+    }
+
+    made = onward
+  }
+}
+
 test "the distance that she's told agrees with whether she found the portage" {
   seed = each(0..20)
   made = invented(:open_water, seed)
