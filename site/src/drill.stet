@@ -14,7 +14,7 @@ pub type Phase = setting(Stage) | paddling | landed
 
 pub type Drill {
   pub readonly crossing: Crossing,
-  pub readonly lesson: Lesson,
+  pub readonly lesson: Lesson?,  // It's none if she's carrying on from a miss.
   pub readonly needle: Needle,
   pub readonly compass: Compass,
   pub readonly phase: Phase = :setting(:edge),
@@ -27,14 +27,17 @@ pub type Drill {
   as_found: Compass,
 }
   claim if @phase is :setting(:edge) | :setting(:ring) { @uncorrected == @compass.reading }
-  // The lake and the compass that she's given are the ones that her lesson calls for.
-  claim lesson.teaches(@lesson, lesson.Plan {
+  // The lake and the compass that she's given are the ones that her lesson calls for. With no
+  // lesson, as on open water, that's only that the answer isn't already set.
+  claim lesson.teaches(@lesson else :open_water, lesson.Plan {
     course: @crossing.course,
     declination: @crossing.lake.declination,
     has_narrows: invent.runs_through_narrows(@crossing),
     plate: @as_found.plate,
     reading: @as_found.reading,
   })
+  // Carrying on never counts.
+  claim if @lesson is none { @is_practice }
   // The needle is no shortcut to the portage, and it stays put, even for a second try.
   claim @crossing.is_missed_by(@needle)
   claim every method { @needle == old @needle }
@@ -76,6 +79,43 @@ pub fn Drill.new(kind: Lesson, seed: Int) -> Drill {
     as_found: found,
   }
 }
+
+// The bearing that she takes next if she carries on from her landing.
+pub fn Drill.carried_on(self) -> Drill? {
+  claim (result is not none) == (@phase == :landed and not @found_portage())
+  claim if result is some(next) {
+    identical(next.crossing, @crossing.backed_off(@attempt().track(), @needle))
+      and next.needle == @needle
+      and next.lesson is none
+      and next.is_practice
+      and next.phase == :setting(:edge)
+      and next.shown.is_empty()
+      and identical(next.compass, next.as_found)
+  }
+
+  if not @can_carry_on() { return none }
+  onward = @crossing.backed_off(@attempt().track(), @needle)
+
+  // The compass turns with the line, so that it begins as far from right as it did before.
+  turn = @crossing.course.turn_to(onward.course)
+  found = Compass {
+    center: resting_place(onward),
+    plate: @as_found.plate.turned(turn),
+    reading: @as_found.reading.turned(turn),
+  }
+
+  Drill {
+    crossing: onward,
+    lesson: none,
+    needle: @needle,
+    compass: found,
+    is_practice: true,
+    uncorrected: found.reading,
+    as_found: found,
+  }
+}
+
+pub fn Drill.can_carry_on(self) -> Bool { @phase == :landed and not @found_portage() }
 
 // The compass begins in whichever quarter of the map is furthest from both ends of the route.
 fn resting_place(to_cross: Crossing) -> Vector {

@@ -96,17 +96,64 @@ test "the compass never begins with its ring over the canoe or the portage" {
   expect drill.pins().all(pin => pin.distance_to(drill.compass.center) > compass.ring_radius)
 }
 
-type Step = nudge(i8) | set_on_canoe | show_me | advance | go_back | land | retry
+// She holds a line this many degrees right of the course.
+fn land_off_by(edit drill: Drill, drift: Int) {
+  drill.nudge(drift - drill.attempt().error(:edge))
+  for _ in 0..2 {
+    drill.advance()
+    while drill.demonstrate() {}
+  }
+
+  drill.advance()
+  _ = drill.land()
+}
+
+test "she can only carry on once she has landed, and missed" {
+  (slip, is_missed) = each((0, false), (3, false), (30, true))
+  var drill = worked(slip, 0, 0)
+  expect drill.carried_on() is none
+  drill.advance()
+  expect drill.carried_on() is none
+  _ = drill.land()
+  expect (drill.carried_on() is not none) == is_missed
+}
+
+// She may now be close to the map's margin, or to the portage, as she never is on a new lake.
+test "wherever she carries on from, the compass lies loose, and can be laid on the new line" {
+  set_time_limit(120s)
+  seed = each(0..14)
+  var first = Drill(Lesson.all[seed % Lesson.all.size], seed)
+  for drift in 8 + seed..352 by 15 {
+    first.retry()
+    land_off_by(edit first, drift)
+    var drill = first.carried_on() else panic("she missed")
+    expect drill.pins().all(pin => pin.distance_to(drill.compass.center) > compass.ring_radius)
+    expect drill.attempt().error(:edge).abs() >= 30 and not drill.attempt().had_help()
+    drill.set_on_canoe()
+    for _ in Stage.all {
+      while drill.demonstrate() {
+        expect drill.compass.pivot(drill.pins()) == vector.at(drill.crossing.start)
+      }
+
+      drill.advance()
+    }
+
+    expect drill.land() is none and drill.found_portage()
+  }
+}
+
+type Step = nudge(i8) | set_on_canoe | show_me | advance | go_back | land | retry | carry_on
 
 // The model counts the phases from 0, the edge, to 4, landed, and doesn't wrap its bearings.
 test "a drill agrees with a plain model, whatever order she does things in" (steps: List<Step>) {
   var drill = Drill(:open_water, 1)
-  as_found = (Int(drill.compass.plate.degrees), Int(drill.compass.reading.degrees), 0)
+  var as_found = (Int(drill.compass.plate.degrees), Int(drill.compass.reading.degrees), 0)
   var (plate, reading, correction) = as_found
-  var phase = 0, is_second_try = false, shown = List.filled(3, false)
+  var phase = 0, is_practice = false, shown = List.filled(3, false)
 
-  // Few random lists would get as far as a landing, so each ends with one.
-  for step in steps + [:advance, :advance, :advance, :land] {
+  // Few random lists would get as far as a landing, so each ends with one, and is then done again.
+  to_landing = steps + [:advance, :advance, :advance, :land]
+  for step in to_landing + [:carry_on] + to_landing {
     match step {
       :nudge(degrees) => {
         drill.nudge(degrees)
@@ -131,13 +178,24 @@ test "a drill agrees with a plain model, whatever order she does things in" (ste
         if phase is 1 | 2 { (phase, correction) = (phase - 1, 0) }
       }
       :land => {
-        expect (drill.land() is not none) == (phase == 3 and not is_second_try)
+        expect (drill.land() is not none) == (phase == 3 and not is_practice)
         if phase == 3 { phase = 4 }
       }
       :retry => {
         drill.retry()
         (plate, reading, correction) = as_found
-        (phase, is_second_try) = (0, true)
+        (phase, is_practice) = (0, true)
+        shown.fill(false)
+      }
+      :carry_on => {
+        before = copy drill.crossing
+        track = Bearing(reading + correction + before.lake.declination)
+        expect (drill.carried_on() is not none) == (phase == 4 and not before.finds_portage(track))
+        drill = drill.carried_on() else continue
+        turn = drill.crossing.course.degrees - before.course.degrees
+        as_found = (as_found.0 + turn, as_found.1 + turn, 0)
+        (plate, reading, correction) = as_found
+        (phase, is_practice) = (0, true)
         shown.fill(false)
       }
     }

@@ -27,15 +27,22 @@ pub view Progress() {
       if session.current.phase == :landed {
         <strong>"The next lake: "</strong>
         {if session.is_checking { untold } else { purpose(lesson.choose(session.book)) }}
+      } else if session.current.lesson is some(kind) {
+        <strong>"This lake: "</strong>
+        {if session.has_hints { purpose(kind) } else { untold }}
       } else {
         <strong>"This lake: "</strong>
-        {if session.has_hints { purpose(session.current.lesson) } else { untold }}
+        "you’re carrying on after a miss, with a new bearing to the same portage."
       }
     </p>
     if session.current.is_practice {
       <p class="lesson" role="status">
         <strong>"Practice: "</strong>
-        "you’ve seen an answer, so this try won’t go in your logbook."
+        if session.current.lesson is none {
+          "carrying on won’t go in your logbook."
+        } else {
+          "you’ve seen an answer, so this try won’t go in your logbook."
+        }
       </p>
     }
   </section>
