@@ -34,7 +34,7 @@ pub live whose_turn = @saved.value.whose_turn()
 pub live book = @whose_turn.book
 pub live is_checking = @whose_turn.standing() is :checking(_)
 
-// These two are replaced together.
+// These two are replaced together for each new lake.
 pub var assigned = @saved.value.next_assignment()
 pub var current = Drill(@assigned.lesson, Seeds.next())
 
@@ -117,6 +117,14 @@ pub fn retry() {
   if @is_checking { return }
   @assigned.leg = none
   @current.retry()
+  scroll_to_start()
+}
+
+// Like a second try, this waits until a checkout has ended, and then has the hints.
+pub fn carry_on() {
+  if @is_checking { return }
+  @current = @current.carried_on() else return
+  @assigned.leg = none
   scroll_to_start()
 }
 

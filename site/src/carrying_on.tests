@@ -1,0 +1,197 @@
+// Taking a new bearing after a miss, from the button to the logbook.
+import test_tabs { BrowserTab, css, open_tab, wait }
+import ./paddler { add, begin_checkout, course, cross, declination, give_turn, lay_edge, numbers }
+import ./paddler { open_party, paddle, portage, position, read_party, rotation, start, turn_ring }
+import ./paddler { verdicts, watch_demonstration, weak_stage }
+import ./session { Seeds }
+import ./vector { Vector }
+
+with test_tabs
+with Seeds = paddler.known_lake
+
+const carry_on = "Carry on from here"
+
+const carrying_on =
+  "This lake: you’re carrying on after a miss, with a new bearing to the same portage."
+
+const practice = "Practice: carrying on won’t go in your logbook."
+const the_miss = "1 | Heron Lake | Sloppy, −6° | Accurate | Accurate | 370 m off"
+
+fn open_heron_lake() -> BrowserTab {
+  tab = open_tab("/")
+  tab.set_frame_rate(10)
+  expect course(tab) == 46 and declination(tab) == 13 and rotation(tab, ".needle") == 70
+  tab
+}
+
+fn miss(tab: BrowserTab) {
+  cross(tab, edge: -6)
+  expect tab.is_visible("Aground on Lynx Island") and tab.has_text(css(".outcome"), " 370 m from")
+}
+
+fn open_carrying_on() -> BrowserTab {
+  tab = open_heron_lake()
+  miss(tab)
+  tab.click(carry_on)
+  tab
+}
+
+fn landing(tab: BrowserTab) -> Vector {
+  Vector { x: numbers(tab, ".landing", "cx")[0], y: numbers(tab, ".landing", "cy")[0] }
+}
+
+fn read_logbook(tab: BrowserTab) -> List<Text> {
+  tab.click("Logbook")
+  rows = tab.texts(css("tbody td span")).chunks(6).map(cells => cells.join(" | "))
+  tab.click("Close")
+  rows
+}
+
+test "she carries on from just off the shore, with a new line on the same lake" {
+  tab = open_heron_lake()
+  (set_out, sign) = (start(tab), portage(tab))
+  shores = tab.texts(css(".lake-name, .place-name"))
+  miss(tab)
+  (struck, aground) = (landing(tab), position(tab, ".canoe"))
+  expect tab.count(css(".wake, .landing, .island-name")) == 4
+  tab.click(carry_on)
+
+  expect tab.texts(css("[aria-current=step]")) == ["Edge"]
+  expect position(tab, ".canoe") == start(tab) and portage(tab) == sign
+  expect 72.0 < 3.0 * start(tab).distance_to(struck) <= 100.0 and 62 <= course(tab) <= 68
+  expect (start(tab) - set_out).bearing().degrees == 40
+  expect start(tab).distance_to(set_out) < aground.distance_to(set_out)
+  expect declination(tab) == 13 and rotation(tab, ".needle") == 70
+  expect tab.texts(css(".lake-name, .place-name")) == shores
+  expect tab.count(css(".wake, .landing, .island-name, .start, .sight, .pin")) == 0
+  expect tab.is_visible("Show me") and tab.is_visible("toward the portage")
+  expect tab.texts(css(".lesson")) == [carrying_on, practice]
+
+  plate = rotation(tab, ".plate")
+  tab.press("right")
+  expect rotation(tab, ".plate") == (plate + 1) % 360
+}
+
+test "she finds the portage from her new place, and only the miss is in her logbook" {
+  set_time_limit(120s)
+  tab = open_carrying_on()
+  saved = tab.stored(:local, "party")
+  lay_edge(tab)
+  turn_ring(tab)
+  add(tab, -13)
+  tab.click("Paddle")
+  expect position(tab, ".canoe") == start(tab)
+  wait(8s)
+  expect verdicts(tab) == ["Accurate", "Accurate", "Accurate"]
+  expect tab.is_visible("You found the portage") and not tab.is_visible(carry_on)
+  expect read_logbook(tab) == [the_miss] and tab.stored(:local, "party") == saved
+  expect weak_stage(tab) == ["Edge"] and tab.texts(css(".lesson"))[1] == practice
+  tab.click("Next lake")
+  expect tab.texts(css(".lesson"))
+    == ["This lake: a long line through the narrows, where a sloppy edge can run you aground."]
+  cross(tab)
+  expect read_logbook(tab).size == 2
+}
+
+test "after another miss she may try the same bearing again, or carry on again" {
+  set_time_limit(120s)
+  tab = open_carrying_on()
+  (place, line, plate) = (start(tab), course(tab), rotation(tab, ".plate"))
+  cross(tab, correction: -1)
+  expect verdicts(tab) == ["Accurate", "Accurate", "Backward"]
+  expect tab.has_text(css(".outcome"), "went 26° right of the line")
+  expect tab.is_visible("The wrong stretch of shore") and tab.is_visible(carry_on)
+  tab.click("Try it again")
+  expect position(tab, ".canoe") == place and start(tab) == place and course(tab) == line
+  expect rotation(tab, ".plate") == plate and tab.texts(css(".lesson")) == [carrying_on, practice]
+
+  cross(tab, correction: -1)
+  tab.click(carry_on)
+  expect (start(tab) - place).bearing().degrees == line + 26
+  cross(tab)
+  expect tab.is_visible("You found the portage") and read_logbook(tab) == [the_miss]
+}
+
+test "an edge that's laid on the old bearing is marked against the new line" {
+  set_time_limit(120s)
+  tab = open_carrying_on()
+  line = course(tab)
+  cross(tab, edge: 46 - line)
+  expect 16 <= line - 46 <= 22 and tab.texts(css(".error")) == ["−{line - 46}°", "0°", "0°"]
+  expect tab.is_visible(
+    "The line runs 0{line}°, and your arrow pointed 046°. Check both ends of the edge."
+  )
+  expect read_logbook(tab) == [the_miss]
+}
+
+test "a stage that she was shown before the miss isn't shown when she carries on" {
+  set_time_limit(120s)
+  tab = open_heron_lake()
+  lay_edge(tab, off_by: -6)
+  watch_demonstration(tab)
+  tab.click("The ring is set")
+  add(tab, -13)
+  paddle(tab)
+  tab.click(carry_on)
+  cross(tab)
+  expect verdicts(tab) == ["Accurate", "Accurate", "Accurate"]
+  expect tab.is_visible("You found the portage")
+  expect read_logbook(tab) == ["1 | Heron Lake | Sloppy, −6° | Shown, 0° | Accurate | 370 m off"]
+}
+
+test "she can't carry on from a portage that she found by luck, but can after a second try misses" {
+  tab = open_heron_lake()
+  cross(tab, edge: -3)
+  expect tab.is_visible("You found it, with some luck") and not tab.is_visible(carry_on)
+  tab.click("Try it again")
+  miss(tab)
+  tab.click(carry_on)
+  expect tab.texts(css(".lesson")) == [carrying_on, practice]
+}
+
+test "she can't carry on until her checkout has ended, and then it changes nothing" {
+  set_time_limit(120s)
+  tab = open_party()
+  begin_checkout(tab)
+  cross(tab)
+  expect not tab.is_visible(carry_on) and not tab.is_visible("Try it again")
+  tab.click("Next lake")
+  cross(tab, correction: -1)
+  ended: List<Text> = ["Bow | 2 | Correction | Not yet", "Stern | 0 | None | Not checked"]
+  expect read_party(tab) == ended and tab.is_visible("Try it again")
+  tab.click(carry_on)
+  expect tab.is_visible("toward the portage") and tab.texts(css(".lesson"))[0] == carrying_on
+  watch_demonstration(tab)
+  expect rotation(tab, ".plate") == course(tab)
+  if each(false, true) { cross(tab) }
+  tab.reload()
+  expect read_party(tab) == ended and tab.is_visible("Show me")
+  expect tab.count(css(".lesson")) == 1 and tab.has_text(css(".lesson"), "This lake: a large")
+}
+
+test "a change of turn, here or in another tab, drops it and saves no crossing" {
+  set_time_limit(120s)
+  tab = open_party()
+  miss(tab)
+  tab.click(carry_on)
+  if each(false, true) {
+    for button in ["The edge is set", "The ring is set", "Paddle"] { tab.click(button) }
+  }
+
+  other = open_tab("/")
+  give_turn(if each(false, true) { other } else { tab }, "Stern")
+  wait(8s)
+  expect course(tab) == 46 and tab.count(css(".lesson")) == 1
+  expect read_party(tab) == ["Bow | 1 | Edge | Not checked", "Stern | 0 | None | Not checked"]
+}
+
+test "a checkout that begins in another tab ends the offer, and takes nothing from carrying on" {
+  tab = open_heron_lake()
+  miss(tab)
+  presses = [carry_on, "The edge is set", "The ring is set", "Paddle"]
+  for button in presses[..each(0, 1, 4)] { tab.click(button) }
+  begin_checkout(open_tab("/"))
+  wait(8s)
+  expect not tab.is_visible(carry_on) and not tab.is_visible("Show me")
+  expect read_party(tab) == ["Paddler 1 | 1 | Edge | Checking, 0 of 5"]
+}
