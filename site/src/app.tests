@@ -188,6 +188,35 @@ test "on a phone held sideways, the map and the stage are wholly in view togethe
   }
 }
 
+test "the three buttons after a miss fit a phone, upright or sideways" {
+  set_time_limit(120s)
+  (width, height) = each((320, 740), (360, 740), (667, 375), (844, 390), (1280, 800))
+  screen = BoundingBox { x: 0.0, y: 0.0, width: F64(width), height: F64(height) }
+  tab = test_tabs.open_blank_tab()
+  if each(false, true) { tab.add_touch_screen() }
+  tab.resize(width, height)
+  tab.set_reduced_motion(true)
+  tab.visit("/")
+  for button in ["The edge is set", "The ring is set", "Paddle"] { tab.click(button) }
+
+  // Below 360 pixels, other cards are a little too wide, such as the one with her dots.
+  for part in ["html", ".panel"] {
+    expect width < 360 or not tab.overflows_horizontally(css(part))
+  }
+
+  tab.hover("Next lake")
+  buttons = ["Try it again", "Carry on from here", "Next lake"].map(name => tab.bounding_box(name))
+  expect buttons.all(button => is_within(button, tab.bounding_box(css(".actions"))))
+  expect buttons.all(button => button.x >= 0.0 and button.x + button.width <= screen.width)
+  expect buttons[1].y == buttons[0].y and (buttons[2].y == buttons[0].y or width < 360)
+  for place in 1..=3 {
+    expect not tab.overflows_horizontally(css(".actions button:nth-child({place})"))
+  }
+
+  tab.click("Carry on from here")
+  expect is_within(tab.bounding_box(css("#map")), screen)
+}
+
 // A full party, with names of 20 letters, on a touch screen.
 fn open_full_party(width: Int, height: Int) -> test_tabs.BrowserTab {
   names = List.filled_by(12, n => "Wilhelmina Woodman{n + 10}")

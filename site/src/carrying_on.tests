@@ -195,3 +195,18 @@ test "a checkout that begins in another tab ends the offer, and takes nothing fr
   expect not tab.is_visible(carry_on) and not tab.is_visible("Show me")
   expect read_party(tab) == ["Paddler 1 | 1 | Edge | Checking, 0 of 5"]
 }
+
+test "on a phone, the map and all three buttons are in view after the miss" {
+  set_time_limit(120s)
+  (width, height) = each((360, 740), (844, 390))
+  tab = test_tabs.open_blank_tab()
+  tab.add_touch_screen()
+  tab.resize(width, height)
+  tab.set_reduced_motion(true)
+  tab.visit("/")
+  miss(tab)
+  panel = tab.bounding_box(css(".panel"))
+  foot = min(panel.y + panel.height, F64(height))
+  parts = tab.bounding_boxes(css("#map, .actions button"))
+  expect parts.size == 4 and parts.all(part => part.y >= 0.0 and part.y + part.height <= foot + 0.5)
+}

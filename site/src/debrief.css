@@ -26,3 +26,13 @@ hgroup .outcome { margin-top: 0.3rem; color: var(--foreground) }
 .marks circle { fill: var(--muted) }
 .wanted { stroke: var(--muted-foreground); stroke-width: 1.2; stroke-dasharray: 3 2 }
 .given { stroke: var(--tone); stroke-width: 2.5 }
+
+/* Three buttons only fit one row without their icons, and a sideways phone has no room for two rows. */
+.actions { flex-wrap: wrap }
+.actions:has(> :nth-child(3)) button { flex: auto; padding-inline: 0.3rem }
+.actions:has(> :nth-child(3)) :global(svg) { display: none }
+
+@media (min-width: 46rem) and (max-height: 30rem) {
+  .marks { gap: 0.25rem }
+  .marks li { padding-top: 0.25rem }
+}

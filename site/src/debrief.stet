@@ -42,9 +42,7 @@ pub view Debrief(drill: Drill) {
       if not session.is_checking {
         <button on.click={session.retry()}><Icon name={icons.undo_2}/>"Try it again"</button>
         if drill.can_carry_on() {
-          <button on.click={session.carry_on()}>
-            <Icon name={icons.route}/>"Carry on from here"
-          </button>
+          <button on.click={session.carry_on()}>"Carry on from here"</button>
         }
       }
       <button class="primary" on.click={session.next_lake()}>

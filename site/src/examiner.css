@@ -1,4 +1,4 @@
-.line { display: flex; align-items: center; gap: 0.5rem }
+.line { display: flex; flex-wrap: wrap; align-items: center; gap: 0.5rem }
 .line button { margin-left: auto }
 
 h3 { margin: 0; font-size: 0.85rem; color: var(--muted-foreground) }
