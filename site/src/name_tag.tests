@@ -30,3 +30,24 @@ test "wherever she runs aground, the tag is by the island, on the map, and hides
 
   expect groundings > 20
 }
+
+test "the tag is clear of a canoe that has carried on, even if it runs aground at once" {
+  seed = each(0..7)
+  first = Drill(Lesson.all[seed], seed)
+  var short_tracks = 0
+  for missed in [8, 30, 100, 200, 330, 352] {
+    onward = first.crossing.backed_off(first.crossing.course.turned(missed), first.needle)
+    start = vector.at(onward.start)
+    for degrees in 0..360 by 9 {
+      landing = onward.landing(Bearing(degrees))
+      island = onward.lake.islands.first_where(it => it.name == landing.island) else continue
+      length = landing.place.distance_to(start)
+      canoe = start + vector.along(Bearing(degrees)) * max(0.0, length - 24.0)
+      tag = place(onward, island, canoe, [])
+      if length < 40.0 { short_tracks += 1 }
+      expect distance_to(tag, canoe) > 35.0 and scenery.has_room(tag.center, tag.reach)
+    }
+  }
+
+  expect short_tracks > 0
+}
