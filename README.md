@@ -74,7 +74,7 @@ Chromium.
   its middle 90 m from where it struck.
 - It backs farther only if it has to, 3 m at a time, to the first place that keeps every lake's
   promises: the line to the portage is over water, three accurate stages find the portage, and
-  following the needle doesn't. If no place does, or the track was shorter than that, it goes back
+  following the needle doesn't. If no place does, or the track was too short for that, it goes back
   to where it set out.
 - The pencil line runs from there to the same portage, and you're marked against it. The old track
   and the island's tag go. The lake, its declination and the needle stay the same.
@@ -163,15 +163,15 @@ These must always hold:
   following it and skipping the correction sends the canoe at least 19° off the line, and never
   finds the portage, because each needle is checked against its lake. That it varies, says nothing of
   the declination, and is drawn where it's marked, is only tested.
-- **Earlier stages stay as you left them.** Short of "Try it again", nothing changes the plate's
-  direction after the first stage, the map bearing outside the second, or anything that's marked
-  once the canoe has left. Going on and going back each move one stage, and Back takes the
+- **Earlier stages stay as you left them.** Short of "Try it again" or carrying on, nothing changes
+  the plate's direction after the first stage, the map bearing outside the second, or anything that's
+  marked once the canoe has left. Going on and going back each move one stage, and Back takes the
   correction off. Each step of "Show me" gets nearer to the answer, and it stops on the exact one.
 - **Every portage can be reached by a straight line over water.** Both ends of the line are inside
   the lake and outside every island, and it shares no point with any shore, in exact arithmetic.
-  Each invented lake is checked as it's made, and no other kind can be built. "Inside" means that a
-  ray crosses the shore an odd number of times. That this matches a shape's area is only tested, as
-  is that a lake is always found.
+  Each line is checked as it's made, on a new lake or for carrying on, and no other kind can be
+  built. "Inside" means that a ray crosses the shore an odd number of times. That this matches a
+  shape's area is only tested, as is that a lake is always found.
 - **Only a landing on the mainland within 150 m finds the portage,** and the distance that's worked
   out for you agrees. **Three stages that are set accurately always find it,** shown or not,
   because each lake is also checked for every track within 4° of the line. Working out the line's
@@ -183,8 +183,17 @@ These must always hold:
   narrows, a track 8° off either way hits an island. This holds because each invented lake is
   checked against its plan. That the page asks for the chosen lesson is only tested.
 - **Practice gives no logbook entry,** and never turns back into a try that counts. Only a second
-  try makes practice. Any other landing gives one entry, with your work, the stages that were shown,
-  and its outcome. Adding it drops only the oldest entry, and only when there are already 100.
+  try or carrying on makes practice. Any other landing gives one entry, with your work, the stages
+  that were shown, and its outcome. Adding it drops only the oldest entry, and only when there are
+  already 100.
+- **You can carry on just when you've landed and missed, and it's always practice.** Pressing the
+  button saves nothing. You keep the lake, the portage and the needle, and begin at the first stage,
+  with none shown and the compass at least 30° from right. What's proved above of the line, the
+  needle and accurate work holds from the new place too. That the page offers it, and not during a
+  checkout, is only tested.
+- **You carry on from the last place along your track that passes those checks,** or else from where
+  you set out. Working out those places uses floating point. So it's only tested that they're within
+  2.2 m of the track and short of the shore, and that the checks pass over no fair one.
 - **A party has 1 to 12 paddlers, with names of 1 to 20 characters.** No change makes two names alike,
   a name within the rules is accepted if there's room, and a refusal changes nothing. Adding and
   renaming leave the turn, and removing moves it only if it was hers, and then to the first paddler.
@@ -214,6 +223,8 @@ that's drawn.
 
 - A drill is compared with a plain model on generated steps, and landings with a walk along the track,
   including tracks that graze a corner or run along a shore.
+- Carrying on is followed through miss after miss on many lakes, and checked against the track, the
+  shores and each place nearer to the landing.
 - A party is compared with a plain model on generated turns, checkouts and late landings. Page tests
   have several tabs paddle, change the turn and begin a checkout at once.
 - An edge that rests on the canoe or the portage stays there through generated swings.
@@ -239,6 +250,7 @@ It's all in site/src.
 | State | session |
 | The map | board, camera, chart, scenery, name_tag, instrument, voyage |
 | The panel | app, coach, debrief, progress, examiner, history, roster, words |
+| Tests of several files | carrying_on.tests |
 | Test helpers | samples.tests, and paddler.tests, which works the page by what's drawn on it |
 
 It uses Stet's look, icons, avatar, dialog, shortcuts and extra/data_table. It leaves out
