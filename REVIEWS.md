@@ -1,0 +1,53 @@
+# Reviews
+
+## 2027-01-09, at 8bf8f68
+
+I worked the built site in Chromium, by mouse, touch and keys, from 320 to 1920 px wide. I tried
+checkouts that pass and fail, carrying on, double clicks, leaving under way, two windows, odd names,
+12 full logbooks, full storage, damaged saves, and a logbook that the page at 6c30233 had saved. I
+also followed 2,771 misses on 280 lakes through carrying on. I found no wrong mark, and two bugs.
+
+"Heron Lake" below is `known_lake` in paddler.tests: a line of 046°, with 13° east.
+
+### Bugs
+
+**1. "Start afresh" doesn't start afresh, and the page stays locked.**
+
+- Input: in a new browser, finish one crossing. Cut the last character off `party` in localStorage,
+  or replace it with `junk` or an empty string. Reload, and press "Start afresh".
+- Right: the message goes, and there's an empty "Paddler 1", as README.md says under "The party".
+- Seen: a new lake is drawn behind "What's saved here is damaged", but the message stays, and the
+  damaged text is still saved. Pressing again, Escape and a reload don't help, so nobody can use the
+  page until the site's data is cleared by hand. It happens in the simulated browser too. The button
+  does work if the browser also has a crossing from before there were parties.
+
+**2. A change of turn loses a crossing when two windows each have a canoe under way.**
+
+- Input: with a party of two, open the page in two windows that are both in view. Set a bearing in
+  each, and press Paddle in both. Before either lands, give the turn to the other paddler in the first.
+- Right: both crossings are in the logbook of the paddler who sent them. README.md says that changing
+  the turn lands a canoe that's under way, that a landing gives an entry, and that tabs share the party.
+- Seen: one crossing is saved, with no warning, in 12 tries out of 12. The first window's is written
+  and then erased. In a checkout, with the first window's correction backward and the second's right,
+  she was left "Checking, 1 of 5" with no weak stage, and her failed lake was gone. It needs real
+  windows, and quick hands: the simulated test of this in roster.tests keeps both. With only one
+  canoe under way, nothing was lost.
+
+### For the owner to decide
+
+- **Should carrying on back so far?** It backs until every promise of a new lake holds, and not only
+  until the line is over water. On Heron Lake, lay the edge at 021°, do the rest right, and carry on
+  from Mink Island. The line to the portage is clear from 90 m back, but the canoe backs 1,060 m,
+  nearly to its start, and the page doesn't say why. Of the 2,771 misses, 378 backed over 500 m, and
+  57 of those had a clear line at 90 m.
+- **Should a wrong correction find the portage when she carries on?** On Heron Lake, lay the edge at
+  051°, do the rest right, and carry on. The new line is 150 m long, and a backward correction ends
+  "You found it, with some luck", though it's still marked Backward. A skipped correction would have
+  found the portage after 361 of the misses, and a backward one after 162.
+- **May the waiting canoe overlap the land?** It's always drawn pointing north. On Heron Lake, lay the
+  edge at 037°, do the rest right, and carry on: the tip of its bow is on the island, though README.md
+  says that it's off the shore. The bow or the stern was on land after 359 of the misses.
+- **Should smaller phones work sideways?** README.md promises only 844 by 390. At 667 by 375 the map
+  fills the height, and the instructions and the stage's buttons are all below the screen.
+- **Should names be stricter?** A zero-width space (U+200B) is accepted as a name, and shows as blank.
+  The Turkish "Işık" and "IŞIK" are accepted as two paddlers, though they differ only in case.
