@@ -148,78 +148,89 @@ These must always hold:
 
 ## What's proved
 
-- **Bearings wrap.** They're whole degrees from 0 to 359, the gap between two is the short way
-  round, and correcting for declination and then following the needle gives the map bearing back.
+The proofs have three limits, which apply to everything below.
+
+- **They cover the rules, and not the page that uses them.** It's only tested that each button does
+  what it says, that the page hands the rules the right lake and paddler, and that it shows and saves
+  their answers.
+- **Measuring on the map is only tested:** a line's bearing, the places along a track, where it lands
+  and on what, and how far that is from the portage.
+- **A lake's promises are checked as it's made,** and again for each place that you carry on from.
+  It's proved that you only get one that passed, and only tested that one is always found.
+
+### Marks
+
+- **Bearings wrap.** They're whole degrees from 0 to 359, and the gap between two is the short way
+  round. Correcting for declination and then following the needle gives the map bearing back.
 - **Each stage is marked from what you did before it.** Its mark depends only on the declination or
-  the needle, what you did in it, and what the stage before left you with. Unless it was shown, it's
-  accurate just when the table above says so. The three errors add up to the canoe's whole drift.
-- **The mistakes are told apart.** In a stage that wasn't shown, each one in the table is named just
-  when the table says. A crossing that was saved with no needle is marked as if the needle lay along
-  the declination, as it did then. Reading such a logbook's text is only tested.
+  the needle, what you did in it, and what the stage before left you with. The three errors add up
+  to the canoe's whole drift.
+- **The marks follow the table under "How it marks",** for Accurate and for each mistake, unless the
+  stage was shown. In older crossings, the needle is taken to lie along the declination, as it did then.
 - **A stage that you were shown never counts as right.** It's marked "Shown" just when a
   demonstration has begun in it on this try, and that never changes another stage's mark for the
-  same work. That the button begins one, and the dots, the count and the headline, are only tested.
+  same work. Each step of a demonstration gets nearer to the answer, and it stops on the exact one.
+- **Earlier stages stay as you left them,** until you try again or carry on. The plate's direction
+  changes only in the first stage, the map bearing only in the second, and no mark once the canoe has
+  left. Going on and going back each move one stage, and Back takes the correction off.
+
+### Lakes
+
+- **Every portage can be reached by a straight line over water.** The line begins and ends on water,
+  and touches no shore. The usual way of telling water from land, by counting the shores that a ray
+  crosses, is only tested.
+- **Only a landing on the mainland within 150 m finds the portage.** The distance that you're told is
+  over 150 m just when you landed farther away than that. The figure itself is only tested.
+- **Three stages that are set accurately always find the portage,** shown or not.
 - **The needle is 45° to 135° from north, and never moves on a lake.** With an accurate edge,
   following it and skipping the correction sends the canoe at least 19° off the line, and never
-  finds the portage, because each needle is checked against its lake. That it varies, says nothing of
-  the declination, and is drawn where it's marked, is only tested.
-- **Earlier stages stay as you left them.** Short of "Try it again" or carrying on, nothing changes
-  the plate's direction after the first stage, the map bearing outside the second, or anything that's
-  marked once the canoe has left. Going on and going back each move one stage, and Back takes the
-  correction off. Each step of "Show me" gets nearer to the answer, and it stops on the exact one.
-- **Every portage can be reached by a straight line over water.** Both ends of the line are inside
-  the lake and outside every island, and it shares no point with any shore, in exact arithmetic.
-  Each line is checked as it's made, on a new lake or for carrying on, and no other kind can be
-  built. "Inside" means that a ray crosses the shore an odd number of times. That this matches a
-  shape's area is only tested, as is that a lake is always found.
-- **Only a landing on the mainland within 150 m finds the portage,** and the distance that's worked
-  out for you agrees. **Three stages that are set accurately always find it,** shown or not,
-  because each lake is also checked for every track within 4° of the line. Working out the line's
-  bearing, and where a track lands and on what, uses floating point and is only tested.
+  finds the portage. That it varies, and says nothing of the declination, is only tested.
 - **The weak stage and its lesson follow the rules above,** including the count of misses, the ties,
-  and the side of a correction. A mistake in the logbook's last entry always gives a weak stage.
-- **A drill is the one that its lesson calls for.** It has the southward line, the reversed start,
-  the declination of 15° or more, or the correction through north that the table lists. In the
-  narrows, a track 8° off either way hits an island. This holds because each invented lake is
-  checked against its plan. That the page asks for the chosen lesson is only tested.
+  and the side of a correction. A mistake in your latest logged crossing always gives a weak stage.
+- **A lake has what its lesson calls for:** the southward line, the reversed start, the declination
+  of 15° or more, or the correction through north. In the narrows, a track 8° off either way hits an
+  island.
+
+### Practice and carrying on
+
 - **Practice gives no logbook entry,** and never turns back into a try that counts. Only a second
-  try or carrying on makes practice. Any other landing gives one entry, with your work, the stages
-  that were shown, and its outcome. Adding it drops only the oldest entry, and only when there are
-  already 100.
-- **You can carry on just when you've landed and missed, and it's always practice.** Pressing the
-  button saves nothing. You keep the lake, the portage and the needle, and begin at the first stage,
-  with none shown and the compass at least 30° from right. What's proved above of the line, the
-  needle and accurate work holds from the new place too. That the page offers it, and not during a
-  checkout, is only tested.
-- **You carry on from the last place along your track that passes those checks,** or else from where
-  you set out. Working out those places uses floating point. So it's only tested that they're within
-  2.2 m of the track and short of the shore, and that the checks pass over no fair one.
+  try or carrying on is practice. Any other landing gives one entry, with your work, the stages
+  that were shown, and its outcome.
+- **You can carry on just when you've landed and missed.** You keep the lake, the portage and the
+  needle, and begin at the first stage, with none shown and the compass at least 30° from right.
+  What's proved above of the line, the needle and accurate work holds from the new place too. That
+  pressing the button changes no logbook or standing is only tested.
+- **You carry on from a place that was worked out along your track,** or else from where you set out.
+  That it's within 2.2 m of the track, short of the shore, and no farther back than it has to be, is
+  only tested.
+
+### The party and the checkout
+
 - **A party has 1 to 12 paddlers, with names of 1 to 20 characters.** No change makes two names alike,
   a name within the rules is accepted if there's room, and a refusal changes nothing. Adding and
-  renaming leave the turn, and removing moves it only if it was hers, and then to the first paddler.
-  The reason that's given for a refusal is only tested.
-- **A crossing counts only for the paddler who was given its lake.** It becomes her latest entry.
-  Recording it, clearing her logbook, and beginning or giving up her checkout all leave everyone else
-  exactly as they were. That the page replaces the lake when the turn changes is only tested.
+  renaming leave the turn. Removing moves it only if it was hers, and then to the first paddler.
+- **Recording a crossing for one paddler changes nobody else.** Nor does clearing her logbook, or
+  beginning or giving up her checkout. That it's recorded for the paddler who took its bearing, even
+  if the turn has changed, is only tested.
+- **A recorded crossing becomes her latest entry.** That she keeps her earlier ones, up to 100, is
+  only tested.
 - **She's "Ready" just when her latest checkout has five crossings that meet the standard,** and
   wasn't given up. So none of them had a stage shown, a missed portage, a wrong correction, or an edge
-  or a ring more than 20° off. It's "Not yet" as soon as its crossings rule that out or she gives up,
-  and nothing changes a checkout that has ended. Which reason it gives is only tested.
-- **A checkout has each of the five kinds of lake once,** and only a landing on the lake that it awaits
-  adds to it, or is labeled as a checkout's. Any other crossing leaves her standing as it was. That
-  the page draws the lake that's asked for, and hides the hints and "Try it again", is only tested.
-- **A new party's one paddler has just the logbook that she's given.** That the page gives her the
-  earlier one, and reads a saved party back, is only tested.
-- **The page saves only for a landing, a change to the party or the turn, clearing a logbook,
-  beginning or giving up a checkout, and starting afresh.** Clearing, removing, beginning and giving
-  up wait until you've agreed. That every crossing lands and saves just its entry, even if you leave
-  the page, and that damage is reported first, are only tested. Claims on a page's handlers are
-  experimental.
+  or a ring more than 20° off. It's "Not yet" as soon as its crossings rule that out or she gives up.
+  An ended checkout takes no more crossings, and its result never changes.
+- **A checkout has each of the five kinds of lake once.** Only a crossing of the lake that's due adds
+  to it, or is labeled as a checkout's. Any other leaves her standing as it was. That the hints,
+  "Try it again" and "Carry on from here" are hidden meanwhile is only tested.
+- **The page asks first** before it clears a logbook, removes a paddler, or begins or gives up a
+  checkout. It saves only by those, a landing, adding or renaming, a change of turn, and starting
+  afresh. These two proofs are about the page itself, and such proofs are experimental. That it starts
+  afresh only when what's saved is damaged is only tested.
 
 ## What's only tested
 
-All the rest: the length of a line, the spread of lakes, dragging, saving, the wording, and everything
-that's drawn.
+All the rest: the length of a line, the spread of lakes, dragging, the wording, the reasons that it
+gives, and everything that's drawn. So is saving, including a crossing when you leave the page, a
+logbook from before there were parties, and sharing between tabs. REVIEWS.md has what the tests missed.
 
 - A drill is compared with a plain model on generated steps, and landings with a walk along the track,
   including tracks that graze a corner or run along a shore.
