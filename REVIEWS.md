@@ -51,3 +51,52 @@ also followed 2,771 misses on 280 lakes through carrying on. I found no wrong ma
   fills the height, and the instructions and the stage's buttons are all below the screen.
 - **Should names be stricter?** A zero-width space (U+200B) is accepted as a name, and shows as blank.
   The Turkish "Işık" and "IŞIK" are accepted as two paddlers, though they differ only in case.
+
+## 2027-01-09, a second review, at 6ada408
+
+I looked where the review above didn't. In Chromium I tried closing the tab or the browser under way,
+Back to a cached page, a frozen tab, storage that's refused or cleared, a damaged logbook from before
+there were parties, questions left open in another tab, keys in each dialog, drags that end off the
+map, tablets, a slow processor, and sorting and scrolling a full logbook. I compared 600 crossings
+on the built site, with 43 checkouts, against a separate model of README.md's rules and the drawn
+shores. Every mark, landing, weak stage and standing that I compared agreed. I also checked the
+island's tag on 26,547 groundings, and the new line after 15,491 misses.
+
+I found two small bugs. The code hasn't changed since the review above, so its two are still open.
+
+### Bugs
+
+**3. A "Begin" question that was left open in another tab wipes a checkout in progress.**
+
+- Input: press "Begin a checkout", and leave its question open. In a second tab, begin a checkout for
+  the same paddler, and do four lakes right. Go back to the first tab, and press "Begin".
+- Right: she stays "Checking, 4 of 5", or is asked whether to give that up. README.md says that if
+  she's in the middle of one, she gives that up first, and that giving up asks first.
+- Seen: she's "Checking, 0 of 5", also after a reload, in 3 tries out of 3. The question says nothing
+  of the checkout that it replaces. Her four crossings stay in her logbook, but no longer count toward
+  "Ready". It needs no quick hands. Likewise, a "Give up" question that was left open ends a later
+  checkout than the one that it asked about.
+
+**4. After carrying on, there may be no pencil line to see.**
+
+- Input: with an empty logbook and `FixedSeed { seed: 301 }`, the lake is Otter Slide Lake, with a line
+  of 079° and 21° west. Lay the edge at 084°, do the rest right, and carry on.
+- Right: she can see the line. The ticket says that it runs from the canoe to the portage, and the
+  page tells her to lay the edge along it, and marks that to 2°.
+- Seen: the new line runs 359° for 130 m, and the canoe and the portage's dot cover it, even at 1280
+  by 800. She has to guess it from those two. It's rare: of 15,491 misses, with the edge up to 20° off
+  on 500 lakes, this was the worst, and 20 left at most 30 m of line showing, which is 3 px on a phone.
+
+### For the owner to decide
+
+- **Should the three buttons be in view on a phone held sideways?** They fit its width, but at 844 by
+  390 she may have to scroll the panel to find them. Lay the edge 12° off and apply the correction
+  backward, and over half of each is cut off. After the miss in the ticket's case 7, they're wholly
+  below the screen.
+- **Should "Begin a checkout" warn a paddler who's "Ready"?** Its question doesn't say that she'll lose
+  that standing, and nothing but five more lakes brings it back: giving up at once leaves her "Not
+  yet". On a shared tablet, the next paddler can do this to her by forgetting to take the turn.
+- **Should an upright tablet get a larger map?** At 820 by 1180 the map is 804 px wide. At 834 by 1194
+  it's 394 px, about as on a phone, with most of the screen below it empty.
+- **Should spaces inside a name count?** "Mary Ann" is accepted three times: with one space, with two,
+  and with a no-break space. The first and the last look the same in the party's list.
