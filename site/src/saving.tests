@@ -1,8 +1,9 @@
 // What becomes of the party when what's saved is damaged.
 import json
-import test_tabs { BrowserTab, open_blank_tab, open_tab }
-import ./paddler { cross, read_party }
-import ./samples { party_of }
+import test_tabs { css, open_blank_tab, open_tab }
+import ./logbook { Entry }
+import ./paddler { cross, open_party, read_party, whose_turn }
+import ./samples { attempt, logbook_of, party_of }
 
 with test_tabs
 
@@ -25,4 +26,58 @@ test "starting afresh unlocks every tab, even with no logbook from before there 
   cross(tab)
   tab.reload()
   expect not tab.is_visible(damage) and read_party(tab) == ["Paddler 1 | 1 | None | Not checked"]
+}
+
+type Saved = nothing | whole | cut_short(u8) | missing_a_byte(u8) | other(Text)
+
+fn text_of(saved: Saved, whole: Str) -> Text? {
+  match saved {
+    :nothing => none
+    :whole => whole
+    :cut_short(at) => whole[..at % whole.size]
+    :missing_a_byte(at) => whole[..at % whole.size] + whole[at % whole.size + 1..]
+    :other(text) => text
+  }
+}
+
+test "whatever text was saved, the page opens it or can be started afresh" (
+  drawn: Saved,
+  earlier: Saved,
+  is_full: Bool,
+) {
+  set_time_limit(120s)
+  tab = open_blank_tab()
+  book = logbook_of([attempt(70, 76, 76, 64)])
+  tab.store(:local, "party", text_of(drawn, json.encode(party_of(["Bow", "Stern"]))))
+  tab.store(:local, "logbook", text_of(earlier, json.encode(book)))
+  tab.set_storage_full(is_full)
+  tab.visit("/")
+  if tab.is_visible(damage) {
+    tab.click("Start afresh")
+    expect whose_turn(tab) == "Paddler 1’s turn" and tab.count(css(".hit, .miss")) == 0
+  }
+
+  tab.click("The edge is set")
+  expect not tab.is_visible(damage) and tab.is_visible("The ring is set")
+  tab.reload()
+  expect is_full or not tab.is_visible(damage)
+}
+
+test "whatever crossings were saved, the page opens them" (entries: List<Entry>) {
+  set_time_limit(120s)
+  var kept = party_of(["Bow"])
+  kept.begin_checkout(1, 0)
+  for entry in entries { kept.record(kept.next_assignment(), entry) }
+  tab = open_party(party: kept)
+  expect not tab.is_visible(damage) and tab.is_visible("The edge is set")
+  expect tab.count(css(".hit, .miss")) == 3 * min(entries.size, 8)
+}
+
+test "a tab that slept through starting afresh can't wipe the new party by doing it again" {
+  tab = open_blank_tab()
+  tab.store(:local, "party", "junk")
+  tab.visit("/")
+  tab.store(:local, "party", json.encode(party_of(["Bow"])), is_heard: false)
+  tab.click("Start afresh")
+  expect not tab.is_visible(damage) and read_party(tab) == ["Bow | 0 | None | Not checked"]
 }
