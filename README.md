@@ -107,6 +107,7 @@ These must always hold:
   has been saved, a tab that still has the old page no longer adds to it.
 - A reload keeps the party and the turn, and all of a browser's tabs share them. If what's saved is
   damaged, the page says so, and saves nothing until you start afresh, with an empty "Paddler 1".
+  That clears the message from every tab.
 
 ## The checkout
 
@@ -135,6 +136,7 @@ These must always hold:
 - A crossing counts only for the paddler who took its bearing. Nothing that she does on a lake changes
   another's logbook, weak stage or standing.
 - A logbook from before there were parties opens with the same marks and the same weak stage.
+- Whatever was saved, the page either opens it or can be started afresh.
 
 ## The logbook and the screen
 

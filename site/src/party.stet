@@ -58,11 +58,12 @@ pub type Party { pub readonly paddlers: List<Paddler>, turn: Int, next_id: Int }
 
 pub Party is Json
 
-pub fn Party.new(take book: Logbook) -> Party {
+pub fn Party.new(take book: Logbook, first_id: Size = 1) -> Party {
   claim result.paddlers.size == 1 and result.whose_turn().name == "Paddler 1"
   claim identical(result.whose_turn().book, book) and has_no_namesakes(result)
 
-  Party { paddlers: [Paddler { id: 1, name: "Paddler 1", book }], turn: 0, next_id: 2 }
+  first = Paddler { id: first_id, name: "Paddler 1", book }
+  Party { paddlers: [first], turn: 0, next_id: Int(first_id) + 1 }
 }
 
 pub fn Party.whose_turn(self) -> read Paddler { @paddlers[@turn] }

@@ -81,3 +81,12 @@ test "a tab that slept through starting afresh can't wipe the new party by doing
   tab.click("Start afresh")
   expect not tab.is_visible(damage) and read_party(tab) == ["Bow | 0 | None | Not checked"]
 }
+
+test "she can start afresh when the browser has no room to save" {
+  tab = open_blank_tab()
+  tab.store(:local, "party", "")
+  tab.set_storage_full(true)
+  tab.visit("/")
+  tab.click("Start afresh")
+  expect not tab.is_visible(damage) and whose_turn(tab) == "Paddler 1’s turn"
+}

@@ -188,7 +188,21 @@ pub fn give_up(id: Int) {
 }
 
 pub fn start_afresh() {
-  @saved.set(Party(Logbook {}))
+  // Another tab may have done it already, while this one was asleep.
+  @saved.read_again()
+  if not @is_damaged { return }
+
+  // New ids keep other tabs from taking this party for the old one. They also set it apart from the
+  // slot's default, which the slot wouldn't save over damaged text.
+  fresh = Party(Logbook {}, first_id: 2 + Random.below(1_000_000_000))
+  @saved.set(fresh)
+
+  // The slot keeps the damaged text as well, so without room for both, that has to go first.
+  if @saved.has_failed {
+    _ = Storage.set(:local, "party", none)
+    @saved.set(fresh)
+  }
+
   next_lake()
 }
 
