@@ -272,3 +272,78 @@ test "a checkout goes on when the browser can't save it" {
 
   expect read_party(tab)[0] == "Bow | 5 | None | Ready"
 }
+
+fn do_lakes_right(tab: BrowserTab, count: Int) {
+  for _ in 0..count {
+    cross(tab)
+    tab.click("Next lake")
+  }
+}
+
+fn read_refusal(tab: BrowserTab) -> List<Text> {
+  said = tab.texts(css(".outdated :is(h2, p)"))
+  if not said.is_empty() { tab.click("OK") }
+  said
+}
+
+const has_begun: List<Text> = [
+  "Nothing has changed",
+  "Bow has begun a checkout since that question was asked.",
+]
+
+test "a Begin question that was left open doesn't wipe a checkout that she has begun since" {
+  set_time_limit(180s)
+  (done, standing) = each((4, "Checking, 4 of 5"), (5, "Ready"))
+  (tab, other) = (open_party(), open_tab("/"))
+  other.set_frame_rate(10)
+  tab.click("Begin a checkout")
+  begin_checkout(other)
+  do_lakes_right(other, done)
+  tab.click("Begin")
+  said = read_refusal(tab)
+  for _ in 0..2 {
+    expect read_party(tab)[0] == "Bow | {done} | None | {standing}"
+    tab.reload()
+  }
+
+  expect said == has_begun
+}
+
+test "a Give up question that was left open ends only the checkout that it asked about" {
+  set_time_limit(180s)
+  begins_again = each(true, false)
+  (tab, other) = (open_party(), open_tab("/"))
+  other.set_frame_rate(10)
+  begin_checkout(tab)
+  tab.click("Give up")
+  if begins_again {
+    for button in ["Give up", "Give it up"] { other.click(button) }
+    begin_checkout(other)
+  }
+
+  do_lakes_right(other, 2)
+  tab.click("Give it up")
+  said = read_refusal(tab)
+  expect read_party(tab)[0]
+    == "Bow | 2 | None | {if begins_again { "Checking, 2 of 5" } else { "Not yet" }}"
+  expect said == if begins_again { has_begun } else { [] }
+}
+
+test "the question tells a paddler who's Ready, and nobody else, that she'll lose that standing" {
+  set_time_limit(120s)
+  standard =
+    "You’ll cross five lakes with no hints. To be Ready, you have to find all five portages, "
+      + "and your fifteen marks must all be Accurate, or all but one that’s Sloppy. "
+      + "It ends at the first landing that rules that out."
+  tab = open_party(party: checking(5))
+  tab.click("Begin a checkout")
+  expect tab.texts(css("dialog p"))
+    == ["You’ll no longer be “Ready” unless you pass this one. {standard}"]
+  tab.click("Cancel")
+  expect read_party(tab)[0] == "Bow | 5 | None | Ready"
+  begin_checkout(tab)
+  expect read_party(tab)[0] == "Bow | 5 | None | Checking, 0 of 5"
+  give_turn(tab, "Stern")
+  tab.click("Begin a checkout")
+  expect tab.texts(css("dialog p")) == [standard]
+}
