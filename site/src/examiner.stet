@@ -61,25 +61,25 @@ fn finding(standing: Standing, done: Int) -> Text {
 
 // Another tab may change the turn while she's being asked, so these two settle who's meant first.
 fn ask_to_begin() {
-  id = session.whose_turn.id
+  asked = session.whose_turn
   is_sure = await dialog.confirm(
-    "Begin {session.whose_turn.name}’s checkout?",
+    "Begin {asked.name}’s checkout?",
     detail: "You’ll cross five lakes with no hints. To be Ready, you have to find all five portages, "
       + "and your fifteen marks must all be Accurate, or all but one that’s Sloppy. "
       + "It ends at the first landing that rules that out.",
     accept: "Begin",
   )
-  if is_sure { session.begin_checkout(id) }
+  if is_sure { session.begin_checkout(asked) }
 }
 
 fn ask_to_give_up() {
-  id = session.whose_turn.id
+  asked = session.whose_turn
   is_sure = await dialog.confirm(
-    "Give up {session.whose_turn.name}’s checkout?",
+    "Give up {asked.name}’s checkout?",
     detail: "It ends as “Not yet”. You can begin another whenever you like.",
     accept: "Give it up",
     decline: "Keep going",
     is_destructive: true,
   )
-  if is_sure { session.give_up(id) }
+  if is_sure { session.give_up(asked) }
 }

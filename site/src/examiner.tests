@@ -17,7 +17,7 @@ fn saved_party(tab: BrowserTab) -> Party {
 // Bow is in a checkout, and has done this many of its lakes right.
 fn checking(done: Int) -> Party {
   var made = party_of(["Bow", "Stern"])
-  made.begin_checkout(1, 0)
+  made.begin_checkout(made.whose_turn(), 0)
   for _ in 0..done {
     made.record(made.next_assignment(), landed(attempt(70, 70, 70, 58)))
   }
@@ -346,4 +346,29 @@ test "the question tells a paddler who's Ready, and nobody else, that she'll los
   give_turn(tab, "Stern")
   tab.click("Begin a checkout")
   expect tab.texts(css("dialog p")) == [standard]
+}
+
+test "no question takes a checkout or a Ready that came after it, even in a tab that slept" {
+  set_time_limit(180s)
+  presses = each<List<Text>>(
+    ["Give up", "Give it up"],
+    ["Logbook", "Clear the logbook", "Clear it"],
+    ["Party", "Remove Bow", "Remove"],
+  )
+  has_passed = each(false, true)
+  var later = checking(if has_passed { 5 } else { 4 })
+  if not has_passed { later.begin_checkout(later.whose_turn(), 1) }
+  tab = open_party(party: checking(4))
+  for button in presses[..presses.size - 1] { tab.click(button) }
+  tab.store(:local, "party", json.encode(later), is_heard: each(true, false))
+  tab.click(presses[presses.size - 1])
+  expect saved_party(tab) == later
+  expect read_refusal(tab)
+    == if has_passed {
+      ["Nothing has changed", "Bow has become “Ready” since that question was asked."]
+    } else {
+      has_begun
+    }
+
+  expect tab.is_visible("Checkout: lake 1 of 5") != has_passed
 }

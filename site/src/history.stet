@@ -102,12 +102,12 @@ fn tally(book: Logbook) -> Text {
 
 fn ask_to_clear() {
   // Another tab may change the turn while she's being asked.
-  id = session.whose_turn.id
+  asked = session.whose_turn
   is_sure = await dialog.confirm(
-    "Clear {session.whose_turn.name}’s logbook?",
+    "Clear {asked.name}’s logbook?",
     detail: "This forgets every crossing, and your weak stage and standing with them.",
     accept: "Clear it",
     is_destructive: true,
   )
-  if is_sure { session.clear_logbook(id) }
+  if is_sure { session.clear_logbook(asked) }
 }

@@ -120,23 +120,25 @@ pub fn Party.rename(edit self, id: Int, typed: Str) {
   @paddlers[at].name = @vet_name(id, typed)
 }
 
-// The last paddler stays.
-pub fn Party.remove(edit self, id: Int) {
+// The last paddler stays. Like each change that needs agreeing to, this takes her as she was when
+// the question was asked.
+pub fn Party.remove(edit self, asked: Paddler) {
+  claim spares_the_unmentioned(old self, self, asked)
   claim if old @paddlers.size > 1 {
-    every paddler in @paddlers { paddler.id != id }
+    every paddler in @paddlers { paddler.id != asked.id }
   }
 
   claim every was in old @paddlers {
-    was.id == id or any now in @paddlers { identical(now, was) }
+    was.id == asked.id or any now in @paddlers { identical(now, was) }
   }
 
-  claim if old @whose_turn().id == id {
+  claim if old @whose_turn().id == asked.id {
     @turn == 0
   } else {
     @whose_turn().id == old @whose_turn().id
   }
 
-  at = @position(id) else return
+  at = @position(asked.id) else return
   if @paddlers.size == 1 { return }
   _ = @paddlers.remove(at)
   if at == @turn { @turn = 0 } else if at < @turn { @turn -= 1 }
@@ -149,41 +151,44 @@ pub fn Party.give_turn(edit self, id: Int) {
   @turn = @position(id) else return
 }
 
-pub fn Party.clear_logbook(edit self, id: Int) {
-  claim leaves_the_others(old self, self, id)
+pub fn Party.clear_logbook(edit self, asked: Paddler) {
+  claim leaves_the_others(old self, self, asked.id)
+    and spares_the_unmentioned(old self, self, asked)
   claim every paddler in @paddlers {
-    if paddler.id == id {
+    if paddler.id == asked.id {
       paddler.book.entries.is_empty() and paddler.standing() == :not_checked
     }
   }
 
-  at = @position(id) else return
+  at = @position(asked.id) else return
   @paddlers[at].book = Logbook {}
   @paddlers[at].checkout = none
 }
 
-pub fn Party.begin_checkout(edit self, id: Int, seed: Int) {
-  claim leaves_the_others(old self, self, id)
+pub fn Party.begin_checkout(edit self, asked: Paddler, seed: Int) {
+  claim leaves_the_others(old self, self, asked.id)
+    and spares_the_unmentioned(old self, self, asked)
   claim every at, was in old @paddlers {
-    if was.id == id {
+    if was.id == asked.id {
       @paddlers[at].standing() == :checking(0) and identical(@paddlers[at].book, was.book)
     }
   }
 
-  at = @position(id) else return
+  at = @position(asked.id) else return
   @paddlers[at].checkout = Checkout(@next_id, seed)
   @next_id += 1
 }
 
-pub fn Party.give_up(edit self, id: Int) {
-  claim leaves_the_others(old self, self, id)
+pub fn Party.give_up(edit self, asked: Paddler) {
+  claim leaves_the_others(old self, self, asked.id)
+    and spares_the_unmentioned(old self, self, asked)
   claim every at, was in old @paddlers {
-    if was.id == id and was.standing() is :checking(_) {
+    if was.id == asked.id and was.standing() is :checking(_) {
       @paddlers[at].standing() == :not_yet(:gave_up)
     }
   }
 
-  at = @position(id) else return
+  at = @position(asked.id) else return
   if edit @paddlers[at].checkout is some(latest) { latest.give_up() }
 }
 
@@ -250,4 +255,16 @@ spec fn leaves_the_others(before: Party, after: Party, id: Int) -> Bool {
     and every at, was in before.paddlers {
       after.paddlers[at].id == was.id and (was.id == id or identical(after.paddlers[at], was))
     }
+}
+
+// Whoever was checking or "Ready" is just as she was, unless the question was about her and that
+// very checkout. If she's "Ready", she also has to have been so when it was asked.
+spec fn spares_the_unmentioned(before: Party, after: Party, asked: Paddler) -> Bool {
+  every was in before.paddlers {
+    was.standing() is :not_checked | :not_yet(_)
+      or (any now in after.paddlers { identical(now, was) })
+      or (was.id == asked.id
+        and was.checkout?.id == asked.checkout?.id
+        and (was.standing() != :ready or asked.standing() == :ready))
+  }
 }

@@ -28,7 +28,7 @@ test "a name may have 20 characters, however they're encoded, and loses the spac
 test "a party has from 1 to 12 paddlers" {
   var party = party_of(List.filled_by(12, n => "{n}"))
   expect party.add("Thirteenth") fails Refusal.full
-  for id in 1..=12 { party.remove(id) }
+  for paddler in copy party.paddlers { party.remove(paddler) }
   expect names(party) == ["11"]
 }
 
@@ -36,7 +36,7 @@ test "removing a paddler leaves the turn, unless it was hers, when the first one
   (removed, next) = each((1, "C"), (2, "C"), (3, "A"), (4, "C"))
   var party = party_of(["A", "B", "C", "D"])
   party.give_turn(3)
-  party.remove(removed)
+  party.remove(party.paddlers[removed - 1])
   expect party.whose_turn().name == next
 }
 
@@ -49,7 +49,7 @@ test "a crossing goes to the paddler who was given the lake, or to nobody if she
   party.record(assigned, entry)
   expect party.paddlers.map(paddler => paddler.book.entries.size) == [0, 1]
 
-  party.remove(2)
+  party.remove(party.paddlers[1])
   party.add("Stern")
   party.record(assigned, entry)
   expect party.paddlers.map(paddler => paddler.book.entries.size) == [0, 0]
@@ -70,7 +70,7 @@ test "saved text that breaks the party's rules can't be read" {
 
 test "ordinary drills never change her standing, even once the checkout has left her logbook" {
   var party = party_of(["Bow"])
-  party.begin_checkout(1, 0)
+  party.begin_checkout(party.whose_turn(), 0)
   for _ in 0..5 {
     party.record(party.next_assignment(), landed(attempt(70, 70, 70, 58)))
   }
@@ -134,16 +134,16 @@ test "a party agrees with a plain model, whatever its paddlers do in turn" (step
         turn = seat
       }
       :begin => {
-        party.begin_checkout(turn + 1, 0)
+        party.begin_checkout(party.whose_turn(), 0)
         models[turn] = Model { ..models[turn], state: "checking", done: 0, sloppy: 0 }
         if turn == holder { is_held_awaited = false }
       }
       :give_up => {
-        party.give_up(turn + 1)
+        party.give_up(party.whose_turn())
         if models[turn].state == "checking" { models[turn].state = "not yet" }
       }
       :clear => {
-        party.clear_logbook(turn + 1)
+        party.clear_logbook(party.whose_turn())
         models[turn] = Model {}
       }
       :run(count) => for _ in 0..count {

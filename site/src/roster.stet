@@ -144,11 +144,12 @@ fn reason(refusal: Refusal) -> Text {
 }
 
 fn ask_to_remove(row: Row) {
+  asked = session.paddlers.first_where(it => it.id == row.id) else return
   is_sure = await dialog.confirm(
     "Remove {row.name} from the party?",
     detail: "This forgets {row.name}’s logbook and standing.",
     accept: "Remove",
     is_destructive: true,
   )
-  if is_sure { session.remove_paddler(row.id) }
+  if is_sure { session.remove_paddler(asked) }
 }

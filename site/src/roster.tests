@@ -173,7 +173,7 @@ test "the largest party, with every logbook full, takes another crossing" {
   var full = party_of(List.filled_by(12, n => "P{n}"))
   for id in 1..=12 {
     full.give_turn(id)
-    full.begin_checkout(id, id)
+    full.begin_checkout(full.whose_turn(), id)
     for n in 0..100 {
       full.record(full.next_assignment(), samples.landed(samples.attempt(n, n, n, n - 12)))
     }

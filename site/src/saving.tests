@@ -66,7 +66,7 @@ test "whatever text was saved, the page opens it or can be started afresh" (
 test "whatever crossings were saved, the page opens them" (entries: List<Entry>) {
   set_time_limit(120s)
   var kept = party_of(["Bow"])
-  kept.begin_checkout(1, 0)
+  kept.begin_checkout(kept.whose_turn(), 0)
   for entry in entries { kept.record(kept.next_assignment(), entry) }
   tab = open_party(party: kept)
   expect not tab.is_visible(damage) and tab.is_visible("The edge is set")

@@ -4,7 +4,7 @@ import ./camera { Camera }
 import ./compass { Drag }
 import ./drill { Drill }
 import ./logbook { Logbook }
-import ./party { Party, Refusal }
+import ./party { Paddler, Party, Refusal }
 import ./vector { Vector }
 
 // A seed settles the whole lake, so a test that provides one knows what the page should draw.
@@ -161,8 +161,8 @@ pub fn rename_paddler(id: Int, name: Str) -> Refusal? {
   none
 }
 
-pub fn remove_paddler(id: Int) {
-  @saved.change(it => it.remove(id))
+pub fn remove_paddler(asked: Paddler) {
+  @saved.change(it => it.remove(asked))
   follow_party()
 }
 
@@ -171,19 +171,19 @@ pub fn give_turn(id: Int) {
   follow_party()
 }
 
-pub fn clear_logbook(id: Int) {
-  @saved.change(it => it.clear_logbook(id))
+pub fn clear_logbook(asked: Paddler) {
+  @saved.change(it => it.clear_logbook(asked))
   follow_party()
 }
 
-pub fn begin_checkout(id: Int) {
+pub fn begin_checkout(asked: Paddler) {
   seed = Seeds.next()
-  @saved.change(it => it.begin_checkout(id, seed))
+  @saved.change(it => it.begin_checkout(asked, seed))
   next_lake()
 }
 
-pub fn give_up(id: Int) {
-  @saved.change(it => it.give_up(id))
+pub fn give_up(asked: Paddler) {
+  @saved.change(it => it.give_up(asked))
   follow_party()
 }
 
