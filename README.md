@@ -112,7 +112,8 @@ These must always hold:
 ## The checkout
 
 - A paddler may begin one whenever no canoe is under way, and is first told what it takes to pass.
-  If she's in the middle of one, she gives that up first.
+  If she's in the middle of one, she gives that up first. If she's "Ready", she's told that she no
+  longer will be, unless she passes this one.
 - It has five lakes, shuffled: the narrows, a southward line with the plate starting the wrong way
   round, one with the ring starting so, and a large east and a large west correction through north.
 - While she takes a bearing, there are no instructions but the stage's heading, no "Show me", and no
@@ -128,11 +129,16 @@ These must always hold:
   crossing is logged as an ordinary one.
 - Her latest checkout gives her standing: "Not checked", "Checking, 2 of 5" (lakes finished), "Not yet"
   or "Ready". Ordinary drills never change it, even when they push the checkout out of her logbook.
+- A question may be left open while another tab goes on. If she has begun a checkout or become
+  "Ready" since it was asked, agreeing changes nothing, and the page says why. That goes for
+  beginning, giving up, clearing her logbook and removing her.
 
 These must always hold:
 
 - Nobody is "Ready" unless she herself finished all five lakes of one checkout, without hints, to
   that standard.
+- Agreeing to a question never ends a checkout, or takes away a "Ready", that the question didn't
+  mention. Those about clearing and removing mention them as her standing.
 - A crossing counts only for the paddler who took its bearing. Nothing that she does on a lake changes
   another's logbook, weak stage or standing.
 - A logbook from before there were parties opens with the same marks and the same weak stage.

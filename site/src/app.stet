@@ -8,6 +8,7 @@ import ./coach { Coach }
 import ./debrief { Debrief, Underway }
 import ./examiner { Examiner }
 import ./history { History }
+import ./party { Outdated }
 import ./progress { Progress }
 import ./roster { Roster }
 import ./session
@@ -72,8 +73,29 @@ view Page() {
     if @shows_party { <Roster on.close={@shows_party = false}/> }
     if @shows_logbook { <History on.close={@shows_logbook = false}/> }
     <dialog.ConfirmDialog/>
+    if session.outdated is some((name, why)) { <NothingChanged name={name} why={why}/> }
     if session.is_damaged { <Damage/> }
   </main>
+}
+
+view NothingChanged(name: Str, why: Outdated) {
+  <dialog.AlertDialog
+    class="outdated"
+    aria-labelledby="outdated"
+    aria-describedby="why"
+    on.close={session.dismiss_outdated()}
+  >
+    <h2 id="outdated">"Nothing was changed"</h2>
+    <p id="why">
+      match why {
+        :has_begun => "{name} has begun a checkout since that question was asked."
+        :has_passed => "{name} has become “Ready” since that question was asked."
+      }
+    </p>
+    <footer>
+      <button class="primary" on.click={session.dismiss_outdated()}>"OK"</button>
+    </footer>
+  </dialog.AlertDialog>
 }
 
 // Escape doesn't close this, since nothing can be saved until she has started afresh.

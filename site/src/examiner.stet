@@ -59,12 +59,20 @@ fn finding(standing: Standing, done: Int) -> Text {
   }
 }
 
-// Another tab may change the turn while she's being asked, so these two settle who's meant first.
+// Another tab may change the turn or her checkout while she's being asked, so these two first
+// settle who's meant, and how she stands.
 fn ask_to_begin() {
   asked = session.whose_turn
+  warning = if asked.standing() == :ready {
+    "You’ll no longer be “Ready” unless you pass this one. "
+  } else {
+    ""
+  }
+
   is_sure = await dialog.confirm(
     "Begin {asked.name}’s checkout?",
-    detail: "You’ll cross five lakes with no hints. To be Ready, you have to find all five portages, "
+    detail: "{warning}You’ll cross five lakes with no hints. "
+      + "To be Ready, you have to find all five portages, "
       + "and your fifteen marks must all be Accurate, or all but one that’s Sloppy. "
       + "It ends at the first landing that rules that out.",
     accept: "Begin",

@@ -287,7 +287,7 @@ fn read_refusal(tab: BrowserTab) -> List<Text> {
 }
 
 const has_begun: List<Text> = [
-  "Nothing has changed",
+  "Nothing was changed",
   "Bow has begun a checkout since that question was asked.",
 ]
 
@@ -365,7 +365,7 @@ test "no question takes a checkout or a Ready that came after it, even in a tab 
   expect saved_party(tab) == later
   expect read_refusal(tab)
     == if has_passed {
-      ["Nothing has changed", "Bow has become “Ready” since that question was asked."]
+      ["Nothing was changed", "Bow has become “Ready” since that question was asked."]
     } else {
       has_begun
     }

@@ -101,7 +101,7 @@ fn tally(book: Logbook) -> Text {
 }
 
 fn ask_to_clear() {
-  // Another tab may change the turn while she's being asked.
+  // Another tab may change the turn or her checkout while she's being asked.
   asked = session.whose_turn
   is_sure = await dialog.confirm(
     "Clear {asked.name}’s logbook?",

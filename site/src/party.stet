@@ -10,8 +10,17 @@ pub const longest_name = 20
 
 pub type Refusal = blank_name | long_name | taken_name(Text) | full
 
-// Only her latest checkout is kept.
-pub data Paddler { id: Int, name: Text, book: Logbook, checkout: Checkout? = none }
+// What a paddler has done, in another tab, since a question about her was asked.
+pub type Outdated = has_begun | has_passed
+
+pub data Paddler {
+  id: Int,
+  name: Text,
+  book: Logbook,
+  checkout: Checkout? = none,  // Only her latest is kept.
+  checkouts_begun: Int = 0,    // This outlasts clearing her logbook.
+}
+
 pub Paddler is Json
 
 pub fn Paddler.standing(self) -> Standing {
@@ -71,6 +80,16 @@ pub fn Party.whose_turn(self) -> read Paddler { @paddlers[@turn] }
 // This is none for a paddler who has been removed, as she may have been in another tab.
 fn Party.position(self, id: Int) -> Size? { @paddlers.find_where(paddler => paddler.id == id) }
 
+// The same for a paddler as she was when a question was asked, but it fails if that's outdated.
+fn Party.vet_question(self, asked: Paddler) -> Size? {
+  at = try @position(asked.id)
+  now = @paddlers[at]
+  has_another = now.checkout is some(latest) and latest.id != asked.checkout?.id
+  if has_another or now.checkouts_begun > asked.checkouts_begun { fail Outdated.has_begun }
+  if now.standing() == :ready and asked.standing() != :ready { fail Outdated.has_passed }
+  at
+}
+
 // The name that paddler `id` gets for typing this.
 fn Party.vet_name(self, id: Int, typed: Str) -> Text {
   name = unicode.trim(typed)
@@ -124,7 +143,8 @@ pub fn Party.rename(edit self, id: Int, typed: Str) {
 // the question was asked.
 pub fn Party.remove(edit self, asked: Paddler) {
   claim spares_the_unmentioned(old self, self, asked)
-  claim if old @paddlers.size > 1 {
+  claim fails == (old self).has_outdated(asked) and if fails { identical(self, old self) }
+  claim if succeeds and old @paddlers.size > 1 {
     every paddler in @paddlers { paddler.id != asked.id }
   }
 
@@ -132,13 +152,13 @@ pub fn Party.remove(edit self, asked: Paddler) {
     was.id == asked.id or any now in @paddlers { identical(now, was) }
   }
 
-  claim if old @whose_turn().id == asked.id {
+  claim if succeeds and old @whose_turn().id == asked.id {
     @turn == 0
   } else {
     @whose_turn().id == old @whose_turn().id
   }
 
-  at = @position(asked.id) else return
+  at = @vet_question(asked) else return
   if @paddlers.size == 1 { return }
   _ = @paddlers.remove(at)
   if at == @turn { @turn = 0 } else if at < @turn { @turn -= 1 }
@@ -153,42 +173,46 @@ pub fn Party.give_turn(edit self, id: Int) {
 
 pub fn Party.clear_logbook(edit self, asked: Paddler) {
   claim leaves_the_others(old self, self, asked.id)
-    and spares_the_unmentioned(old self, self, asked)
+  claim spares_the_unmentioned(old self, self, asked)
+  claim fails == (old self).has_outdated(asked) and if fails { identical(self, old self) }
   claim every paddler in @paddlers {
-    if paddler.id == asked.id {
+    if succeeds and paddler.id == asked.id {
       paddler.book.entries.is_empty() and paddler.standing() == :not_checked
     }
   }
 
-  at = @position(asked.id) else return
+  at = @vet_question(asked) else return
   @paddlers[at].book = Logbook {}
   @paddlers[at].checkout = none
 }
 
 pub fn Party.begin_checkout(edit self, asked: Paddler, seed: Int) {
   claim leaves_the_others(old self, self, asked.id)
-    and spares_the_unmentioned(old self, self, asked)
+  claim spares_the_unmentioned(old self, self, asked)
+  claim fails == (old self).has_outdated(asked) and if fails { identical(self, old self) }
   claim every at, was in old @paddlers {
-    if was.id == asked.id {
+    if succeeds and was.id == asked.id {
       @paddlers[at].standing() == :checking(0) and identical(@paddlers[at].book, was.book)
     }
   }
 
-  at = @position(asked.id) else return
+  at = @vet_question(asked) else return
   @paddlers[at].checkout = Checkout(@next_id, seed)
+  @paddlers[at].checkouts_begun += 1
   @next_id += 1
 }
 
 pub fn Party.give_up(edit self, asked: Paddler) {
   claim leaves_the_others(old self, self, asked.id)
-    and spares_the_unmentioned(old self, self, asked)
+  claim spares_the_unmentioned(old self, self, asked)
+  claim fails == (old self).has_outdated(asked) and if fails { identical(self, old self) }
   claim every at, was in old @paddlers {
-    if was.id == asked.id and was.standing() is :checking(_) {
+    if succeeds and was.id == asked.id and was.standing() is :checking(_) {
       @paddlers[at].standing() == :not_yet(:gave_up)
     }
   }
 
-  at = @position(asked.id) else return
+  at = @vet_question(asked) else return
   if edit @paddlers[at].checkout is some(latest) { latest.give_up() }
 }
 
@@ -255,6 +279,16 @@ spec fn leaves_the_others(before: Party, after: Party, id: Int) -> Bool {
     and every at, was in before.paddlers {
       after.paddlers[at].id == was.id and (was.id == id or identical(after.paddlers[at], was))
     }
+}
+
+// Since the question was asked, she has begun a checkout or become "Ready".
+spec fn Party.has_outdated(self, asked: Paddler) -> Bool {
+  any now in @paddlers {
+    now.id == asked.id
+      and (now.checkouts_begun > asked.checkouts_begun
+        or (now.checkout is some(latest) and latest.id != asked.checkout?.id)
+        or (now.standing() == :ready and asked.standing() != :ready))
+  }
 }
 
 // Whoever was checking or "Ready" is just as she was, unless the question was about her and that

@@ -88,8 +88,26 @@ type Seat = Int where 0 <= it <= 2
 type Run = Int where 1 <= it <= 5
 type Work = right | sloppy | helped | lost
 
-// A lake that's held is landed later, as it might be in a second tab.
-type Step = turn(Seat) | begin | give_up | clear | run(Run) | cross(Work) | hold | land_held
+type Deed = begin | give_up | clear
+
+// A lake that's held is landed later, and a question that's asked is agreed to later, as they might
+// be in a second tab.
+type Step = turn(Seat) | do(Deed) | run(Run) | cross(Work) | hold | land_held | ask | agree(Deed)
+
+// Returns whether it was allowed.
+fn agree(edit party: Party, asked: Paddler, deed: Deed) -> Bool {
+  {
+    match deed {
+      :begin => party.begin_checkout(asked, 0)
+      :give_up => party.give_up(asked)
+      :clear => party.clear_logbook(asked)
+    }
+  } catch _ {
+    return false
+  }
+
+  true
+}
 
 fn entry_for(work: Work) -> Entry {
   match work {
@@ -107,6 +125,15 @@ data Model {
   state: Text = "not checked",
   done: Int = 0,
   sloppy: Int = 0,
+  begun: Int = 0,
+}
+
+fn Model.do(edit self, deed: Deed) {
+  match deed {
+    :begin => self = Model { ..self, state: "checking", done: 0, sloppy: 0, begun: @begun + 1 }
+    :give_up => if @state == "checking" { @state = "not yet" }
+    :clear => self = Model { begun: @begun }
+  }
 }
 
 fn Model.cross(edit self, work: Work) {
@@ -126,25 +153,25 @@ test "a party agrees with a plain model, whatever its paddlers do in turn" (step
   var party = party_of(["Bow", "Duffer", "Stern"])
   var models = List.filled(3, Model {}), turn = 0
   var held = party.next_assignment(), holder = 0, is_held_awaited = false
-  for step in [Step.begin] + steps {
+  var asked = copy party.whose_turn(), asker = 0, as_asked = Model {}
+  for step in [Step.do(:begin)] + steps {
     before = copy models[holder]
     match step {
       :turn(seat) => {
         party.give_turn(seat + 1)
         turn = seat
       }
-      :begin => {
-        party.begin_checkout(party.whose_turn(), 0)
-        models[turn] = Model { ..models[turn], state: "checking", done: 0, sloppy: 0 }
-        if turn == holder { is_held_awaited = false }
+      :do(deed) => {
+        now = copy party.whose_turn()
+        expect agree(edit party, now, deed)
+        models[turn].do(deed)
       }
-      :give_up => {
-        party.give_up(party.whose_turn())
-        if models[turn].state == "checking" { models[turn].state = "not yet" }
-      }
-      :clear => {
-        party.clear_logbook(party.whose_turn())
-        models[turn] = Model {}
+      :ask => (asked, asker, as_asked) = (party.whose_turn(), turn, models[turn])
+      :agree(deed) => {
+        is_newly_ready = models[asker].state == "ready" and as_asked.state != "ready"
+        is_current = models[asker].begun == as_asked.begun and not is_newly_ready
+        expect agree(edit party, asked, deed) == is_current
+        if is_current { models[asker].do(deed) }
       }
       :run(count) => for _ in 0..count {
         party.record(party.next_assignment(), entry_for(:right))
@@ -183,4 +210,14 @@ test "a party agrees with a plain model, whatever its paddlers do in turn" (step
   }
 
   expect json.try_decode<Party>(json.encode(party)) == party
+}
+
+test "a question is outdated by a checkout that she has begun since, even if that's been cleared" {
+  var party = party_of(["Bow"])
+  first = copy party.whose_turn()
+  party.begin_checkout(first, 0)
+  second = copy party.whose_turn()
+  party.clear_logbook(second)
+  expect party.begin_checkout(first, 0) fails Outdated.has_begun
+  expect party.begin_checkout(second, 0) succeeds
 }

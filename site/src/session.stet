@@ -4,7 +4,7 @@ import ./camera { Camera }
 import ./compass { Drag }
 import ./drill { Drill }
 import ./logbook { Logbook }
-import ./party { Paddler, Party, Refusal }
+import ./party { Outdated, Paddler, Party, Refusal }
 import ./vector { Vector }
 
 // A seed settles the whole lake, so a test that provides one knows what the page should draw.
@@ -42,6 +42,9 @@ pub live has_hints = @assigned.leg is none
 
 // How far the canoe has gone, in map units.
 pub var paddled = 0.0
+
+// Who the latest question was about, and why, if agreeing to it did nothing.
+pub var outdated: (Text, Outdated)? = none
 
 // Only one pointer holds the compass at a time.
 var hand: Hand? = none
@@ -162,7 +165,7 @@ pub fn rename_paddler(id: Int, name: Str) -> Refusal? {
 }
 
 pub fn remove_paddler(asked: Paddler) {
-  @saved.change(it => it.remove(asked))
+  @saved.change(it => it.remove(asked)) catch why { @outdated = (asked.name, why) }
   follow_party()
 }
 
@@ -172,20 +175,26 @@ pub fn give_turn(id: Int) {
 }
 
 pub fn clear_logbook(asked: Paddler) {
-  @saved.change(it => it.clear_logbook(asked))
+  @saved.change(it => it.clear_logbook(asked)) catch why { @outdated = (asked.name, why) }
   follow_party()
 }
 
 pub fn begin_checkout(asked: Paddler) {
   seed = Seeds.next()
-  @saved.change(it => it.begin_checkout(asked, seed))
+  @saved.change(it => it.begin_checkout(asked, seed)) catch why {
+    @outdated = (asked.name, why)
+    return follow_party()
+  }
+
   next_lake()
 }
 
 pub fn give_up(asked: Paddler) {
-  @saved.change(it => it.give_up(asked))
+  @saved.change(it => it.give_up(asked)) catch why { @outdated = (asked.name, why) }
   follow_party()
 }
+
+pub fn dismiss_outdated() { @outdated = none }
 
 pub fn start_afresh() {
   // Another tab may have done it already, while this one was asleep.
