@@ -142,6 +142,15 @@ async function expectBow(corrections, line) {
 }
 
 try {
+  // Every canoe is logged once, whether or not the window that changes the turn has one.
+  for (let others = 4; others >= 1; others--) {
+    for (const own of [null, 1]) {
+      const crossings = own === null ? others : others + 1;
+      await expectBow([own, ...Array(others).fill(1)], `${crossings} | None | Checking, 1 of 5`);
+    }
+  }
+
+  // That window's canoe lands first, so it's the one that counts for her checkout.
   await expectBow([-1, 1], "2 | Correction | Not yet");
 } finally {
   server.close();

@@ -1,9 +1,10 @@
-// What becomes of the party when what's saved is damaged.
+// What becomes of the party when what's saved is damaged, or two windows save at once.
 import json
-import test_tabs { css, open_blank_tab, open_tab }
+import test_tabs { BrowserTab, css, open_blank_tab, open_tab, wait }
 import ./logbook { Entry }
 import ./paddler { cross, open_party, read_party, whose_turn }
-import ./samples { attempt, logbook_of, party_of }
+import ./party { Assignment, Party }
+import ./samples { attempt, landed, logbook_of, party_of }
 
 with test_tabs
 
@@ -89,4 +90,64 @@ test "she can start afresh when the browser has no room to save" {
   tab.visit("/")
   tab.click("Start afresh")
   expect not tab.is_visible(damage) and whose_turn(tab) == "Paddler 1’s turn"
+}
+
+fn saved_party(tab: BrowserTab) -> Party {
+  json.try_decode<Party>(tab.stored(:local, "party") else "") else panic("none was saved")
+}
+
+// Bow has this many crossings, and one more that a change of turn has just landed in this tab.
+fn land_by_change_of_turn(crossings: Int) -> (BrowserTab, Party) {
+  var before = party_of(["Bow", "Stern"])
+  for _ in 0..crossings {
+    before.record(before.next_assignment(), landed(attempt(70, 70, 70, 58)))
+  }
+
+  tab = open_party(party: before)
+  for button in ["The edge is set", "The ring is set", "Paddle"] { tab.click(button) }
+  before.give_turn(2)
+  tab.store(:local, "party", json.encode(before))
+  (tab, before)
+}
+
+test "a crossing is logged once, even if other windows save before they've heard of it" {
+  set_time_limit(120s)
+  crossings = each(0, 100)
+  var (tab, elsewhere) = land_by_change_of_turn(crossings)
+  own = saved_party(tab).paddlers[0].book.latest(1)[0]
+  for rival in 1..=3 {
+    if rival > 1 or each(false, true) {
+      bows = Assignment { paddler: 1, lesson: :open_water, leg: none }
+      elsewhere.record(bows, landed(attempt(rival, rival, rival, rival - 12)))
+    }
+
+    tab.store(:local, "party", json.encode(elsewhere))
+    var expected = copy elsewhere
+    expected.record(Assignment { paddler: 1, lesson: :open_water, leg: none }, own)
+    expect saved_party(tab) == expected
+  }
+}
+
+test "a crossing that has gone for a reason doesn't come back" {
+  set_time_limit(120s)
+  (tab, _) = land_by_change_of_turn(0)
+  var elsewhere = saved_party(tab)
+  bow = copy elsewhere.paddlers[0]
+  match each("cleared", "removed", "pushed out", "replaced later") {
+    "cleared" => elsewhere.clear_logbook(bow)
+    "removed" => elsewhere.remove(bow)
+    "pushed out" => {
+      elsewhere.give_turn(1)
+      for _ in 0..100 {
+        elsewhere.record(elsewhere.next_assignment(), landed(attempt(70, 70, 70, 58)))
+      }
+    }
+    else => {
+      wait(11s)
+      elsewhere = party_of(["Bow"])
+    }
+  }
+
+  tab.store(:local, "party", json.encode(elsewhere))
+  expect saved_party(tab) == elsewhere
 }
