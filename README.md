@@ -108,6 +108,12 @@ These must always hold:
 - A reload keeps the party and the turn, and all of a browser's tabs share them. If what's saved is
   damaged, the page says so, and saves nothing until you start afresh, with an empty "Paddler 1".
   That clears the message from every tab.
+- A change of turn lands the canoes in every window, and first the one in the window that made it.
+- A browser has no lock on what it saves, so if two windows save within a few milliseconds, one can
+  overwrite the other. A window that hears within 10 seconds that its crossing was overwritten saves
+  it again, after the other's. Two limits remain for saves at the same instant. A crossing can be lost
+  if its window closes or freezes just then, as when the browser quits with two canoes under way. And
+  any other change, such as a new name or the turn itself, may have to be made again.
 
 ## The checkout
 
@@ -141,6 +147,7 @@ These must always hold:
   mention. Those about clearing and removing mention them as her standing.
 - A crossing counts only for the paddler who took its bearing. Nothing that she does on a lake changes
   another's logbook, weak stage or standing.
+- A change of turn never loses a crossing, in any window.
 - A logbook from before there were parties opens with the same marks and the same weak stage.
 - Whatever was saved, the page either opens it or can be started afresh.
 

@@ -18,7 +18,7 @@ with session.Seeds = session.RandomSeeds {}
 // Only these save anything, and those that forget a logbook or a standing wait until she has
 // agreed.
 claim never uses Storage.set except [
-  session.land,
+  session.save_crossing,
   session.clear_logbook,
   session.start_afresh,
   session.add_paddler,

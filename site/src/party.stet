@@ -18,7 +18,10 @@ pub data Paddler {
   name: Text,
   book: Logbook,
   checkout: Checkout? = none,  // Only her latest is kept.
-  checkouts_begun: Int = 0,    // This outlasts clearing her logbook.
+
+  // These outlast clearing her logbook, so that another window can tell what it has missed.
+  checkouts_begun: Int = 0,
+  times_cleared: Int = 0,
 }
 
 pub Paddler is Json
@@ -184,6 +187,7 @@ pub fn Party.clear_logbook(edit self, asked: Paddler) {
   at = @vet_question(asked) else return
   @paddlers[at].book = Logbook {}
   @paddlers[at].checkout = none
+  @paddlers[at].times_cleared += 1
 }
 
 pub fn Party.begin_checkout(edit self, asked: Paddler, seed: Int) {
@@ -237,6 +241,16 @@ pub fn Party.record(edit self, assigned: Assignment, entry: Entry) {
 
   at = @position(assigned.paddler) else return
   @paddlers[at].record(assigned.leg, entry)
+}
+
+// Whether the crossing that had just been recorded for this paddler has gone from her logbook, and
+// neither by clearing it nor to make room. No two lakes are alike, so the entry tells which it is.
+pub fn Party.has_lost(self, recorded: Paddler, entry: Entry) -> Bool {
+  at = @position(recorded.id) else return false
+  now = @paddlers[at]
+  now.times_cleared == recorded.times_cleared
+    and now.book.forgotten < recorded.book.forgotten + recorded.book.entries.size
+    and not now.book.entries.any(it => Entry { ..it, is_checkout: entry.is_checkout } == entry)
 }
 
 fn Paddler.record(edit self, leg: Leg?, entry: Entry) {

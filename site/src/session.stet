@@ -3,8 +3,8 @@ import storage
 import ./camera { Camera }
 import ./compass { Drag }
 import ./drill { Drill }
-import ./logbook { Logbook }
-import ./party { Outdated, Paddler, Party, Refusal }
+import ./logbook { Entry, Logbook }
+import ./party { Assignment, Outdated, Paddler, Party, Refusal }
 import ./vector { Vector }
 
 // A seed settles the whole lake, so a test that provides one knows what the page should draw.
@@ -19,6 +19,13 @@ pub RandomSeeds is Seeds {
 }
 
 data Hand { pointer: Int, drag: Drag }
+
+// A crossing that this window has saved, with its paddler as that left her.
+data Receipt { assigned: Assignment, entry: Entry, paddler: Paddler, saved_at: Moment }
+
+// Windows hear of each other's saves within milliseconds, so a save that comes this much later
+// isn't racing with ours.
+const longest_race = 10s
 
 // In map units a second.
 const canoe_speed = 190.0
@@ -45,6 +52,8 @@ pub var paddled = 0.0
 
 // Who the latest question was about, and why, if agreeing to it did nothing.
 pub var outdated: (Text, Outdated)? = none
+
+var receipt: Receipt? = none
 
 // Only one pointer holds the compass at a time.
 var hand: Hand? = none
@@ -146,6 +155,7 @@ fn scroll_to_start() {
 
 // Once the party has changed, here or in another tab, the lake may no longer be the one to show.
 fn follow_party() {
+  save_again_if_lost()
   due = @saved.value.next_assignment()
   is_outdated = @current.stage() is not none and due.leg != @assigned.leg
   if @is_damaged or due.paddler != @assigned.paddler or is_outdated {
@@ -170,6 +180,8 @@ pub fn remove_paddler(asked: Paddler) {
 }
 
 pub fn give_turn(id: Int) {
+  // Other windows save as soon as they hear of the turn, so this crossing has to reach them first.
+  land()
   @saved.change(it => it.give_turn(id))
   follow_party()
 }
@@ -235,8 +247,23 @@ task paddle {
 
 fn land() {
   entry = @current.land() else return
-  assignment = @assigned
-  if not @is_damaged { @saved.change(it => it.record(assignment, entry)) }
+  if not @is_damaged { save_crossing(@assigned, entry) }
+}
+
+fn save_crossing(assignment: Assignment, entry: Entry) {
+  @saved.change(it => it.record(assignment, entry))
+  paddler = @paddlers.first_where(it => it.id == assignment.paddler) else return
+  @receipt = Receipt { assigned: assignment, entry, paddler, saved_at: Clock.now() }
+}
+
+// A browser has no lock on its storage, so when windows save together, as a change of turn makes
+// them, the last one overwrites the rest. Each of those then adds its crossing again.
+fn save_again_if_lost() {
+  latest = @receipt else return
+  kept = @saved.found else return
+  if Clock.now() - latest.saved_at < longest_race and kept.has_lost(latest.paddler, latest.entry) {
+    save_crossing(latest.assigned, latest.entry)
+  }
 }
 
 fn glide(distance: F64) {
