@@ -210,3 +210,47 @@ test "on a phone, the map and all three buttons are in view after the miss" {
   parts = tab.bounding_boxes(css("#map, .actions button"))
   expect parts.size == 4 and parts.all(part => part.y >= 0.0 and part.y + part.height <= foot + 0.5)
 }
+
+fn ends_of(tab: BrowserTab, line: Str) -> List<Vector> {
+  ["1", "2"].map(end => Vector {
+    x: numbers(tab, line, "x{end}")[0],
+    y: numbers(tab, line, "y{end}")[0],
+  })
+}
+
+test "a short line is ruled on past its ends, until she paddles"
+    with Seeds = paddler.FixedSeed { seed: 301 } {
+  set_time_limit(120s)
+  (width, height) = each((1280, 800), (390, 844))
+  tab = open_tab("/")
+  tab.set_frame_rate(10)
+  tab.resize(width, height)
+  expect course(tab) == 79 and declination(tab) == -21 and tab.count(css(".route line")) == 1
+  cross(tab, edge: 5)
+  tab.click(carry_on)
+  wait(1s)
+  expect course(tab) == 359 and (0.3 * start(tab).distance_to(portage(tab))).round() == 13.0
+  expect ends_of(tab, ".pencil") == [start(tab), portage(tab)]
+  expect position(tab, ".canoe") == start(tab) and tab.count(css(".route line")) == 2
+  [back, ahead] = ends_of(tab, ".ruled-on") else panic("a line has two ends")
+  expect (ahead - back).bearing().degrees == 359
+
+  // The line runs up the map, which is 3,000 m high.
+  (map, seen) = (tab.bounding_box(css("#map")), tab.bounding_box(css(".ruled-on")))
+  pixels = min(seen.y + seen.height, map.y + map.height) - max(seen.y, map.y)
+  expect 3000.0 * pixels / map.height >= 900.0
+    and map.y >= 0.0
+    and map.y + map.height <= F64(height)
+
+  lay_edge(tab)
+  turn_ring(tab)
+  add(tab, 21)
+  expect tab.count(css(".ruled-on")) == 1
+  tab.click("Paddle")
+  expect tab.count(css(".ruled-on")) == 0
+  wait(8s)
+  expect verdicts(tab) == ["Accurate", "Accurate", "Accurate"]
+  expect tab.is_visible("You found the portage") and tab.count(css(".ruled-on")) == 0
+  tab.click("Try it again")
+  expect tab.count(css(".ruled-on")) == 1
+}
