@@ -107,6 +107,11 @@ pub fn trail(to_cross: Crossing) -> Text {
   "M {bends.map(pair).join(" ")}"
 }
 
+// The ends of all that's ruled in pencil while she takes her bearing.
+pub fn ruled_line(to_cross: Crossing) -> (Vector, Vector) {
+  (vector.at(to_cross.start), vector.at(to_cross.portage))
+}
+
 // The portage's sign goes inland of it, or as nearly so as there's room for.
 pub fn signpost(to_cross: Crossing) -> Vector {
   landing = vector.at(to_cross.portage)

@@ -1,4 +1,5 @@
 import ./drill { Drill }
+import ./lesson { Lesson }
 import ./samples
 
 test "the portage's sign is on the map, and hides neither a legend nor the portage" {
@@ -10,4 +11,45 @@ test "the portage's sign is on the map, and hides neither a legend nor the porta
 
 test "a shore is drawn through exactly its own corners" {
   expect points(samples.box(1, 2, 30, 40)) == "1,2 30,2 30,40 1,40"
+}
+
+// A place for each 3 m of what's ruled on the map.
+fn ruled_places(to_cross: Crossing) -> List<Vector> {
+  (from, to) = ruled_line(to_cross)
+  length = from.distance_to(to)
+  List
+    .filled_by(
+      length.to_int_clamped(0, 9999) + 1,
+      step => from + (to - from) * (F64(step) / length),
+    )
+    .filter(place => 0.0 <= place.x <= map_width and 0.0 <= place.y <= map_height)
+}
+
+fn is_covered(to_cross: Crossing, place: Vector) -> Bool {
+  from_sign = place - signpost(to_cross)
+  place.distance_to(vector.at(to_cross.start)) <= 30.0
+    or place.distance_to(vector.at(to_cross.portage)) <= 12.0
+    or (from_sign.x.abs() <= sign_reach.x and from_sign.y.abs() <= sign_reach.y)
+}
+
+test "wherever she takes a bearing from, 900 m of its line is on the map, and half of that shows" {
+  set_time_limit(120s)
+  seed = each(294..322)
+  first = Drill(if seed == 301 { :open_water } else { Lesson.all[seed % Lesson.all.size] }, seed)
+  expect ruled_line(first.crossing) == (first.pins()[0], first.pins()[1])
+  for drift in -21..=21 by 2 {
+    track = first.crossing.course.turned(drift)
+    if first.crossing.finds_portage(track) { continue }
+    onward = first.crossing.backed_off(track, first.needle)
+    places = ruled_places(onward)
+    expect places.size >= 300 and places.count(place => not is_covered(onward, place)) >= 150
+
+    // It runs straight through the canoe and the portage, and past them only if they're close.
+    (from, to) = ruled_line(onward)
+    (start, portage) = (vector.at(onward.start), vector.at(onward.portage))
+    by_way_of = from.distance_to(start) + start.distance_to(portage) + portage.distance_to(to)
+    expect by_way_of - from.distance_to(to) < 0.000001
+    is_short = 3.0 * start.distance_to(portage) < 900.0
+    expect (from != start) == is_short and (to != portage) == is_short
+  }
 }
