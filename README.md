@@ -78,6 +78,9 @@ Chromium.
   to where it set out.
 - The pencil line runs from there to the same portage, and you're marked against it. The old track
   and the island's tag go. The lake, its declination and the needle stay the same.
+- A line under 900 m is ruled straight on past each end, by as much as it lacks, so that at least
+  900 m lies on the map. The extra part is fainter, and goes when you paddle. A lake's first line is
+  never that short.
 - You have the instructions and "Show me", and no stage has been shown. The compass lies loose, with
   its plate and its ring as far from right as they first were on this lake.
 - The page says that you're carrying on, in place of what the lake exercises, and that it's practice.

@@ -34,7 +34,7 @@ pub view Board() {
       >
         <chart.Chart crossing={@to_cross} aground_on={@aground_on}/>
         if session.current.phase == :landed { <Sight drill={session.current}/> }
-        <chart.Route crossing={@to_cross}/>
+        <chart.Route crossing={@to_cross} is_taking_bearing={@stage is not none}/>
         if @stage is none {
           <Voyage drill={session.current} paddled={session.paddled}/>
         } else {

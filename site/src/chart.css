@@ -36,7 +36,8 @@ polygon, path { stroke-linejoin: round }
 .scale-bar { fill: #fff; stroke: #33301f }
 .scale-bar.dark { fill: #33301f }
 
-.pencil { stroke: #2b2b2b; stroke-width: 1.6; vector-effect: non-scaling-stroke }
+.pencil, .ruled-on { stroke: #2b2b2b; stroke-width: 1.6; vector-effect: non-scaling-stroke }
+.ruled-on { opacity: 0.5 }
 .portage { fill: #ffd23c; stroke: #2b2b2b; stroke-width: 3 }
 .sign rect { fill: #ffd23c; stroke: #2b2b2b; stroke-width: 2 }
 .sign text { font-size: 22px; font-weight: 700; fill: #2b2b2b }

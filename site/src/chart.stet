@@ -98,10 +98,14 @@ view Scale() {
 }
 
 // The pencil line has no arrow, since telling one end from the other is part of the drill.
-pub view Route(crossing: Crossing) {
+pub view Route(crossing: Crossing, is_taking_bearing: Bool) {
   live sign = scenery.signpost(crossing)
 
   <g class="route">
+    (from, to) = scenery.ruled_line(crossing)
+    if is_taking_bearing and from != vector.at(crossing.start) {
+      <line class="ruled-on" x1={from.x} y1={from.y} x2={to.x} y2={to.y}/>
+    }
     <line
       class="pencil"
       x1={crossing.start.x}

@@ -11,6 +11,9 @@ pub data Label { text: Text, place: Vector }
 // Half of the width and the height of the portage's sign, with a little room round it.
 pub const sign_reach = Vector { x: 60.0, y: 20.0 }
 
+// An edge needs this much line to be laid along, in map units.
+const shortest_ruling = 900.0 / lake.meters_per_unit
+
 pub fn points(shore: Outline) -> Text {
   shore.corners.map(corner => "{corner.x},{corner.y}").join(" ")
 }
@@ -107,9 +110,13 @@ pub fn trail(to_cross: Crossing) -> Text {
   "M {bends.map(pair).join(" ")}"
 }
 
-// The ends of all that's ruled in pencil while she takes her bearing.
+// The ends of all that's ruled in pencil while she takes her bearing. A short line runs on each way
+// by all that it lacks, since the map's margin may cut one end off.
 pub fn ruled_line(to_cross: Crossing) -> (Vector, Vector) {
-  (vector.at(to_cross.start), vector.at(to_cross.portage))
+  (start, portage) = (vector.at(to_cross.start), vector.at(to_cross.portage))
+  lack = max(0.0, shortest_ruling - start.distance_to(portage))
+  overrun = vector.toward((portage - start).angle()) * lack
+  (start - overrun, portage + overrun)
 }
 
 // The portage's sign goes inland of it, or as nearly so as there's room for.
