@@ -185,3 +185,56 @@ test "the largest party, with every logbook full, takes another crossing" {
   expect read_party(tab)
     == List.filled_by(11, n => "P{n} | 100 | None | Ready") + ["P11 | 101 | Edge | Ready"]
 }
+
+test "a name that shows as nothing, or as another's, is refused" {
+  set_time_limit(120s)
+  tab = open_party(party: party_of(["Bow", "Stern", "Bow 2"]))
+  tab.click("Party")
+  for (name, why) in [
+    ("\u{200b}", "A name needs at least one character that isn’t a space."),
+    ("\u{200b} \u{200b}", "A name needs at least one character that isn’t a space."),
+    ("Bow\u{200b}", "There’s already a paddler named Bow."),
+    ("Bow  2", "There’s already a paddler named Bow 2."),
+    ("Bow\u{a0}2", "There’s already a paddler named Bow 2."),
+  ] {
+    rename(tab, "Stern", name)
+    expect refusals(tab) == [why]
+    tab.click("Cancel")
+    join(tab, name)
+    expect refusals(tab) == [why]
+    tab.type("New paddler’s name", "")
+  }
+
+  astronaut = "\u{1f469}\u{200d}\u{1f680}"
+  for name in ["Bow2", astronaut] { join(tab, name) }
+  expect tab.texts(css(".who .fact")) == ["Bow", "Stern", "Bow 2", "Bow2", astronaut]
+}
+
+test "a party that was saved with such names opens as it was, and can be put right" {
+  set_time_limit(120s)
+  names: List<Text> = ["Bow", "Bow\u{200b}", "\u{200b}"]
+  paddlers = List.filled_by(
+    3,
+    at => `{"id":` + "{at + 1}" + `,"name":"` + names[at] + `","book":` + shared_logbook + `}`,
+  )
+  tab = test_tabs.open_blank_tab()
+  tab.store(:local, "party", `{"paddlers":[` + paddlers.join(",") + `],"turn":2,"next_id":4}`)
+  tab.visit("/")
+  tab.set_frame_rate(10)
+  expect read_party(tab) == names.map(name => "{name} | 1 | Ring | Not checked")
+  for name in names {
+    give_turn(tab, name)
+    cross(tab)
+  }
+
+  tab.click("Party")
+  join(tab, "Stern")
+  rename(tab, names[1], "Duffer")
+  tab.reload()
+  expect read_party(tab) == [
+    "Bow | 2 | Ring | Not checked",
+    "Duffer | 2 | Ring | Not checked",
+    "\u{200b} | 2 | Ring | Not checked",
+    "Stern | 0 | None | Not checked",
+  ]
+}
