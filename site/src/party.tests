@@ -25,6 +25,65 @@ test "a name may have 20 characters, however they're encoded, and loses the spac
   expect names(party) == ["BOW", name]
 }
 
+const spaces = [" ", "\t", "\u{a0}", "\u{1680}", "\u{2003}", "\u{202f}", "\u{3000}"]
+const unseen = ["\u{200b}", "\u{200d}", "\u{ad}", "\u{34f}", "\u{3164}", "\u{feff}", "\u{e0100}"]
+
+type Kind = Int where 0 <= it < 7
+type Key = small | capital | accent | space(Kind) | unseen(Kind)
+type Keys = List<Key> where it.size <= 6
+
+fn typed_by(keys: Keys) -> Text {
+  keys
+    .map(key => match key {
+      :small => "e"
+      :capital => "E"
+      :accent => "\u{301}"
+      :space(kind) => spaces[kind]
+      :unseen(kind) => unseen[kind]
+    })
+    .join("")
+}
+
+// What a reader makes of it.
+fn seen_in(keys: Keys) -> Text {
+  var seen = ""
+  for key in keys {
+    match key {
+      :small | :capital => seen.add("e")
+      :accent => seen.add("'")
+      :space(_) => if not seen.ends_with(" ") { seen.add(" ") }
+      :unseen(_) => {}
+    }
+  }
+
+  seen.trim()
+}
+
+test "a name is refused just when a reader sees nothing, or another's name" (
+  first: Keys,
+  second: Keys,
+) {
+  var party = party_of(["Bow"])
+  var seen = List<Text>()
+  for keys in [first, second] {
+    var refusal: Refusal? = none
+    party.add(typed_by(keys)) catch why { refusal = why }
+    if seen_in(keys) == "" {
+      expect refusal == some(:blank_name)
+    } else if seen.has(seen_in(keys)) {
+      expect refusal == some(:taken_name(party.paddlers[1].name))
+    } else {
+      expect refusal is none and names(party).last() == unicode.trim(typed_by(keys))
+      seen.push(seen_in(keys))
+    }
+  }
+}
+
+test "look-alike letters, and Turkish capitals, make different names" {
+  different: List<Text> = ["Bow", "B\u{43e}w", "Işık", "IŞIK"]
+  expect names(party_of(different)) == different
+}
+
 test "a party has from 1 to 12 paddlers" {
   var party = party_of(List.filled_by(12, n => "{n}"))
   expect party.add("Thirteenth") fails Refusal.full
