@@ -99,6 +99,10 @@ These must always hold:
 - A party has 1 to 12 paddlers, who can be added, renamed and removed. Removing asks first.
 - A name has 1 to 20 characters, as a reader would count them, without the spaces at its ends. No two
   are alike, ignoring case. A refusal says why.
+- In deciding whether a name is blank or taken, the characters that Unicode says are ignorable by
+  default are ignored, and any run of spaces, of any kind, counts as one. The name is still kept as it
+  was typed. Look-alike letters count as different, and so do the Turkish "Işık" and "IŞIK". A party
+  that was saved with blank or alike names keeps them until they're changed.
 - Each paddler has her own logbook, dots, weak stage and lessons. "Clear the logbook" clears only
   hers, and her standing, even in the middle of a checkout.
 - The page always shows whose turn it is. Changing it drops an unfinished lake, or lands a canoe

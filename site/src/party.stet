@@ -59,6 +59,15 @@ pub type Party { pub readonly paddlers: List<Paddler>, turn: Int, next_id: Int }
   claim every method {
     if has_no_namesakes(old self) { has_no_namesakes(self) }
   }
+  // A saved party may have blank names or namesakes, but no change gives anyone such a name.
+  claim every method {
+    every now in @paddlers {
+      (any was in old @paddlers { was.id == now.id and was.name == now.name })
+        or (not likeness(now.name).is_empty() and every other in @paddlers {
+          other.id == now.id or likeness(other.name) != likeness(now.name)
+        })
+    }
+  }
   // Only a landing adds to a checkout, so nothing else can make anyone "Ready".
   claim every method except [record] {
     every now in @paddlers {
@@ -93,14 +102,24 @@ fn Party.vet_question(self, asked: Paddler) -> Size? {
   at
 }
 
+// Two names are alike if this is the same for both, and a name is blank if it's empty.
+fn likeness(name: Str) -> Text {
+  var visible = ""
+  for letter in name.chars {
+    if not unicode.is_default_ignorable(letter) { visible.push_char(letter) }
+  }
+
+  unicode.name_key(unicode.words(visible).join(" "))
+}
+
 // The name that paddler `id` gets for typing this.
 fn Party.vet_name(self, id: Int, typed: Str) -> Text {
   name = unicode.trim(typed)
   length = unicode.grapheme_count(name)
-  if length < 1 { fail Refusal.blank_name }
+  if length < 1 or likeness(name).is_empty() { fail Refusal.blank_name }
   if length > longest_name { fail Refusal.long_name }
   for other in @paddlers {
-    if other.id != id and unicode.name_key(other.name) == unicode.name_key(name) {
+    if other.id != id and likeness(other.name) == likeness(name) {
       fail Refusal.taken_name(other.name)
     }
   }
@@ -109,9 +128,10 @@ fn Party.vet_name(self, id: Int, typed: Str) -> Text {
 }
 
 spec fn Party.allows_name(self, id: Int, typed: Str) -> Bool {
-  1 <= unicode.grapheme_count(unicode.trim(typed)) <= 20 and every other in @paddlers {
-    other.id == id or unicode.name_key(other.name) != unicode.name_key(unicode.trim(typed))
-  }
+  name = unicode.trim(typed)
+  1 <= unicode.grapheme_count(name) <= 20
+    and not likeness(name).is_empty()
+    and every other in @paddlers { other.id == id or likeness(other.name) != likeness(name) }
 }
 
 pub fn Party.add(edit self, typed: Str) {
@@ -281,7 +301,7 @@ spec fn has_recorded(before: Paddler, after: Paddler, leg: Leg?, entry: Entry) -
 spec fn has_no_namesakes(party: Party) -> Bool {
   every later in 0..party.paddlers.size {
     every earlier in 0..later {
-      unicode.name_key(party.paddlers[earlier].name) != unicode.name_key(party.paddlers[later].name)
+      likeness(party.paddlers[earlier].name) != likeness(party.paddlers[later].name)
     }
   }
 }
