@@ -78,9 +78,16 @@ test "a tab that slept through starting afresh can't wipe the new party by doing
   tab = open_blank_tab()
   tab.store(:local, "party", "junk")
   tab.visit("/")
-  tab.store(:local, "party", json.encode(party_of(["Bow"])), is_heard: false)
+  tab.store(
+    :local,
+    "party",
+    json.encode(Party(logbook_of([attempt(70, 76, 76, 64)]), first_id: 7)),
+    is_heard: false,
+  )
   tab.click("Start afresh")
-  expect not tab.is_visible(damage) and read_party(tab) == ["Bow | 0 | None | Not checked"]
+  expect not tab.is_visible(damage) and read_party(tab) == ["Paddler 1 | 1 | Edge | Not checked"]
+  cross(tab)
+  expect read_party(tab) == ["Paddler 1 | 2 | Edge | Not checked"]
 }
 
 test "she can start afresh when the browser has no room to save" {
