@@ -18,7 +18,7 @@ It's written in Stet, whose pages are experimental. It has no server, and has on
 Chromium.
 
     stet run --watch    # serves it at http://127.0.0.1:8080
-    stet test           # needs Node 22.15 or later, and Chromium
+    stet test --scripts # needs Node 22.15 or later, and Chromium
     stet prove
     stet release        # writes the site to site/dist
 
@@ -228,9 +228,10 @@ The proofs have three limits, which apply to everything below.
 
 ### The party and the checkout
 
-- **A party has 1 to 12 paddlers, with names of 1 to 20 characters.** No change makes two names alike,
-  a name within the rules is accepted if there's room, and a refusal changes nothing. Adding and
-  renaming leave the turn. Removing moves it only if it was hers, and then to the first paddler.
+- **A party has 1 to 12 paddlers, with names of 1 to 20 characters.** No change makes a name blank or
+  two names alike, a name within the rules is accepted if there's room, and a refusal changes nothing.
+  Which names count as blank or alike is only tested. Adding and renaming leave the turn. Removing
+  moves it only if it was hers, and then to the first paddler.
 - **Recording a crossing for one paddler changes nobody else.** Nor does clearing her logbook, or
   beginning or giving up her checkout. That it's recorded for the paddler who took its bearing, even
   if the turn has changed, is only tested.
@@ -243,23 +244,30 @@ The proofs have three limits, which apply to everything below.
 - **A checkout has each of the five kinds of lake once.** Only a crossing of the lake that's due adds
   to it, or is labeled as a checkout's. Any other leaves her standing as it was. That the hints,
   "Try it again" and "Carry on from here" are hidden meanwhile is only tested.
+- **Agreeing to a question ends no checkout but the one that she had when it was asked,** and takes
+  away no "Ready" that she didn't have then. An outdated question changes nothing, and any other is
+  carried out. What the question says, that the page remembers how she stood, and that a checkout
+  which was begun and then cleared outdates it too, are only tested.
 - **The page asks first** before it clears a logbook, removes a paddler, or begins or gives up a
-  checkout. It saves only by those, a landing, adding or renaming, a change of turn, and starting
-  afresh. These two proofs are about the page itself, and such proofs are experimental. That it starts
-  afresh only when what's saved is damaged is only tested.
+  checkout. It saves only by those, recording a crossing, adding or renaming, a change of turn, and
+  starting afresh. These two proofs are about the page itself, and such proofs are experimental. That
+  it starts afresh only when what's saved is damaged is only tested.
 
 ## What's only tested
 
 All the rest: the length of a line, the spread of lakes, dragging, the wording, the reasons that it
 gives, and everything that's drawn. So is saving, including a crossing when you leave the page, a
-logbook from before there were parties, and sharing between tabs. REVIEWS.md has what the tests missed.
+logbook from before there were parties, starting afresh, sharing between tabs, and keeping every
+crossing through a change of turn. REVIEWS.md has what the tests missed.
 
 - A drill is compared with a plain model on generated steps, and landings with a walk along the track,
   including tracks that graze a corner or run along a shore.
 - Carrying on is followed through miss after miss on many lakes, and checked against the track, the
-  shores and each place nearer to the landing.
-- A party is compared with a plain model on generated turns, checkouts and late landings. Page tests
-  have several tabs paddle, change the turn and begin a checkout at once.
+  shores and each place nearer to the landing. The ruled line is walked, to see how much of it shows.
+- A party is compared with a plain model on generated turns, checkouts, late landings, open questions
+  and names. Page tests have several tabs paddle, change the turn and begin a checkout at once.
+- test/windows.mjs changes the turn with canoes under way in up to five real Chromium windows.
+- The page is opened on generated saves, whole and damaged, with and without room to save.
 - An edge that rests on the canoe or the portage stays there through generated swings.
 - Page tests work the page by mouse, finger and keys, on east and west lakes, and read the shores,
   tracks, marks and logbook back from it. For each lesson, the drawn map and compass are compared
@@ -274,7 +282,7 @@ the turning buttons.
 
 ## The code
 
-It's all in site/src.
+It's all in site/src, but for the script in test/.
 
 | | |
 |-|-|
@@ -283,7 +291,7 @@ It's all in site/src.
 | State | session |
 | The map | board, camera, chart, scenery, name_tag, instrument, voyage |
 | The panel | app, coach, debrief, progress, examiner, history, roster, words |
-| Tests of several files | carrying_on.tests |
+| Tests of several files | carrying_on.tests, saving.tests |
 | Test helpers | samples.tests, and paddler.tests, which works the page by what's drawn on it |
 
 It uses Stet's look, icons, avatar, dialog, shortcuts and extra/data_table. It leaves out

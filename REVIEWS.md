@@ -1,5 +1,9 @@
 # Reviews
 
+Bugs 1 to 4 below have been fixed. Of the questions for the owner, those about names and about warning
+a paddler who's "Ready" are settled in README.md. How far a canoe backs, the way that it points, finding
+the portage by luck and the layouts stay as they are.
+
 ## 2027-01-09, at 8bf8f68
 
 I worked the built site in Chromium, by mouse, touch and keys, from 320 to 1920 px wide. I tried
