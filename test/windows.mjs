@@ -17,11 +17,11 @@ const server = createServer(async (request, response) => {
   response.writeHead(body ? 200 : 404, { "content-type": types[extname(path)] ?? "text/plain" });
   response.end(body);
 });
-await once(server.listen(0, "127.0.0.1"), "listening");
+await once(server.listen(0, "127.0.0.1").unref(), "listening");
 
 const profile = await mkdtemp(join(tmpdir(), "bearings-"));
 const chromium = spawn(
-  process.env.CHROME_PATH ?? "chromium",
+  process.env.CHROME_PATH ?? process.env.CHROME ?? "chromium",
   ["--headless", "--no-sandbox", "--remote-debugging-pipe", `--user-data-dir=${profile}`],
   { stdio: ["ignore", "ignore", "ignore", "pipe", "pipe"], timeout: 300_000 },
 );
