@@ -168,6 +168,16 @@ These must always hold:
 - On a phone held sideways, at 844 by 390, the map and the stage's buttons are in view together.
 - The three buttons that follow a miss fit a phone, upright or sideways.
 
+## Known limits
+
+The owner has accepted these.
+
+- At 667 by 375, the stage's buttons are below the screen.
+- At 834 by 1194, the map is only 394 px wide.
+- At 844 by 390, the buttons after a miss can need scrolling.
+- The waiting canoe points north, even if that touches a shore.
+- On a short new line, a wrong correction may find the portage by luck.
+
 ## What's proved
 
 The proofs have three limits, which apply to everything below.
@@ -258,7 +268,7 @@ The proofs have three limits, which apply to everything below.
 All the rest: the length of a line, the spread of lakes, dragging, the wording, the reasons that it
 gives, and everything that's drawn. So is saving, including a crossing when you leave the page, a
 logbook from before there were parties, starting afresh, sharing between tabs, and keeping every
-crossing through a change of turn. REVIEWS.md has what the tests missed.
+crossing through a change of turn.
 
 - A drill is compared with a plain model on generated steps, and landings with a walk along the track,
   including tracks that graze a corner or run along a shore.
