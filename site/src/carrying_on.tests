@@ -1,5 +1,6 @@
 // Taking a new bearing after a miss, from the button to the logbook.
 import test_tabs { BrowserTab, css, open_tab, wait }
+import ./outline { Point }
 import ./paddler { add, begin_checkout, course, cross, declination, give_turn, lay_edge, numbers }
 import ./paddler { open_party, paddle, portage, position, read_party, rotation, start, turn_ring }
 import ./paddler { verdicts, watch_demonstration, weak_stage }
@@ -70,6 +71,20 @@ test "she carries on from just off the shore, with a new line on the same lake" 
   plate = rotation(tab, ".plate")
   tab.press("right")
   expect rotation(tab, ".plate") == (plate + 1) % 360
+}
+
+test "the canoe, the island's tag and the new line are in their exact places" {
+  tab = open_heron_lake()
+  miss(tab)
+  [x, y, width, height] = ["x", "y", "width", "height"].map(name => {
+    numbers(tab, ".island-name rect", name)[0]
+  }) else panic("there are four")
+
+  expect landing(tab).rounded() == Point { x: 735, y: 319 }
+  expect position(tab, ".canoe").rounded() == Point { x: 720, y: 337 }
+  expect Vector { x: x + width / 2.0, y: y + height / 2.0 }.rounded() == Point { x: 728, y: 256 }
+  tab.click(carry_on)
+  expect start(tab).rounded() == Point { x: 715, y: 342 } and course(tab) == 63
 }
 
 test "she finds the portage from her new place, and only the miss is in her logbook" {

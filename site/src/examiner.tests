@@ -372,3 +372,60 @@ test "no question takes a checkout or a Ready that came after it, even in a tab 
 
   expect tab.is_visible("Checkout: lake 1 of 5") != has_passed
 }
+
+test "a Begin question still means her once she's renamed, and another has the turn" {
+  (tab, other) = (open_party(), open_tab("/"))
+  tab.click("Begin a checkout")
+  other.click("Party")
+  paddler.rename(other, "Bow", "Helm")
+  other.click("Take the turn, Stern")
+  tab.click("Begin")
+  expect read_refusal(tab) == []
+  expect read_party(tab) == ["Helm | 0 | None | Checking, 0 of 5", "Stern | 0 | None | Not checked"]
+  expect paddler.whose_turn(tab) == "Stern’s turn" and tab.is_visible("Show me")
+}
+
+test "a Begin question about a paddler who has been removed does nothing, and says nothing" {
+  (tab, other) = (open_party(), open_tab("/"))
+  tab.click("Begin a checkout")
+  for button in ["Party", "Remove Bow", "Remove"] { other.click(button) }
+  tab.click("Begin")
+  expect read_refusal(tab) == []
+  expect read_party(tab) == ["Stern | 0 | None | Not checked"] and tab.is_visible("Show me")
+}
+
+test "a question is outdated by a new checkout, even once an older page has dropped her counts" {
+  (tab, other) = (open_party(), open_tab("/"))
+  tab.click("Begin a checkout")
+  begin_checkout(other)
+  var text = tab.stored(:local, "party") else panic("the checkout was saved")
+  for count in [`,"checkouts_begun":1`, `,"checkouts_begun":0`, `,"times_cleared":0`] {
+    text = text.replace(count, "")
+  }
+
+  expect not text.contains("checkouts_begun") and not text.contains("times_cleared")
+  tab.store(:local, "party", text)
+  tab.click("Begin")
+  expect tab.texts(css(".outdated :is(h2, p)")) == has_begun
+  tab.press("escape")
+  expect read_refusal(tab) == [] and read_party(tab)[0] == "Bow | 0 | None | Checking, 0 of 5"
+}
+
+test "the checkout's card comes first on a checkout's lake, and last again for practice" {
+  set_time_limit(120s)
+  (first, last) = (css(".panel > .examiner:first-child"), css(".panel > .examiner:last-child"))
+  tab = open_party()
+  expect tab.is_visible(last) and not tab.is_visible(first)
+  begin_checkout(tab)
+  expect tab.is_visible(first) and not tab.is_visible(last)
+  cross(tab, edge: 180)
+  expect tab.is_visible(first) and result(tab)[0] == "Not yet"
+
+  tab.click("Try it again")
+  expect tab.is_visible(last) and tab.is_visible("Show me")
+  expect tab.is_visible("Practice: you’ve seen an answer, so this try won’t go in your logbook.")
+  cross(tab, edge: 180)
+  tab.click("Carry on from here")
+  expect tab.is_visible(last) and tab.is_visible("Practice: carrying on won’t go in your logbook.")
+  expect read_party(tab)[0] == "Bow | 1 | Edge | Not yet"
+}

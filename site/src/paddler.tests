@@ -151,6 +151,13 @@ pub fn give_turn(tab: BrowserTab, name: Str) {
   tab.click("Take the turn, {name}")
 }
 
+// The party has to be open.
+pub fn rename(tab: BrowserTab, from: Str, to: Str) {
+  tab.click("Rename {from}")
+  tab.type("New name", to)
+  tab.click("Rename")
+}
+
 // A line for each paddler.
 pub fn read_party(tab: BrowserTab) -> List<Text> {
   tab.click("Party")

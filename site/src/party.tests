@@ -84,6 +84,15 @@ test "look-alike letters, and Turkish capitals, make different names" {
   expect names(party_of(different)) == different
 }
 
+test "of two namesakes in a saved party, one can have the name once the other has changed hers" {
+  saved = json.encode(party_of(["Bow", "Stern"])).replace("Stern", "Bow\u{200b}")
+  var party = json.decode<Party>(saved)
+  expect party.rename(1, "BOW") fails Refusal.taken_name("Bow\u{200b}")
+  party.rename(1, "Helm")
+  party.rename(2, "BOW")
+  expect names(party) == ["Helm", "BOW"]
+}
+
 test "a party has from 1 to 12 paddlers" {
   var party = party_of(List.filled_by(12, n => "{n}"))
   expect party.add("Thirteenth") fails Refusal.full

@@ -1,6 +1,6 @@
 import test_tabs { BrowserTab, css, open_tab, wait }
 import ./paddler { add, course, cross, declination, give_turn, lay_edge, open_party, read_party }
-import ./paddler { rotation, turn_ring, whose_turn }
+import ./paddler { rename, rotation, turn_ring, whose_turn }
 import ./samples { party_of }
 
 with test_tabs
@@ -8,12 +8,6 @@ with test_tabs
 fn join(tab: BrowserTab, name: Str) {
   tab.type("New paddler’s name", name)
   tab.click("Add")
-}
-
-fn rename(tab: BrowserTab, from: Str, to: Str) {
-  tab.click("Rename {from}")
-  tab.type("New name", to)
-  tab.click("Rename")
 }
 
 fn refusals(tab: BrowserTab) -> List<Text> { tab.texts(css(".refusal")) }

@@ -1,5 +1,6 @@
 import ./drill { Drill }
 import ./lesson { Lesson }
+import ./outline { Point }
 import ./samples
 
 test "the portage's sign is on the map, and hides neither a legend nor the portage" {
@@ -7,6 +8,30 @@ test "the portage's sign is on the map, and hides neither a legend nor the porta
   offset = signpost(to_cross) - vector.at(to_cross.portage)
   expect has_room_for_sign(signpost(to_cross))
   expect offset.x.abs() > 68.0 or offset.y.abs() > 29.0
+}
+
+test "the portage's sign gives way to the longest title, the declination and the scale" {
+  (seed, name, sign) = each(
+    (79, "Kettle Lake", Point { x: 394, y: 72 }),
+    (110, "Merganser Lake", Point { x: 1011, y: 256 }),
+    (298, "Moose Ear Lake", Point { x: 266, y: 884 }),
+  )
+  to_cross = Drill(:open_water, seed).crossing
+  expect to_cross.lake.name == name and signpost(to_cross).rounded() == sign
+}
+
+// The box is 120 by 40. Each step takes it from touching the room that's kept for a legend into it.
+test "a box may come right up to the room that's kept for a legend, and no nearer" {
+  (touching, step) = each(
+    (Vector { x: 325.0 + 60.0, y: 60.0 }, Vector { x: -0.01 }),
+    (Vector { x: 100.0, y: 90.0 + 20.0 }, Vector { y: -0.01 }),
+    (Vector { x: 1050.0 - 60.0, y: 100.0 }, Vector { x: 0.01 }),
+    (Vector { x: 1100.0, y: 212.0 + 20.0 }, Vector { y: -0.01 }),
+    (Vector { x: 252.0 + 60.0, y: 950.0 }, Vector { x: -0.01 }),
+    (Vector { x: 100.0, y: 924.0 - 20.0 }, Vector { y: 0.01 }),
+  )
+  reach = Vector { x: 60.0, y: 20.0 }
+  expect has_room(touching, reach) and not has_room(touching + step, reach)
 }
 
 test "a shore is drawn through exactly its own corners" {
