@@ -1,7 +1,10 @@
 // The map with everything that lies on it, which is where the pointer works.
+import ./camera
 import ./chart
+import ./glide
 import ./instrument { Instrument }
 import ./lake { map_height, map_width }
+import ./pointer
 import ./session
 import ./vector
 import ./voyage { Sight, Voyage }
@@ -15,7 +18,7 @@ pub view Board() {
     none
   }
 
-  live shift = session.view_of_map.corner * -session.view_of_map.zoom
+  live shift = camera.view_of_map.corner * -camera.view_of_map.zoom
 
   <div class="board" class.is-live={@stage is not none}>
     <svg
@@ -23,20 +26,20 @@ pub view Board() {
       viewBox="0 0 {map_width} {map_height}"
       role="img"
       aria-label="A map of {@to_cross.lake.name}, with a compass on it"
-      on.pointerdown={session.press(event)}
-      on.pointermove={session.move(event)}
-      on.pointerup={session.release(event)}
-      on.pointercancel={session.release(event)}
+      on.pointerdown={pointer.press(event)}
+      on.pointermove={pointer.move(event)}
+      on.pointerup={pointer.release(event)}
+      on.pointercancel={pointer.release(event)}
     >
       <g
         class="camera"
-        style.transform="translate({@shift.x}px, {@shift.y}px) scale({session.view_of_map.zoom})"
+        style.transform="translate({@shift.x}px, {@shift.y}px) scale({camera.view_of_map.zoom})"
       >
         <chart.Chart crossing={@to_cross} aground_on={@aground_on}/>
         if session.current.phase == :landed { <Sight drill={session.current}/> }
         <chart.Route crossing={@to_cross} is_taking_bearing={@stage is not none}/>
         if @stage is none {
-          <Voyage drill={session.current} paddled={session.paddled}/>
+          <Voyage drill={session.current} paddled={glide.paddled}/>
         } else {
           <chart.Canoe place={vector.at(@to_cross.start)} angle={0.0}/>
           <Instrument
@@ -51,6 +54,6 @@ pub view Board() {
         }
       </g>
     </svg>
-    if session.is_close_up { <p class="north-tag">"↑ Map north"</p> }
+    if camera.is_close_up { <p class="north-tag">"↑ Map north"</p> }
   </div>
 }

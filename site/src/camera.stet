@@ -1,13 +1,23 @@
 // Which part of the map is on show.
 import ./lake { map_height, map_width }
+import ./session
 import ./vector { Vector }
 
 const close_zoom = 2.8
 
 pub data Camera { corner: Vector = Vector {}, zoom: F64 = 1.0 }
 
+// The ring is too small to set from afar.
+pub live is_close_up = session.current.phase is :setting(:ring) | :setting(:correction)
+
+pub live view_of_map = if @is_close_up {
+  close_up(session.current.compass.center)
+} else {
+  Camera {}
+}
+
 // It never looks past the map's edge.
-pub fn close_up(place: Vector) -> Camera {
+fn close_up(place: Vector) -> Camera {
   (width, height) = (map_width / close_zoom, map_height / close_zoom)
   corner = Vector {
     x: (place.x - width / 2.0).clamp(0.0, map_width - width),

@@ -1,11 +1,10 @@
 // The page's state, and everything that changes it.
 import storage
-import ./camera { Camera }
-import ./compass { Drag }
+import ./compass { Compass }
 import ./drill { Drill }
 import ./logbook { Entry, Logbook }
 import ./party { Assignment, Outdated, Paddler, Party, Refusal }
-import ./vector { Vector }
+import ./pointer
 
 // A seed settles the whole lake, so a test that provides one knows what the page should draw.
 pub port Seeds {
@@ -18,17 +17,12 @@ pub RandomSeeds is Seeds {
   fn next(self) -> Int { Random.below(1_000_000_000) }
 }
 
-data Hand { pointer: Int, drag: Drag }
-
 // A crossing that this window has saved, with its paddler as that left her.
 data Receipt { assigned: Assignment, entry: Entry, paddler: Paddler, saved_at: Moment }
 
 // Windows hear of each other's saves within milliseconds, so a save that comes this much later
 // isn't racing with ours.
 const longest_race = 10s
-
-// In map units a second.
-const canoe_speed = 190.0
 
 // The one logbook from before there were parties. It's never written, and only counts until a party
 // has been saved. The party has its own key, so that a tab with the old page can't overwrite it.
@@ -47,51 +41,15 @@ pub var current = Drill(@assigned.lesson, Seeds.next())
 
 pub live has_hints = @assigned.leg is none
 
-// How far the canoe has gone, in map units.
-pub var paddled = 0.0
-
 // Who the latest question was about, and why, if agreeing to it did nothing.
 pub var outdated: (Text, Outdated)? = none
 
 var receipt: Receipt? = none
 
-// Only one pointer holds the compass at a time.
-var hand: Hand? = none
-
-// The ring is too small to set from afar.
-pub live is_close_up = @current.phase is :setting(:ring) | :setting(:correction)
-
-pub live view_of_map = if @is_close_up {
-  camera.close_up(@current.compass.center)
-} else {
-  Camera {}
-}
-
-fn place_of(event: PointerEvent) -> Vector {
-  @view_of_map.place_at(Vector { x: event.x, y: event.y }, event.width)
-}
-
-pub fn press(event: PointerEvent) {
-  if event.button != 0 or @hand is not none { return }
-  drag = @current.grab(place_of(event)) else return
-  interrupt()
-  @hand = Hand { pointer: event.id, drag }
-}
-
-pub fn move(event: PointerEvent) {
-  if @hand is some(hand) and hand.pointer == event.id {
-    @current.move_compass(hand.drag.moved_to(place_of(event), @current.pins()))
-  }
-}
-
-pub fn release(event: PointerEvent) {
-  if @hand?.pointer == event.id { @hand = none }
-}
-
 // Whatever else moves the compass or changes the stage ends a drag or a demonstration, either of
 // which would fight with it.
-fn interrupt() {
-  @hand = none
+pub fn interrupt() {
+  pointer.let_go()
   demonstrate.stop()
 }
 
@@ -99,10 +57,12 @@ pub action demonstrate() {
   skip if running
 
   if not @has_hints { return }
-  @hand = none
+  pointer.let_go()
   if @current.stage() == some(:edge) { @current.set_on_canoe() }
   while @current.demonstrate() { await sleep(25ms) }
 }
+
+pub fn move_compass(moved: Compass) { @current.move_compass(moved) }
 
 pub fn nudge(degrees: Int) {
   interrupt()
@@ -159,7 +119,7 @@ fn follow_party() {
   due = @saved.value.next_assignment()
   is_outdated = @current.stage() is not none and due.leg != @assigned.leg
   if @is_damaged or due.paddler != @assigned.paddler or is_outdated {
-    land()
+    land_and_save()
     next_lake()
   }
 }
@@ -181,7 +141,7 @@ pub fn remove_paddler(asked: Paddler) {
 
 pub fn give_turn(id: Int) {
   // Other windows save as soon as they hear of the turn, so this crossing has to reach them first.
-  land()
+  land_and_save()
   @saved.change(it => it.give_turn(id))
   follow_party()
 }
@@ -227,25 +187,7 @@ pub fn start_afresh() {
   next_lake()
 }
 
-task paddle {
-  run while @current.phase == :paddling
-
-  @paddled = 0.0
-  distance = @current.landing().place.distance_to(vector.at(@current.crossing.start))
-  Window.scroll_into_view("map")
-  if not Window.matches_media("(prefers-reduced-motion: reduce)") {
-    // If she leaves the page, the canoe lands at once, so that the crossing is still saved.
-    await race(
-      () => await glide(distance),
-      () => await Window.wait_for(["visibilitychange", "pagehide"]),
-    )
-  }
-
-  @paddled = distance
-  land()
-}
-
-fn land() {
+pub fn land_and_save() {
   entry = @current.land() else return
   if not @is_damaged { save_crossing(@assigned, entry) }
 }
@@ -263,18 +205,5 @@ fn save_again_if_lost() {
   kept = @saved.found else return
   if Clock.now() - latest.saved_at < longest_race and kept.has_lost(latest.paddler, latest.entry) {
     save_crossing(latest.assigned, latest.entry)
-  }
-}
-
-fn glide(distance: F64) {
-  // The camera pulls back first.
-  await sleep(600ms)
-  var last_frame = await Window.next_frame()
-  while @paddled < distance {
-    now = await Window.next_frame()
-
-    // A long gap between frames counts as a short one, so that the canoe doesn't jump.
-    @paddled = min(distance, @paddled + canoe_speed * min(now - last_frame, 100.0) / 1000.0)
-    last_frame = now
   }
 }

@@ -4,6 +4,7 @@ import test_tabs { BrowserTab, css, open_tab, wait }
 import ./bearing
 import ./paddler { course, cross, lay_edge, numbers, open_with, position, rotation, start }
 import ./samples { attempt, logbook_of }
+import ./vector { Vector }
 
 with test_tabs
 
