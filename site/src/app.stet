@@ -5,12 +5,15 @@ import widgets/dialog
 import widgets/shortcuts
 import ./board { Board }
 import ./coach { Coach }
+import ./damage { Damage }
 import ./debrief { Debrief, Underway }
 import ./examiner { Examiner }
 import ./history { History }
-import ./party { Outdated }
 import ./progress { Progress }
+import ./questions { NothingChanged }
+import ./races
 import ./roster { Roster }
+import ./saved
 import ./session
 
 with session.Seeds = session.RandomSeeds {}
@@ -18,28 +21,28 @@ with session.Seeds = session.RandomSeeds {}
 // Only these save anything, and those that forget a logbook or a standing wait until she has
 // agreed.
 claim never uses Storage.set except [
-  session.save_crossing,
-  session.clear_logbook,
-  session.start_afresh,
-  session.add_paddler,
-  session.rename_paddler,
-  session.remove_paddler,
+  races.save_crossing,
+  saved.add_paddler,
+  saved.rename_paddler,
   session.give_turn,
-  session.begin_checkout,
-  session.give_up,
+  questions.clear_logbook,
+  questions.remove_paddler,
+  questions.begin_checkout,
+  questions.give_up,
+  damage.start_afresh,
 ]
 
-claim before session.clear_logbook(_) { dialog.confirm returned true }
-claim before session.remove_paddler(_) { dialog.confirm returned true }
-claim before session.begin_checkout(_) { dialog.confirm returned true }
-claim before session.give_up(_) { dialog.confirm returned true }
+claim before questions.clear_logbook(_) { dialog.confirm returned true }
+claim before questions.remove_paddler(_) { dialog.confirm returned true }
+claim before questions.begin_checkout(_) { dialog.confirm returned true }
+claim before questions.give_up(_) { dialog.confirm returned true }
 
 view Page() {
   var shows_logbook = false
   var shows_party = false
   var listener = shortcuts.Listener()
 
-  live is_checkout_first = session.is_checking or session.assigned.leg is not none
+  live is_checkout_first = saved.is_checking or session.assigned.leg is not none
 
   <main
     class="desk"
@@ -49,8 +52,8 @@ view Page() {
       <h1>"Bearings Across the Lake"</h1>
       <p>"Take a bearing, and see where it lands you."</p>
       <div class="turn">
-        <Avatar name={session.whose_turn.name} aria-hidden="true"/>
-        <strong role="status">"{session.whose_turn.name}’s turn"</strong>
+        <Avatar name={saved.whose_turn.name} aria-hidden="true"/>
+        <strong role="status">"{saved.whose_turn.name}’s turn"</strong>
       </div>
       <button class="small" on.click={@shows_party = true}>
         <Icon name={icons.users}/>"Party"
@@ -73,40 +76,7 @@ view Page() {
     if @shows_party { <Roster on.close={@shows_party = false}/> }
     if @shows_logbook { <History on.close={@shows_logbook = false}/> }
     <dialog.ConfirmDialog/>
-    if session.outdated is some((name, why)) { <NothingChanged name={name} why={why}/> }
-    if session.is_damaged { <Damage/> }
+    <NothingChanged/>
+    if damage.is_damaged { <Damage/> }
   </main>
-}
-
-view NothingChanged(name: Str, why: Outdated) {
-  <dialog.AlertDialog
-    class="outdated"
-    aria-labelledby="outdated"
-    aria-describedby="why"
-    on.close={session.dismiss_outdated()}
-  >
-    <h2 id="outdated">"Nothing was changed"</h2>
-    <p id="why">
-      match why {
-        :has_begun => "{name} has begun a checkout since that question was asked."
-        :has_passed => "{name} has become “Ready” since that question was asked."
-      }
-    </p>
-    <footer>
-      <button class="primary" on.click={session.dismiss_outdated()}>"OK"</button>
-    </footer>
-  </dialog.AlertDialog>
-}
-
-// Escape doesn't close this, since nothing can be saved until she has started afresh.
-view Damage() {
-  <dialog.AlertDialog aria-labelledby="damage" on.close={}>
-    <h2 id="damage">"What’s saved here is damaged"</h2>
-    <p>
-      "The party and its logbooks can’t be read, so the page has to begin again with Paddler 1."
-    </p>
-    <footer>
-      <button class="primary" on.click={session.start_afresh()}>"Start afresh"</button>
-    </footer>
-  </dialog.AlertDialog>
 }

@@ -5,6 +5,7 @@ import ./compass { Compass }
 import ./drill { Drill }
 import ./instrument { Instrument }
 import ./marking { Attempt, Stage }
+import ./saved
 import ./session
 import ./vector { Vector }
 import ./words
@@ -39,7 +40,7 @@ pub view Debrief(drill: Drill) {
       <p class="key">"Purple tracks show where each mistake alone leads."</p>
     }
     <div class="actions">
-      if not session.is_checking {
+      if not saved.is_checking {
         <button on.click={session.retry()}><Icon name={icons.undo_2}/>"Try it again"</button>
         if drill.can_carry_on() {
           <button on.click={session.carry_on()}>"Carry on from here"</button>

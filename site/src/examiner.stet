@@ -2,15 +2,17 @@
 import icons { Icon }
 import widgets/dialog
 import ./checkout { Shortfall, Standing, lakes }
+import ./questions
+import ./saved
 import ./session
 
 pub view Examiner() {
-  live standing = session.whose_turn.standing()
-  live done = session.whose_turn.checkout?.finished.size else 0
+  live standing = saved.whose_turn.standing()
+  live done = saved.whose_turn.checkout?.finished.size else 0
   live is_under_way = session.current.phase == :paddling
 
   <section class="examiner" aria-label="Your checkout">
-    if session.is_checking {
+    if saved.is_checking {
       number = session.assigned.leg?.number else (@done + 1)
       <div class="line">
         <div class="count">
@@ -62,7 +64,7 @@ fn finding(standing: Standing, done: Int) -> Text {
 // Another tab may change the turn or her checkout while she's being asked, so these two first
 // settle who's meant, and how she stands.
 fn ask_to_begin() {
-  asked = session.whose_turn
+  asked = saved.whose_turn
   warning = if asked.standing() == :ready {
     "You’ll no longer be “Ready” unless you pass this one. "
   } else {
@@ -77,11 +79,11 @@ fn ask_to_begin() {
       + "It ends at the first landing that rules that out.",
     accept: "Begin",
   )
-  if is_sure { session.begin_checkout(asked) }
+  if is_sure { questions.begin_checkout(asked) }
 }
 
 fn ask_to_give_up() {
-  asked = session.whose_turn
+  asked = saved.whose_turn
   is_sure = await dialog.confirm(
     "Give up {asked.name}’s checkout?",
     detail: "It ends as “Not yet”. You can begin another whenever you like.",
@@ -89,5 +91,5 @@ fn ask_to_give_up() {
     decline: "Keep going",
     is_destructive: true,
   )
-  if is_sure { session.give_up(asked) }
+  if is_sure { questions.give_up(asked) }
 }

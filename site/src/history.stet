@@ -4,7 +4,8 @@ import extra/data_table
 import widgets/dialog
 import ./logbook { Logbook }
 import ./marking { Attempt, Stage }
-import ./session
+import ./questions
+import ./saved
 import ./words
 
 data Row {
@@ -44,8 +45,8 @@ fn mark(attempt: Attempt, stage: Stage) -> Text {
 }
 
 pub view History(on.close) {
-  live has_labels = session.book.entries.any(entry => entry.is_checkout)
-  live is_blank = session.book.entries.is_empty() and session.whose_turn.checkout is none
+  live has_labels = saved.book.entries.any(entry => entry.is_checkout)
+  live is_blank = saved.book.entries.is_empty() and saved.whose_turn.checkout is none
   live columns = [
     data_table.column("number", "No.", width: 72, numeric: true),
     data_table.column("lake", "Lake", width: if @has_labels { 310 } else { 220 }),
@@ -55,7 +56,7 @@ pub view History(on.close) {
     data_table.column("landing", "Landing", sortable: false, width: 115),
   ]
   live table = data_table.table(
-    rows_of(session.book),
+    rows_of(saved.book),
     row => "{row.number}",
     @columns,
     default_sort: "-number",
@@ -68,9 +69,9 @@ pub view History(on.close) {
     aria-label="Logbook"
     on.close={on.close()}
   >
-    <h2>"{session.whose_turn.name}’s logbook"</h2>
-    <p class="tally">{tally(session.book)}</p>
-    if not session.book.entries.is_empty() {
+    <h2>"{saved.whose_turn.name}’s logbook"</h2>
+    <p class="tally">{tally(saved.book)}</p>
+    if not saved.book.entries.is_empty() {
       <data_table.Table table={@table} label="Crossings" style.max-height="55dvh">
         view cell(row, field) {
           text = @table.cell_text(row, field)
@@ -102,12 +103,12 @@ fn tally(book: Logbook) -> Text {
 
 fn ask_to_clear() {
   // Another tab may change the turn or her checkout while she's being asked.
-  asked = session.whose_turn
+  asked = saved.whose_turn
   is_sure = await dialog.confirm(
     "Clear {asked.name}’s logbook?",
     detail: "This forgets every crossing, and your weak stage and standing with them.",
     accept: "Clear it",
     is_destructive: true,
   )
-  if is_sure { session.clear_logbook(asked) }
+  if is_sure { questions.clear_logbook(asked) }
 }

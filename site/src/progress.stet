@@ -3,6 +3,7 @@ import icons { Icon }
 import ./lesson { Lesson }
 import ./logbook { Logbook }
 import ./marking { Stage }
+import ./saved
 import ./session
 
 table purpose(kind: Lesson) -> Str {
@@ -21,12 +22,12 @@ pub view Progress() {
   <section aria-label="Your progress">
     <h3>"Your last {logbook.memory} crossings"</h3>
     <ul class="stages">
-      for stage in Stage.all { <Record book={session.book} stage={stage}/> }
+      for stage in Stage.all { <Record book={saved.book} stage={stage}/> }
     </ul>
     <p class="lesson">
       if session.current.phase == :landed {
         <strong>"The next lake: "</strong>
-        {if session.is_checking { untold } else { purpose(lesson.choose(session.book)) }}
+        {if saved.is_checking { untold } else { purpose(lesson.choose(saved.book)) }}
       } else if session.current.lesson is some(kind) {
         <strong>"This lake: "</strong>
         {if session.has_hints { purpose(kind) } else { untold }}

@@ -6,6 +6,8 @@ import extra/data_table
 import widgets/dialog
 import ./examiner { StandingBadge }
 import ./party { Paddler, Refusal }
+import ./questions
+import ./saved
 import ./session
 
 data Row { id: Int, name: Text, crossings: Int, weak_stage: Text }
@@ -30,7 +32,7 @@ pub view Roster(on.close) {
     data_table.column("standing", "Standing", sortable: false, has_data: false),
     data_table.actions_column("Actions", width: 230),
   ]
-  live table = data_table.table(session.paddlers.map(row_of), row => "{row.id}", @columns)
+  live table = data_table.table(saved.paddlers.map(row_of), row => "{row.id}", @columns)
 
   <dialog.Dialog class="party" aria-label="The party" on.close={on.close()}>
     // Close is at the top, since a full party runs to several screens on a phone.
@@ -44,7 +46,7 @@ pub view Roster(on.close) {
           "name" => <div class="who">
             <Avatar name={row.name} aria-hidden="true"/><span class="fact">{row.name}</span>
           </div>
-          "standing" => if session.paddlers.first_where(it => it.id == row.id) is some(paddler) {
+          "standing" => if saved.paddlers.first_where(it => it.id == row.id) is some(paddler) {
             <span class="fact"><StandingBadge standing={paddler.standing()}/></span>
           }
           "actions" => <Actions row={row} on.turn={on.close()} on.rename={@renaming = row}/>
@@ -64,7 +66,7 @@ view Actions(row: Row, on.turn, on.rename) {
   }
 
   <div class="row-actions">
-    if row.id == session.whose_turn.id {
+    if row.id == saved.whose_turn.id {
       <span class="has-turn"><Icon name={icons.compass}/>"Has the turn"</span>
     } else {
       <button class="small" aria-label="Take the turn, {row.name}" on.click={take_turn()}>
@@ -77,7 +79,7 @@ view Actions(row: Row, on.turn, on.rename) {
     <button
       class="small ghost icon"
       aria-label="Remove {row.name}"
-      disabled={session.paddlers.size == 1}
+      disabled={saved.paddlers.size == 1}
       on.click={await ask_to_remove(row)}
     >
       <Icon name={icons.trash_2}/>
@@ -90,7 +92,7 @@ view Joining() {
   var refusal: Refusal? = none
 
   fn add() {
-    @refusal = session.add_paddler(@name)
+    @refusal = saved.add_paddler(@name)
     if @refusal is none { @name = "" }
   }
 
@@ -105,7 +107,7 @@ view Renaming(row: Row, on.close) {
   var refusal: Refusal? = none
 
   fn rename() {
-    @refusal = session.rename_paddler(row.id, @name)
+    @refusal = saved.rename_paddler(row.id, @name)
     if @refusal is none { on.close() }
   }
 
@@ -144,12 +146,12 @@ fn reason(refusal: Refusal) -> Text {
 }
 
 fn ask_to_remove(row: Row) {
-  asked = session.paddlers.first_where(it => it.id == row.id) else return
+  asked = saved.paddlers.first_where(it => it.id == row.id) else return
   is_sure = await dialog.confirm(
     "Remove {row.name} from the party?",
     detail: "This forgets {row.name}’s logbook and standing.",
     accept: "Remove",
     is_destructive: true,
   )
-  if is_sure { session.remove_paddler(asked) }
+  if is_sure { questions.remove_paddler(asked) }
 }

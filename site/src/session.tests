@@ -5,6 +5,8 @@ import ./bearing
 import ./paddler { course, cross, lay_edge, numbers, open_with, position, rotation, start }
 import ./samples { attempt, logbook_of }
 import ./vector { Vector }
+import ./logbook { Logbook }
+import ./party { Party }
 
 with test_tabs
 
