@@ -42,8 +42,6 @@ view Page() {
   var shows_party = false
   var listener = shortcuts.Listener()
 
-  live is_checkout_first = saved.is_checking or session.assigned.leg is not none
-
   <main
     class="desk"
     on.keydown={if @listener.press(event, coach.keys()) is some(degrees) { session.nudge(degrees) }}
@@ -64,14 +62,14 @@ view Page() {
     </header>
     <Board/>
     <div id="panel" class="panel" tabindex="-1">
-      if @is_checkout_first { <Examiner/> }
+      if examiner.comes_first { <Examiner/> }
       match session.current.phase {
         :setting(stage) => <Coach stage={stage}/>
         :paddling => <Underway drill={session.current}/>
         :landed => <Debrief drill={session.current}/>
       }
       <Progress/>
-      if not @is_checkout_first { <Examiner/> }
+      if not examiner.comes_first { <Examiner/> }
     </div>
     if @shows_party { <Roster on.close={@shows_party = false}/> }
     if @shows_logbook { <History on.close={@shows_logbook = false}/> }

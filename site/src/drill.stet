@@ -1,6 +1,7 @@
 // One crossing, from laying the compass down to reading the marks.
 import random
 import ./bearing { Bearing, Needle }
+import ./checkout { Leg }
 import ./compass { Compass, Drag }
 import ./crossing { Crossing }
 import ./invent
@@ -8,50 +9,47 @@ import ./lake { Landing }
 import ./lesson { Lesson }
 import ./logbook { Entry }
 import ./marking { Attempt, Stage }
+import ./try_kind { TryKind }
 import ./vector { Vector }
 
 pub type Phase = setting(Stage) | paddling | landed
 
 pub type Drill {
   pub readonly crossing: Crossing,
-  pub readonly lesson: Lesson?,  // It's none if she's carrying on from a miss.
+  pub readonly lesson: Lesson,  // What the lake was made to exercise.
+  pub readonly kind: TryKind,
   pub readonly needle: Needle,
   pub readonly compass: Compass,
   pub readonly phase: Phase = :setting(:edge),
-
-  // She has seen this lake's marks, so a second try says nothing about her weak stage.
-  pub readonly is_practice: Bool = false,
 
   shown: Set<Stage> = Set(),
   uncorrected: Bearing,
   as_found: Compass,
 }
   claim if @phase is :setting(:edge) | :setting(:ring) { @uncorrected == @compass.reading }
-  // The lake and the compass that she's given are the ones that her lesson calls for. With no
-  // lesson, as on open water, that's only that the answer isn't already set.
-  claim lesson.teaches(@lesson else :open_water, lesson.Plan {
+  claim lesson.is_unset(@crossing.course, @as_found.plate, @as_found.reading)
+  // Until she carries on, the line and the compass are the ones that her lesson calls for.
+  claim @kind == :carrying_on or lesson.teaches(@lesson, lesson.Plan {
     course: @crossing.course,
     declination: @crossing.lake.declination,
     has_narrows: invent.runs_through_narrows(@crossing),
     plate: @as_found.plate,
     reading: @as_found.reading,
   })
-  // Carrying on never counts.
-  claim if @lesson is none { @is_practice }
   // The needle is no shortcut to the portage, and it stays put, even for a second try.
   claim @crossing.is_missed_by(@needle)
   claim every method { @needle == old @needle }
   // Nothing that she does swaps the lake, or turns practice back into a try that counts.
   claim every method {
-    identical(@crossing, old @crossing) and if old @is_practice { @is_practice }
+    identical(@crossing, old @crossing) and if old @kind.is_practice() { @kind.is_practice() }
   }
-  // A try stops counting only if she starts again.
-  claim every method except [retry] { @is_practice == old @is_practice }
+  // A try stops counting, or gets its hints back, only if she starts again.
+  claim every method except [retry] { @kind == old @kind }
   // Only a demonstration makes a stage shown, and only starting again undoes that.
   claim every method except [demonstrate, retry] { identical(@shown, old @shown) }
   // Once the canoe has left, the compass only comes back for practice.
   claim every method {
-    if old @stage() is none and not @is_practice {
+    if old @stage() is none and not @kind.is_practice() {
       @stage() is none and if old @phase == :landed { @phase == :landed }
     }
   }
@@ -62,17 +60,20 @@ pub type Drill {
       and (old @stage() is not none or @attempt() == old @attempt())
   }
 
-pub fn Drill.new(kind: Lesson, seed: Int) -> Drill {
-  claim result.lesson == kind and identical(result.compass, result.as_found)
-  claim result.phase == :setting(:edge) and not result.is_practice and result.shown.is_empty()
+// A new lake, which is a checkout's if it's given a leg.
+pub fn Drill.new(to_teach: Lesson, seed: Int, leg: Leg? = none) -> Drill {
+  claim result.lesson == to_teach and identical(result.compass, result.as_found)
+  claim result.kind.leg() == leg and not result.kind.is_practice()
+  claim result.phase == :setting(:edge) and result.shown.is_empty()
 
   var rng = random.new(seed)
-  plan = lesson.plan(kind, edit rng)
+  plan = lesson.plan(to_teach, edit rng)
   to_cross = invent.crossing_for(plan, edit rng)
   found = Compass { center: resting_place(to_cross), plate: plan.plate, reading: plan.reading }
   Drill {
     crossing: to_cross,
-    lesson: kind,
+    lesson: to_teach,
+    kind: if leg is some(awaited) { :checkout(awaited) } else { :first_try },
     needle: invent.needle_for(to_cross, edit rng),
     compass: found,
     uncorrected: found.reading,
@@ -86,8 +87,8 @@ pub fn Drill.carried_on(self) -> Drill? {
   claim if result is some(next) {
     identical(next.crossing, @crossing.backed_off(@attempt().track(), @needle))
       and next.needle == @needle
-      and next.lesson is none
-      and next.is_practice
+      and next.kind == :carrying_on
+      and next.kind.is_practice()
       and next.phase == :setting(:edge)
       and next.shown.is_empty()
       and identical(next.compass, next.as_found)
@@ -106,10 +107,10 @@ pub fn Drill.carried_on(self) -> Drill? {
 
   Drill {
     crossing: onward,
-    lesson: none,
+    lesson: @lesson,
+    kind: :carrying_on,
     needle: @needle,
     compass: found,
-    is_practice: true,
     uncorrected: found.reading,
     as_found: found,
   }
@@ -168,7 +169,7 @@ pub fn Drill.move_compass(edit self, moved: Compass) {
     @attempt().given(stage) == if stage == :edge { moved.plate } else { moved.reading }
   }
 
-  claim @phase == old @phase and @is_practice == old @is_practice
+  claim @phase == old @phase and @kind == old @kind
 
   match @stage() else return {
     :edge => @compass = Compass { ..moved, reading: @compass.reading }
@@ -253,7 +254,7 @@ pub fn Drill.meters_off(self) -> Int { @crossing.meters_from_portage(@landing().
 
 // Returns what to put in the logbook. That happens once for each crossing, and never for practice.
 pub fn Drill.land(edit self) -> Entry? {
-  claim (result is not none) == (old @phase == :paddling and not @is_practice)
+  claim (result is not none) == (old @phase == :paddling and not @kind.is_practice())
   claim if result is some(entry) { entry.attempt == old @attempt() and @phase == :landed }
   claim if result is some(entry) {
     entry.found_portage == @found_portage() and entry.meters_off == @meters_off()
@@ -261,7 +262,7 @@ pub fn Drill.land(edit self) -> Entry? {
 
   if @phase != :paddling { return none }
   @phase = :landed
-  if @is_practice { return none }
+  if @kind.is_practice() { return none }
   Entry {
     lake: @crossing.lake.name,
     attempt: @attempt(),
@@ -298,15 +299,15 @@ pub fn Drill.demonstrate(edit self) -> Bool {
 }
 
 pub fn Drill.retry(edit self) {
-  claim @is_practice and @phase == :setting(:edge) and identical(@compass, old @as_found)
-  claim @shown.is_empty()
+  claim @kind.is_practice() and @phase == :setting(:edge) and identical(@compass, old @as_found)
+  claim @shown.is_empty() and @kind.has_hints()
 
   self = Drill {
     ..self,
     compass: @as_found,
     uncorrected: @as_found.reading,
     phase: :setting(:edge),
-    is_practice: true,
+    kind: @kind.repeated(),
     shown: Set(),
   }
 }

@@ -6,6 +6,9 @@ import ./questions
 import ./saved
 import ./session
 
+// The card stays at the top after a checkout's last landing, so that she sees how it ended.
+pub live comes_first = saved.is_checking or session.kind_of_try is :checkout(_)
+
 pub view Examiner() {
   live standing = saved.whose_turn.standing()
   live done = saved.whose_turn.checkout?.finished.size else 0
@@ -13,7 +16,7 @@ pub view Examiner() {
 
   <section class="examiner" aria-label="Your checkout">
     if saved.is_checking {
-      number = session.assigned.leg?.number else (@done + 1)
+      number = session.kind_of_try.leg()?.number else (@done + 1)
       <div class="line">
         <div class="count">
           <h3 aria-live="polite">"Checkout: lake {number} of {lakes}"</h3>

@@ -71,15 +71,17 @@ pub data Plan {
   reading: Bearing,
 }
 
+// The compass never begins with the answer already set.
+pub spec fn is_unset(course: Bearing, plate: Bearing, reading: Bearing) -> Bool {
+  course.gap(plate) >= 30 and course.gap(reading) >= 30
+}
+
 // What each lesson promises of its line, its declination and the way that the compass is lying.
 pub spec fn teaches(lesson: Lesson, planned: Plan) -> Bool {
   (course, declination) = (planned.course, planned.declination)
   is_southward = 135 <= course.degrees <= 225
   corrected = course.degrees - declination
-
-  // The compass never begins with the answer already set.
-  is_unset = course.gap(planned.plate) >= 30 and course.gap(planned.reading) >= 30
-  is_unset and match lesson {
+  is_unset(course, planned.plate, planned.reading) and match lesson {
     :open_water => true
     :narrows => planned.has_narrows
     :about_face => is_southward and course.gap(planned.plate) >= 150

@@ -5,6 +5,7 @@ import ./logbook { Logbook }
 import ./marking { Stage }
 import ./saved
 import ./session
+import ./try_kind { TryKind }
 
 table purpose(kind: Lesson) -> Str {
   :open_water  => "open water, in any direction. Miss a stage, and later lakes will exercise it."
@@ -14,6 +15,12 @@ table purpose(kind: Lesson) -> Str {
   :upside_down => "a line to the south. Watch which way the ring’s N points."
   :far_east    => "a large east declination, with a correction that passes through north."
   :far_west    => "a large west declination, with a correction that passes through north."
+}
+
+table practice_note(kind: TryKind) -> Str? {
+  :first_try or :checkout(_) => none
+  :second_try                => some("you’ve seen an answer, so this try won’t go in your logbook.")
+  :carrying_on               => some("carrying on won’t go in your logbook.")
 }
 
 const untold = "part of your checkout, so there are no hints."
@@ -28,23 +35,17 @@ pub view Progress() {
       if session.current.phase == :landed {
         <strong>"The next lake: "</strong>
         {if saved.is_checking { untold } else { purpose(lesson.choose(saved.book)) }}
-      } else if session.current.lesson is some(kind) {
-        <strong>"This lake: "</strong>
-        {if session.has_hints { purpose(kind) } else { untold }}
       } else {
         <strong>"This lake: "</strong>
-        "you’re carrying on after a miss, with a new bearing to the same portage."
+        match session.kind_of_try {
+          :first_try | :second_try => "{purpose(session.current.lesson)}"
+          :checkout(_) => "{untold}"
+          :carrying_on => "you’re carrying on after a miss, with a new bearing to the same portage."
+        }
       }
     </p>
-    if session.current.is_practice {
-      <p class="lesson" role="status">
-        <strong>"Practice: "</strong>
-        if session.current.lesson is none {
-          "carrying on won’t go in your logbook."
-        } else {
-          "you’ve seen an answer, so this try won’t go in your logbook."
-        }
-      </p>
+    if practice_note(session.kind_of_try) is some(note) {
+      <p class="lesson" role="status"><strong>"Practice: "</strong>{note}</p>
     }
   </section>
 }

@@ -18,10 +18,11 @@ pub RandomSeeds is Seeds {
 }
 
 // These two are replaced together for each new lake.
-pub var assigned = saved.party_slot.value.next_assignment()
-pub var current = Drill(@assigned.lesson, Seeds.next())
+var assigned = saved.party_slot.value.next_assignment()
+pub var current = Drill(@assigned.lesson, Seeds.next(), leg: @assigned.leg)
 
-pub live has_hints = @assigned.leg is none
+pub live kind_of_try = @current.kind
+pub live has_hints = @kind_of_try.has_hints()
 
 // Whatever else moves the compass or changes the stage ends a drag or a demonstration, either of
 // which would fight with it.
@@ -61,26 +62,23 @@ pub fn go_back() {
   @current.go_back()
 }
 
-// A second try at a checkout's last lake is ordinary practice.
+// Neither kind of practice is allowed until her checkout has ended.
 pub fn retry() {
   if saved.is_checking { return }
-  @assigned.leg = none
   @current.retry()
   scroll_to_start()
 }
 
-// Like a second try, this waits until a checkout has ended, and then has the hints.
 pub fn carry_on() {
   if saved.is_checking { return }
   @current = @current.carried_on() else return
-  @assigned.leg = none
   scroll_to_start()
 }
 
 pub fn next_lake() {
   interrupt()
   @assigned = saved.party_slot.value.next_assignment()
-  @current = Drill(@assigned.lesson, Seeds.next())
+  @current = Drill(@assigned.lesson, Seeds.next(), leg: @assigned.leg)
   scroll_to_start()
 }
 
@@ -119,5 +117,5 @@ fn is_lake_due() -> Bool {
   due = saved.party_slot.value.next_assignment()
   not damage.is_damaged
     and due.paddler == @assigned.paddler
-    and (due.leg == @assigned.leg or @current.stage() is none)
+    and (due.leg == @current.kind.leg() or @current.stage() is none)
 }
