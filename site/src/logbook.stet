@@ -36,6 +36,9 @@ pub fn Logbook.add(edit self, take entry: Entry) {
   }
 }
 
+// How many she has made, including those that no longer fit.
+pub fn Logbook.crossings(self) -> Int { @forgotten + @entries.size }
+
 pub fn Logbook.latest(self, count: Size) -> [Entry] {
   claim result.size == min(count, @entries.size)
   claim result == @entries[@entries.size - result.size..]

@@ -105,16 +105,6 @@ pub fn Party.record(edit self, assigned: Assignment, entry: Entry) {
   @paddlers[at].record(assigned.leg, entry)
 }
 
-// Whether the crossing that had just been recorded for this paddler has gone from her logbook, and
-// neither by clearing it nor to make room. No two lakes are alike, so the entry tells which it is.
-pub fn Party.has_lost(self, recorded: Paddler, entry: Entry) -> Bool {
-  at = @position(recorded.id) else return false
-  now = @paddlers[at]
-  now.times_cleared == recorded.times_cleared
-    and now.book.forgotten < recorded.book.forgotten + recorded.book.entries.size
-    and not now.book.entries.any(it => Entry { ..it, is_checkout: entry.is_checkout } == entry)
-}
-
 fn Paddler.record(edit self, leg: Leg?, entry: Entry) {
   claim has_recorded(old self, self, leg, entry) and @id == old @id and @name == old @name
 

@@ -17,7 +17,7 @@ fn row_of(paddler: Paddler) -> Row {
   Row {
     id: paddler.id,
     name: paddler.name,
-    crossings: paddler.book.forgotten + paddler.book.entries.size,
+    crossings: paddler.book.crossings(),
     weak_stage: paddler.book.weak_stage()?.title else "None",
   }
 }
