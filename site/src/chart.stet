@@ -1,7 +1,10 @@
 // The printed map. Shores are drawn from the very corners that a crossing is checked against.
+import ./area { Area }
 import ./bearing { Declination }
-import ./crossing { Crossing }
+import ./crossing { Crossing, half_canoe }
 import ./lake { Lake, map_height, map_width }
+import ./legends { bar_length }
+import ./route
 import ./scenery
 import ./vector { Vector }
 import ./words
@@ -56,20 +59,29 @@ view NorthLines() {
   </g>
 }
 
-view Title(name: Str) {
-  <g class="legend" transform="translate(22 34)">
-    <rect width={name.size * 16 + 30} height="56" rx="3"/>
-    <text class="lake-name" x={name.size * 8 + 15} y="38">{name}</text>
+// What's on a legend is placed from its top left corner, which is at a whole unit.
+view Legend(box: Area, children: view()) {
+  corner = box.top_left().rounded()
+
+  <g class="legend" transform="translate({corner.x} {corner.y})">
+    <rect width={box.size().x} height={box.size().y} rx="3"/>
+    children()
   </g>
+}
+
+view Title(name: Str) {
+  live box = legends.title(name.size)
+
+  <Legend box={@box}><text class="lake-name" x={@box.reach.x} y="38">{name}</text></Legend>
 }
 
 view DeclinationDiagram(declination: Declination) {
   live tip = vector.toward(F64(declination)) * 104.0
   live lean = if declination > 0 { 1 } else { -1 }
 
-  <g class="legend" transform="translate(1048 34)">
-    <rect width="130" height="178" rx="3"/>
-    <g transform="translate({65 - 16 * @lean} 138)">
+  <Legend box={legends.diagram}>
+    middle = legends.diagram.reach.x
+    <g transform="translate({middle - F64(16 * @lean)} 138)">
       <path class="true-north" d="M 0 0 V -104"/>
       <text x={-4 * @lean} y="-112">"True"</text>
       <path
@@ -79,30 +91,27 @@ view DeclinationDiagram(declination: Declination) {
       />
       <text class="magnetic" x={@tip.x * 0.6 + F64(26 * @lean)} y="-96">"Mag."</text>
     </g>
-    <text class="magnetic stated" x="65" y="165">{words.declination(declination)}</text>
-  </g>
+    <text class="magnetic stated" x={middle} y="165">{words.declination(declination)}</text>
+  </Legend>
 }
 
 view Scale() {
-  live length = 500.0 / lake.meters_per_unit
-
-  <g class="legend" transform="translate(22 924)">
-    <rect width={@length + 64.0} height="54" rx="3"/>
+  <Legend box={legends.scale}>
     <g transform="translate(22 32)">
-      <path class="scale-bar" d="M 0 0 h {@length} v 7 H 0 z"/>
-      <path class="scale-bar dark" d="M 0 0 h {@length / 2.0} v 7 H 0 z"/>
+      <path class="scale-bar" d="M 0 0 h {bar_length} v 7 H 0 z"/>
+      <path class="scale-bar dark" d="M 0 0 h {bar_length / 2.0} v 7 H 0 z"/>
       <text y="-8">"0"</text>
-      <text x={@length} y="-8">"500 m"</text>
+      <text x={bar_length} y="-8">"500 m"</text>
     </g>
-  </g>
+  </Legend>
 }
 
 // The pencil line has no arrow, since telling one end from the other is part of the drill.
 pub view Route(crossing: Crossing, is_taking_bearing: Bool) {
-  live sign = scenery.signpost(crossing)
+  live sign = route.signpost(crossing).center
 
   <g class="route">
-    (from, to) = scenery.ruled_line(crossing)
+    (from, to) = route.ruled_line(crossing)
     if is_taking_bearing and from != vector.at(crossing.start) {
       <line class="ruled-on" x1={from.x} y1={from.y} x2={to.x} y2={to.y}/>
     }
@@ -115,7 +124,8 @@ pub view Route(crossing: Crossing, is_taking_bearing: Bool) {
     />
     <circle class="portage" cx={crossing.portage.x} cy={crossing.portage.y} r="10"/>
     <g class="sign" transform="translate({@sign.x} {@sign.y})">
-      <rect x="-56" y="-17" width="112" height="34" rx="5"/>
+      (corner, size) = (route.signboard.top_left(), route.signboard.size())
+      <rect x={corner.x} y={corner.y} width={size.x} height={size.y} rx="5"/>
       <text y="7">"Portage"</text>
     </g>
   </g>
@@ -123,7 +133,8 @@ pub view Route(crossing: Crossing, is_taking_bearing: Bool) {
 
 pub view Canoe(place: Vector, angle: F64) {
   <g class="canoe" transform="translate({place.x} {place.y}) rotate({angle})">
-    <path class="hull" d="M 0 -30 C 12 -16 12 16 0 30 C -12 16 -12 -16 0 -30 Z"/>
+    (bow, stern) = (-half_canoe, half_canoe)
+    <path class="hull" d="M 0 {bow} C 12 -16 12 16 0 {stern} C -12 16 -12 -16 0 {bow} Z"/>
     <path class="ribs" d="M 0 -22 C 7 -12 7 12 0 22 C -7 12 -7 -12 0 -22 Z"/>
     <path class="paddle" d="M -4 2 L 17 12"/>
     <circle class="paddler" cy="6" r="5"/>

@@ -1,6 +1,6 @@
 // A baseplate compass lying on the map, and what a hand can do to it.
 import ./bearing { Bearing }
-import ./lake { map_height, map_width }
+import ./lake { map_height, map_middle, map_width }
 import ./vector { Vector }
 
 // The plate is measured from the ring's center, with its arrow pointing up.
@@ -59,8 +59,7 @@ pub fn Compass.slid(self, step: Vector, pins: [Vector]) -> Compass {
 // Puts the back of a long edge on the pin, with the ring on the side that has more room. If that
 // would take the ring off the map, it uses the middle or the front of the edge.
 pub fn Compass.set_against(self, pin: Vector) -> Compass {
-  middle = Vector { x: map_width, y: map_height } / 2.0
-  side = half_width.copysign(@on_plate(middle).x - @on_plate(pin).x)
+  side = half_width.copysign(@on_plate(map_middle).x - @on_plate(pin).x)
   centers = [-back_handle, 0.0, back_handle].map(y => {
     pin + Vector { x: side, y }.rotated(F64(@plate.degrees))
   })

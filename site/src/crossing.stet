@@ -11,8 +11,8 @@ pub const sight = 50.0
 // The edge and the ring may each be a little off, and both the same way.
 const leeway = 2 * marking.tolerance
 
-// The canoe is drawn this many map units long, from its middle to its bow.
-const half_canoe = 30.0
+// From the canoe's middle to its bow, in map units.
+pub const half_canoe = 30.0
 
 pub type Crossing {
   pub readonly lake: Lake,

@@ -5,6 +5,7 @@ import ./vector { Vector }
 
 pub const map_width = 1200.0
 pub const map_height = 1000.0
+pub const map_middle = Vector { x: map_width / 2.0, y: map_height / 2.0 }
 pub const meters_per_unit = 3.0
 
 pub data Island { name: Text, shore: Outline }

@@ -1,23 +1,18 @@
 // Finds room on the map for the name of the island that the canoe has run into.
+import ./area { Area }
 import ./crossing { Crossing }
 import ./lake { Island }
+import ./legends
 import ./outline { Outline }
+import ./route
 import ./scenery
 import ./vector { Vector }
-
-// A box on the map, which reaches this far each way from its center.
-pub data Area { center: Vector, reach: Vector }
 
 // This holds the canoe whichever way it points, and the ring at its bow.
 const canoe_reach = Vector { x: 47.0, y: 47.0 }
 
 const marker_reach = Vector { x: 16.0, y: 16.0 }
 const label_reach = Vector { x: 36.0, y: 12.0 }
-
-fn Area.overlaps(self, other: Area) -> Bool {
-  (apart, needed) = (other.center - @center, @reach + other.reach)
-  apart.x.abs() < needed.x and apart.y.abs() < needed.y
-}
 
 // The tag goes beyond the island as seen from the canoe, or as nearly so as there's room for. It
 // keeps off the canoe first, and then off the map's other writing and the markers at these places.
@@ -37,7 +32,7 @@ pub fn place(to_cross: Crossing, island: Island, canoe: Vector, markers: [Vector
   tags.min_by(
     tag => (
       tag.overlaps(Area { center: canoe, reach: canoe_reach }),
-      not scenery.has_room(tag.center, tag.reach),
+      not legends.has_room(tag),
       others.count(other => tag.overlaps(other)),
     )
   ) else panic("there are places to try")
@@ -47,7 +42,7 @@ fn taken(to_cross: Crossing, island: Island, markers: [Vector]) -> List<Area> {
   var areas = scenery.island_labels(to_cross.lake, island.name)
     .map(label => { Area { center: label.place, reach: label_reach } })
 
-  areas.push(Area { center: scenery.signpost(to_cross), reach: scenery.sign_reach })
+  areas.push(route.signpost(to_cross))
   areas.push(Area { center: vector.at(to_cross.portage), reach: marker_reach })
   areas + markers.map(center => Area { center, reach: marker_reach })
 }
@@ -59,5 +54,5 @@ fn bounds(shore: Outline) -> Area {
     high = Vector { x: max(high.x, corner.x), y: max(high.y, corner.y) }
   }
 
-  Area { center: (low + high) / 2.0, reach: (high - low) / 2.0 }
+  area.between(low, high)
 }

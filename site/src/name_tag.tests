@@ -21,7 +21,7 @@ test "wherever she runs aground, the tag is by the island, on the map, and hides
     groundings += 1
 
     expect distance_to(tag, canoe) > 35.0 and distance_to(tag, landing.place) > 22.0
-    expect distance_to(tag, marker) > 14.0 and scenery.has_room(tag.center, tag.reach)
+    expect distance_to(tag, marker) > 14.0 and legends.has_room(tag)
     expect not taken(to_cross, island, []).any(other => tag.overlaps(other))
     expect island.shore.contains(scenery.center_of(island.shore).rounded())
     gaps = island.shore.corners.map(corner => distance_to(tag, vector.at(corner)))
@@ -45,7 +45,7 @@ test "the tag is clear of a canoe that has carried on, even if it runs aground a
       canoe = start + vector.along(Bearing(degrees)) * max(0.0, length - 24.0)
       tag = place(onward, island, canoe, [])
       if length < 40.0 { short_tracks += 1 }
-      expect distance_to(tag, canoe) > 35.0 and scenery.has_room(tag.center, tag.reach)
+      expect distance_to(tag, canoe) > 35.0 and legends.has_room(tag)
     }
   }
 

@@ -12,7 +12,13 @@ const islands: List<Text> = [
   "Bass", "Wolf", "Duck", "Pine", "Stone", "Smoke",
 ]
 
-pub fn for_lake(edit rng: Rng) -> Text { "{lakes[rng.below(lakes.size)]} Lake" }
+// In letters.
+pub const longest_for_lake =
+  lakes.map(name => in_full(name).size).max() else panic("there are some")
+
+pub fn for_lake(edit rng: Rng) -> Text { in_full(lakes[rng.below(lakes.size)]) }
+
+fn in_full(lake: Str) -> Text { "{lake} Lake" }
 
 // No two are the same.
 pub fn for_islands(edit rng: Rng, count: Size) -> List<Text> {

@@ -1,18 +1,13 @@
-// Works out the map's decoration, as SVG paths. None of it affects a crossing.
+// Works out how the land is drawn: its shores, contours, trees, names and trail. None of it affects
+// a crossing.
 import random { Rng }
 import ./crossing { Crossing }
-import ./lake { Island, Lake, map_height, map_width }
+import ./lake { Island, Lake, map_height, map_middle, map_width }
 import ./outline { Outline }
-import ./shapes { middle }
+import ./shapes
 import ./vector { Vector }
 
 pub data Label { text: Text, place: Vector }
-
-// Half of the width and the height of the portage's sign, with a little room round it.
-pub const sign_reach = Vector { x: 60.0, y: 20.0 }
-
-// An edge needs this much line to be laid along, in map units.
-const shortest_ruling = 900.0 / lake.meters_per_unit
 
 pub fn points(shore: Outline) -> Text {
   shore.corners.map(corner => "{corner.x},{corner.y}").join(" ")
@@ -34,7 +29,7 @@ pub fn center_of(shore: Outline) -> Vector {
 // Each contour of the mainland is a smoother copy of the last one, further from the lake.
 pub fn contours(water: Lake) -> Text {
   var rng = rng_for(water), paths = List<Text>()
-  var ring = water.shore.corners.map(corner => vector.at(corner) - middle)
+  var ring = water.shore.corners.map(corner => vector.at(corner) - map_middle)
   slopes = shapes.wiggle(edit rng, ring.size, 9)
   for _ in 0..12 {
     bumps = shapes.wiggle(edit rng, ring.size, 22)
@@ -43,7 +38,7 @@ pub fn contours(water: Lake) -> Text {
       ring[index] * (reach / ring[index].length())
     })
 
-    paths.push(closed_path(ring.map(place => middle + place)))
+    paths.push(closed_path(ring.map(place => map_middle + place)))
   }
 
   for island in water.islands { paths.extend(hill(island)) }
@@ -101,43 +96,11 @@ pub fn island_labels(water: Lake, aground_on: Text?) -> List<Label> {
 // The portage's trail winds away from the lake, and off the map.
 pub fn trail(to_cross: Crossing) -> Text {
   landing = vector.at(to_cross.portage)
-  outward = (landing - middle).angle()
+  outward = (landing - map_middle).angle()
   bends = List.filled_by(40, step => {
     sway = 14.0 * (F64(step) * 0.45).sin()
     landing + Vector { x: sway, y: -12.0 * F64(step) }.rotated(outward)
   })
 
   "M {bends.map(pair).join(" ")}"
-}
-
-// The ends of all that's ruled in pencil while she takes her bearing. A short line runs on each way
-// by all that it lacks, since the map's margin may cut one end off.
-pub fn ruled_line(to_cross: Crossing) -> (Vector, Vector) {
-  (start, portage) = (vector.at(to_cross.start), vector.at(to_cross.portage))
-  lack = max(0.0, shortest_ruling - start.distance_to(portage))
-  overrun = vector.toward((portage - start).angle()) * lack
-  (start - overrun, portage + overrun)
-}
-
-// The portage's sign goes inland of it, or as nearly so as there's room for.
-pub fn signpost(to_cross: Crossing) -> Vector {
-  landing = vector.at(to_cross.portage)
-  places = [0.0, 45.0, -45.0, 90.0, -90.0, 135.0, -135.0, 180.0].map(turn => {
-    ray = vector.toward((landing - middle).angle() + turn)
-    landing + Vector { x: ray.x * 85.0, y: ray.y * 52.0 }
-  })
-
-  places.first_where(has_room_for_sign) else places[0]
-}
-
-fn has_room_for_sign(place: Vector) -> Bool { has_room(place, sign_reach) }
-
-// Whether a box that reaches this far each way is on the map, and off its legends.
-pub fn has_room(place: Vector, reach: Vector) -> Bool {
-  (low, high) = (place - reach, place + reach)
-  is_on_map = low.x >= 0.0 and low.y >= 0.0 and high.x <= map_width and high.y <= map_height
-  is_on_title = low.x < 325.0 and low.y < 90.0
-  is_on_diagram = high.x > 1050.0 and low.y < 212.0
-  is_on_scale = low.x < 252.0 and high.y > 924.0
-  is_on_map and not (is_on_title or is_on_diagram or is_on_scale)
 }

@@ -1,11 +1,9 @@
 // Random outlines that look like the shores of a lake and its islands.
 import math { tau }
 import random { Rng }
-import ./lake { map_height, map_width }
+import ./lake { map_middle }
 import ./outline { Outline }
 import ./vector { Vector }
-
-pub const middle = Vector { x: map_width / 2.0, y: map_height / 2.0 }
 
 // A closed wiggle from -1 to 1, made of waves that get smaller as they get shorter.
 pub fn wiggle(edit rng: Rng, points: Size, waves: Size) -> List<F64> {
@@ -28,7 +26,7 @@ pub fn lake_shore(edit rng: Rng) -> Outline {
   corners = List.filled_by(heights.size, index => {
     ray = vector.toward(360.0 * F64(index) / F64(heights.size))
     reach = 0.79 + 0.23 * heights[index]
-    (middle + Vector { x: ray.x * 555.0, y: ray.y * 455.0 } * reach).rounded()
+    (map_middle + Vector { x: ray.x * 555.0, y: ray.y * 455.0 } * reach).rounded()
   })
 
   Outline { corners }

@@ -1,19 +1,19 @@
 // The canoe's track across the map, and where it ends.
 import ./chart { Canoe }
-import ./crossing
+import ./crossing { half_canoe }
 import ./drill { Drill }
 import ./marking { Stage }
 import ./name_tag
 import ./scenery
 import ./vector { Vector }
 
-// The canoe stops with its bow on the shore.
-const bow = 24.0
+// The canoe stops with this much of its bow up on the shore, so that it's seen to be aground.
+const beached = 6.0
 
 pub view Voyage(drill: Drill, paddled: F64) {
   live start = vector.at(drill.crossing.start)
   live track = drill.attempt().track()
-  live canoe = @start + vector.along(@track) * max(0.0, paddled - bow)
+  live canoe = @start + vector.along(@track) * max(0.0, paddled - (half_canoe - beached))
 
   if drill.phase == :landed { <SeparateSlips drill={drill}/> }
   <line class="wake casing" x1={@start.x} y1={@start.y} x2={@canoe.x} y2={@canoe.y}/>
@@ -50,12 +50,12 @@ view IslandName(drill: Drill, canoe: Vector) {
   island = drill.crossing.lake.islands.first_where(it => it.name == struck) else return
   numbers = drawn_slips(drill).map(stage => number_place(drill, stage))
   tag = name_tag.place(drill.crossing, island, canoe, numbers)
-  (corner, middle) = (tag.center - tag.reach, scenery.center_of(island.shore))
+  (corner, size, middle) = (tag.top_left(), tag.size(), scenery.center_of(island.shore))
 
   <g class="island-name">
     <line x1={middle.x} y1={middle.y} x2={tag.center.x} y2={tag.center.y}/>
     <circle cx={middle.x} cy={middle.y} r="4"/>
-    <rect x={corner.x} y={corner.y} width={2.0 * tag.reach.x} height={2.0 * tag.reach.y} rx="5"/>
+    <rect x={corner.x} y={corner.y} width={size.x} height={size.y} rx="5"/>
     <text x={tag.center.x} y={tag.center.y + 8.0}>{island.name}</text>
   </g>
 }
