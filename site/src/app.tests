@@ -1,6 +1,6 @@
-import json
 import test_tabs { BoundingBox, css, open_tab, wait }
-import ./paddler { add, course, cross, label, lay_edge, paddle, rotation, turn_ring }
+import ./paddler { add, course, cross, label, lay_edge, open_screen, paddle, rotation, set_off }
+import ./paddler { setting_off, turn_ring }
 import ./samples
 
 with test_tabs
@@ -136,11 +136,8 @@ test "nothing that she presses breaks the page" {
 }
 
 test "each screen fits a phone, with the map and the buttons in view together" {
-  tab = test_tabs.open_blank_tab()
-  if each(false, true) { tab.add_touch_screen() }
-  tab.resize(360, 740)
-  tab.visit("/")
-  for next in ["The edge is set", "The ring is set", "Paddle"] {
+  tab = open_screen(360, 740, is_touch: each(false, true))
+  for next in setting_off {
     expect not tab.overflows_horizontally(css("html"))
     button = tab.bounding_box(next)
     expect tab.bounding_box(css("#map")).y >= 0.0 and button.y + button.height <= 740.0
@@ -167,13 +164,10 @@ fn is_within(part: BoundingBox, frame: BoundingBox) -> Bool {
 test "on a phone held sideways, the map and the stage are wholly in view together, on every try" {
   set_time_limit(120s)
   screen = BoundingBox { x: 0.0, y: 0.0, width: 844.0, height: 390.0 }
-  tab = test_tabs.open_blank_tab()
-  if each(false, true) { tab.add_touch_screen() }
-  tab.resize(844, 390)
+  tab = open_screen(844, 390, is_touch: each(false, true))
   tab.set_reduced_motion(true)
-  tab.visit("/")
   for again in ["Try it again", "Next lake", "Next lake"] {
-    for next in ["The edge is set", "The ring is set", "Paddle"] {
+    for next in setting_off {
       (map, panel) = (tab.bounding_box(css("#map")), tab.bounding_box(css(".panel")))
       expect is_within(map, screen) and is_within(panel, screen) and not map.overlaps(panel)
       expect map.height > 350.0 and not tab.overflows_horizontally(css(".panel"))
@@ -192,12 +186,9 @@ test "the three buttons after a miss fit a phone, upright or sideways" {
   set_time_limit(120s)
   (width, height) = each((320, 740), (360, 740), (667, 375), (844, 390), (1280, 800))
   screen = BoundingBox { x: 0.0, y: 0.0, width: F64(width), height: F64(height) }
-  tab = test_tabs.open_blank_tab()
-  if each(false, true) { tab.add_touch_screen() }
-  tab.resize(width, height)
+  tab = open_screen(width, height, is_touch: each(false, true))
   tab.set_reduced_motion(true)
-  tab.visit("/")
-  for button in ["The edge is set", "The ring is set", "Paddle"] { tab.click(button) }
+  set_off(tab)
 
   // Below 360 pixels, other cards are a little too wide, such as the one with her dots.
   for part in ["html", ".panel"] {
@@ -220,12 +211,8 @@ test "the three buttons after a miss fit a phone, upright or sideways" {
 // A full party, with names of 20 letters, on a touch screen.
 fn open_full_party(width: Int, height: Int) -> test_tabs.BrowserTab {
   names = List.filled_by(12, n => "Wilhelmina Woodman{n + 10}")
-  tab = test_tabs.open_blank_tab()
-  tab.add_touch_screen()
-  tab.resize(width, height)
+  tab = open_screen(width, height, is_touch: true, party: samples.party_of(names))
   tab.set_reduced_motion(true)
-  tab.store(:local, "party", json.encode(samples.party_of(names)))
-  tab.visit("/")
   tab
 }
 
@@ -238,7 +225,7 @@ test "whose turn it is stays in view, and so do a checkout's count, map, buttons
   tab.hover("Begin a checkout")
   expect is_within(tab.bounding_box(css(".turn")), screen)
   paddler.begin_checkout(tab)
-  for next in ["The edge is set", "The ring is set", "Paddle", "Next lake"] {
+  for next in setting_off[..] + ["Next lake"] {
     parts = tab.bounding_boxes(css(".turn, #map, .examiner, .coach button"))
     expect parts.size >= 3 and parts.all(part => is_within(part, screen))
     expect not tab.bounding_box(css(".masthead")).overlaps(tab.bounding_box(css("#map")))

@@ -1,9 +1,10 @@
 // Taking a new bearing after a miss, from the button to the logbook.
 import test_tabs { BrowserTab, css, open_tab, wait }
 import ./outline { Point }
-import ./paddler { add, begin_checkout, course, cross, declination, give_turn, lay_edge, numbers }
-import ./paddler { open_party, paddle, portage, position, read_party, rotation, start, turn_ring }
-import ./paddler { verdicts, watch_demonstration, weak_stage }
+import ./paddler { add, begin_checkout, course, cross, declination, give_turn, landing, lay_edge }
+import ./paddler { numbers, open_heron_lake, open_party, open_screen, paddle, portage, position }
+import ./paddler { read_logbook, read_party, rotation, set_off, start, turn_ring, verdicts }
+import ./paddler { watch_demonstration, weak_stage }
 import ./session { Seeds }
 import ./vector { Vector }
 
@@ -18,13 +19,6 @@ const carrying_on =
 const practice = "Practice: carrying on won’t go in your logbook."
 const the_miss = "1 | Heron Lake | Sloppy, −6° | Accurate | Accurate | 370 m off"
 
-fn open_heron_lake() -> BrowserTab {
-  tab = open_tab("/")
-  tab.set_frame_rate(10)
-  expect course(tab) == 46 and declination(tab) == 13 and rotation(tab, ".needle") == 70
-  tab
-}
-
 fn miss(tab: BrowserTab) {
   cross(tab, edge: -6)
   expect tab.is_visible("Aground on Lynx Island") and tab.has_text(css(".outcome"), " 370 m from")
@@ -35,17 +29,6 @@ fn open_carrying_on() -> BrowserTab {
   miss(tab)
   tab.click(carry_on)
   tab
-}
-
-fn landing(tab: BrowserTab) -> Vector {
-  Vector { x: numbers(tab, ".landing", "cx")[0], y: numbers(tab, ".landing", "cy")[0] }
-}
-
-fn read_logbook(tab: BrowserTab) -> List<Text> {
-  tab.click("Logbook")
-  rows = tab.texts(css("tbody td span")).chunks(6).map(cells => cells.join(" | "))
-  tab.click("Close")
-  rows
 }
 
 test "she carries on from just off the shore, with a new line on the same lake" {
@@ -99,13 +82,13 @@ test "she finds the portage from her new place, and only the miss is in her logb
   wait(8s)
   expect verdicts(tab) == ["Accurate", "Accurate", "Accurate"]
   expect tab.is_visible("You found the portage") and not tab.is_visible(carry_on)
-  expect read_logbook(tab) == [the_miss] and tab.stored(:local, "party") == saved
+  expect read_logbook(tab).rows == [the_miss] and tab.stored(:local, "party") == saved
   expect weak_stage(tab) == ["Edge"] and tab.texts(css(".lesson"))[1] == practice
   tab.click("Next lake")
   expect tab.texts(css(".lesson"))
     == ["This lake: a long line through the narrows, where a sloppy edge can run you aground."]
   cross(tab)
-  expect read_logbook(tab).size == 2
+  expect read_logbook(tab).rows.size == 2
 }
 
 test "after another miss she may try the same bearing again, or carry on again" {
@@ -124,7 +107,7 @@ test "after another miss she may try the same bearing again, or carry on again" 
   tab.click(carry_on)
   expect (start(tab) - place).bearing().degrees == line + 26
   cross(tab)
-  expect tab.is_visible("You found the portage") and read_logbook(tab) == [the_miss]
+  expect tab.is_visible("You found the portage") and read_logbook(tab).rows == [the_miss]
 }
 
 test "an edge that's laid on the old bearing is marked against the new line" {
@@ -136,7 +119,7 @@ test "an edge that's laid on the old bearing is marked against the new line" {
   expect tab.is_visible(
     "The line runs 0{line}°, and your arrow pointed 046°. Check both ends of the edge."
   )
-  expect read_logbook(tab) == [the_miss]
+  expect read_logbook(tab).rows == [the_miss]
 }
 
 test "a stage that she was shown before the miss isn't shown when she carries on" {
@@ -151,7 +134,8 @@ test "a stage that she was shown before the miss isn't shown when she carries on
   cross(tab)
   expect verdicts(tab) == ["Accurate", "Accurate", "Accurate"]
   expect tab.is_visible("You found the portage")
-  expect read_logbook(tab) == ["1 | Heron Lake | Sloppy, −6° | Shown, 0° | Accurate | 370 m off"]
+  expect read_logbook(tab).rows
+    == ["1 | Heron Lake | Sloppy, −6° | Shown, 0° | Accurate | 370 m off"]
 }
 
 test "she can't carry on from a portage that she found by luck, but can after a second try misses" {
@@ -189,9 +173,7 @@ test "a change of turn, here or in another tab, drops it and saves no crossing" 
   tab = open_party()
   miss(tab)
   tab.click(carry_on)
-  if each(false, true) {
-    for button in ["The edge is set", "The ring is set", "Paddle"] { tab.click(button) }
-  }
+  if each(false, true) { set_off(tab) }
 
   other = open_tab("/")
   give_turn(if each(false, true) { other } else { tab }, "Stern")
@@ -203,8 +185,9 @@ test "a change of turn, here or in another tab, drops it and saves no crossing" 
 test "a checkout that begins in another tab ends the offer, and takes nothing from carrying on" {
   tab = open_heron_lake()
   miss(tab)
-  presses = [carry_on, "The edge is set", "The ring is set", "Paddle"]
-  for button in presses[..each(0, 1, 4)] { tab.click(button) }
+  phase = each("aground", "carrying on", "under way")
+  if phase != "aground" { tab.click(carry_on) }
+  if phase == "under way" { set_off(tab) }
   begin_checkout(open_tab("/"))
   wait(8s)
   expect not tab.is_visible(carry_on) and not tab.is_visible("Show me")
@@ -214,11 +197,8 @@ test "a checkout that begins in another tab ends the offer, and takes nothing fr
 test "on a phone, the map and all three buttons are in view after the miss" {
   set_time_limit(120s)
   (width, height) = each((360, 740), (844, 390))
-  tab = test_tabs.open_blank_tab()
-  tab.add_touch_screen()
-  tab.resize(width, height)
+  tab = open_screen(width, height, is_touch: true)
   tab.set_reduced_motion(true)
-  tab.visit("/")
   miss(tab)
   panel = tab.bounding_box(css(".panel"))
   foot = min(panel.y + panel.height, F64(height))

@@ -3,8 +3,8 @@ import test_tabs { BrowserTab, css, open_tab }
 import ./drill { Drill }
 import ./lesson { Lesson }
 import ./outline { Outline, Segment }
-import ./paddler { course, cross, declination, lay_edge, numbers, portage, rotation, start }
-import ./paddler { FixedSeed, open_lake, seen_at }
+import ./paddler { FixedSeed, course, cross, declination, lay_edge, numbers, open_lake, portage }
+import ./paddler { rotation, seen_at, start }
 import ./samples { attempt, logbook_of }
 import ./session { Seeds }
 
@@ -70,7 +70,7 @@ test "the canoe lands on the first drawn shore in its way, and the heading says 
   set_time_limit(120s)
   tab = open_tab("/")
   cross(tab, edge: each(-6, 16, 180))
-  landing = Vector { x: numbers(tab, ".landing", "cx")[0], y: numbers(tab, ".landing", "cy")[0] }
+  landing = paddler.landing(tab)
   ahead = vector.toward((landing - start(tab)).angle()) * 3.0
   short = Segment { from: start(tab).rounded(), to: (landing - ahead).rounded() }
   beyond = Segment { from: short.from, to: (landing + ahead).rounded() }

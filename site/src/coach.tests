@@ -1,17 +1,11 @@
 // What "Show me" costs her, from the marks to the next lake.
-import test_tabs { BrowserTab, css, open_tab }
-import ./paddler { add, course, cross, declination, lay_edge, paddle, rotation, turn_ring }
-import ./paddler { verdicts, watch_demonstration, weak_stage }
+import test_tabs { BrowserTab, css }
+import ./paddler { add, course, cross, declination, lay_edge, open_heron_lake, paddle }
+import ./paddler { read_logbook, rotation, turn_ring, verdicts, watch_demonstration, weak_stage }
 import ./session { Seeds }
 
 with test_tabs
 with Seeds = paddler.known_lake
-
-fn open_first_lake() -> BrowserTab {
-  tab = open_tab("/")
-  expect course(tab) == 46 and declination(tab) == 13 and rotation(tab, ".needle") == 70
-  tab
-}
 
 fn cross_with_correction_shown(tab: BrowserTab) {
   lay_edge(tab)
@@ -20,22 +14,13 @@ fn cross_with_correction_shown(tab: BrowserTab) {
   paddle(tab)
 }
 
-// The tally, and then each crossing's three marks.
-fn read_logbook(tab: BrowserTab) -> List<Text> {
-  tab.click("Logbook")
-  rows = tab.texts(css("tbody td span")).chunks(6).map(cells => cells[2..5].join(" | "))
-  lines = tab.texts(css(".tally")) + rows
-  tab.click("Close")
-  lines
+const one_helped_crossing = paddler.LogbookPage {
+  tally: "Out of 1 crossing, 1 found the portage, and 0 had every stage right.",
+  rows: ["1 | Heron Lake | Accurate | Accurate | Shown, 0° | Portage"],
 }
 
-const one_helped_crossing: List<Text> = [
-  "Out of 1 crossing, 1 found the portage, and 0 had every stage right.",
-  "Accurate | Accurate | Shown, 0°",
-]
-
 test "a correction that she was shown is logged as a miss, and drilled" {
-  tab = open_first_lake()
+  tab = open_heron_lake()
   cross_with_correction_shown(tab)
   expect tab.has_text(css(".outcome"), "You steered 033°")
   expect verdicts(tab) == ["Accurate", "Accurate", "Shown"]
@@ -46,7 +31,7 @@ test "a correction that she was shown is logged as a miss, and drilled" {
 }
 
 test "help with the ring doesn't hide her own reversed edge" {
-  tab = open_first_lake()
+  tab = open_heron_lake()
   lay_edge(tab, off_by: 180)
   watch_demonstration(tab)
   tab.click("The ring is set")
@@ -54,14 +39,15 @@ test "help with the ring doesn't hide her own reversed edge" {
   paddle(tab)
   expect tab.has_text(css(".outcome"), "You steered 213°") and not tab.has_text(css("h2"), "found")
   expect verdicts(tab) == ["Reversed", "Shown", "Accurate"] and tab.count(css(".slip")) == 0
-  expect read_logbook(tab)[1..] == ["Reversed, +180° | Shown, 0° | Accurate"]
+  expect read_logbook(tab).rows
+    == ["1 | Heron Lake | Reversed, +180° | Shown, 0° | Accurate | 2,090 m off"]
   expect weak_stage(tab) == ["Edge"]
   tab.click("Next lake")
   expect 135 <= course(tab) <= 225 and 150 <= (rotation(tab, ".plate") - course(tab)).abs() <= 210
 }
 
 test "going back before a demonstration ends doesn't undo it" {
-  tab = open_first_lake()
+  tab = open_heron_lake()
   lay_edge(tab)
   for button in ["Show me", "Back", "The edge is set"] { tab.click(button) }
   expect rotation(tab, ".ring") != 0
@@ -75,7 +61,7 @@ test "going back before a demonstration ends doesn't undo it" {
 
 test "a second try begins with no stage shown, and leaves the logbook as it was" {
   set_time_limit(120s)
-  tab = open_first_lake()
+  tab = open_heron_lake()
   cross_with_correction_shown(tab)
   tab.click("Try it again")
   cross(tab)
@@ -87,7 +73,7 @@ test "a second try begins with no stage shown, and leaves the logbook as it was"
 
 test "help on a second try is marked in the same way, and isn't recorded" {
   set_time_limit(120s)
-  tab = open_first_lake()
+  tab = open_heron_lake()
   cross(tab)
   tab.click("Try it again")
   cross_with_correction_shown(tab)
@@ -96,7 +82,7 @@ test "help on a second try is marked in the same way, and isn't recorded" {
 }
 
 test "a stage that was shown has the error that she left, and help is named before luck" {
-  tab = open_first_lake()
+  tab = open_heron_lake()
   watch_demonstration(tab)
   cross(tab, edge: 7, ring_north: 7)
   expect verdicts(tab) == ["Shown", "Sloppy", "Accurate"]

@@ -1,13 +1,9 @@
-import test_tabs { BrowserTab, css, open_tab, wait }
-import ./paddler { add, course, cross, declination, label, lay_edge, numbers, portage, position }
-import ./paddler { open_lake, rotation, start, turn_ring, verdicts }
+import test_tabs { css, open_tab, wait }
+import ./paddler { add, course, cross, declination, label, landing, lay_edge, numbers, open_lake }
+import ./paddler { portage, position, rotation, start, turn_ring, verdicts }
 import ./vector { Vector }
 
 with test_tabs
-
-fn landing(tab: BrowserTab) -> Vector {
-  Vector { x: numbers(tab, ".landing", "cx")[0], y: numbers(tab, ".landing", "cy")[0] }
-}
 
 test "a careful bearing lands at the portage, and leads to another lake" {
   tab = open_tab("/")

@@ -1,25 +1,15 @@
 import ./marking { Verdict }
-
-// The course is whatever the seed gives, so each stage is set from the one before it.
-fn worked(edge_slip: Int, ring_slip: Int, correction_slip: Int) -> Drill {
-  var drill = Drill(:open_water, 1)
-  drill.nudge(drill.compass.plate.turn_to(drill.crossing.course) + edge_slip)
-  drill.advance()
-  drill.nudge(-drill.compass.ring_north().degrees - ring_slip)
-  drill.advance()
-  drill.nudge(-drill.crossing.lake.declination + correction_slip)
-  drill
-}
+import ./samples { worked }
 
 fn errors(drill: Drill) -> List<Int> { Stage.all.map(stage => Int(drill.attempt().error(stage))) }
 
 test "each slip is put down to the stage in which it was made" {
-  expect errors(worked(0, 0, 0)) == [0, 0, 0]
-  expect errors(worked(5, -7, 3)) == [5, -7, 3]
+  expect errors(worked()) == [0, 0, 0]
+  expect errors(worked(edge: 5, ring: -7, correction: 3)) == [5, -7, 3]
 }
 
 test "going back takes the correction off, and keeps the other stages" {
-  var drill = worked(5, -7, 0)
+  var drill = worked(edge: 5, ring: -7)
   drill.go_back()
   drill.go_back()
   drill.go_back()
@@ -30,7 +20,7 @@ test "going back takes the correction off, and keeps the other stages" {
 }
 
 test "a crossing is logged once, and a second try isn't" {
-  var drill = worked(0, 0, 0)
+  var drill = worked()
   expect drill.land() is none
   drill.advance()
   expect drill.land() is some(entry) and entry.found_portage
@@ -59,7 +49,7 @@ test "a demonstration of every stage finds the portage" {
 }
 
 test "a stage is shown even if she had already set it right" {
-  var drill = worked(0, 0, 0)
+  var drill = worked()
   expect not drill.demonstrate()
   expect drill.attempt().verdict(:correction) == Verdict.shown
 }
@@ -110,7 +100,7 @@ fn land_off_by(edit drill: Drill, drift: Int) {
 
 test "she can only carry on once she has landed, and missed" {
   (slip, is_missed) = each((0, false), (3, false), (30, true))
-  var drill = worked(slip, 0, 0)
+  var drill = worked(edge: slip)
   expect drill.carried_on() is none
   drill.advance()
   expect drill.carried_on() is none

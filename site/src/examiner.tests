@@ -2,17 +2,13 @@ import json
 import test_tabs { BrowserTab, css, open_tab, wait }
 import ./lesson { Lesson }
 import ./paddler { add, begin_checkout, course, cross, declination, give_turn, lay_edge }
-import ./paddler { open_party, read_party, rotation, turn_ring, verdicts }
+import ./paddler { open_party, read_party, rotation, saved_party, set_off, turn_ring, verdicts }
 import ./party { Party }
 import ./samples { attempt, landed, party_of }
 
 with test_tabs
 
 const five_kinds: List<Lesson> = [:narrows, :about_face, :upside_down, :far_east, :far_west]
-
-fn saved_party(tab: BrowserTab) -> Party {
-  json.try_decode<Party>(tab.stored(:local, "party") else "") else panic("none was saved")
-}
 
 // Bow is in a checkout, and has done this many of its lakes right.
 fn checking(done: Int) -> Party {
@@ -230,7 +226,7 @@ test "clearing her logbook ends a checkout, even one with no crossings yet" {
 
 test "a checkout can't begin under way, and takes nothing from the lake that it interrupts" {
   tab = open_party()
-  for button in ["The edge is set", "The ring is set", "Paddle"] { tab.click(button) }
+  set_off(tab)
   expect tab.is_disabled("Begin a checkout")
   wait(8s)
   for button in each<List<Text>>([], ["Try it again"], ["Next lake", "Show me"]) {

@@ -1,6 +1,6 @@
-import json
 import test_tabs { BrowserTab, css, open_tab }
-import ./paddler { cross, open_with }
+import ./paddler { cross, open_screen, open_with }
+import ./party { Party }
 import ./samples { attempt, logbook_of }
 
 with test_tabs
@@ -93,12 +93,7 @@ test "the longest lake names and marks are shown whole" {
     book.entries[index].is_checkout = is_checkout
   }
 
-  // A touch screen has larger text.
-  tab = test_tabs.open_blank_tab()
-  if each(false, true) { tab.add_touch_screen() }
-  tab.resize(width, height)
-  tab.store(:local, "logbook", json.encode(book))
-  tab.visit("/")
+  tab = open_screen(width, height, is_touch: each(false, true), party: Party(book))
   tab.click("Logbook")
   for row in 1..=3 {
     for column in 1..=6 {

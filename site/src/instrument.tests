@@ -1,8 +1,8 @@
 // She lines the compass up by eye, so each part has to be drawn the way that it's marked.
 import test_tabs { BrowserTab, css, open_tab, wait }
 import ./bearing
-import ./paddler { course, declination, label, lay_edge, open_lake, paddle, rotation, seen_bearing }
-import ./paddler { known_lake, turn_ring, verdicts }
+import ./paddler { course, declination, known_lake, label, lay_edge, open_lake, paddle, rotation }
+import ./paddler { seen_bearing, setting_off, turn_ring, verdicts }
 import ./session { Seeds }
 import ./vector { Vector }
 
@@ -124,7 +124,7 @@ test "the needle is seen at the same angle in every stage, and on a second try"
   tab = open_tab("/")
   tab.set_reduced_motion(true)
   for _ in 0..2 {
-    for next in ["The edge is set", "The ring is set", "Paddle"] {
+    for next in setting_off {
       tab.press("shift+right")
       expect seen_bearing(tab, ".needle .north") == 70
       tab.click(next)

@@ -31,6 +31,24 @@ pub fn open_party(party: Party = samples.party_of(["Bow", "Stern"])) -> BrowserT
   tab
 }
 
+// This needs `with Seeds = known_lake`.
+pub fn open_heron_lake() -> BrowserTab {
+  tab = test_tabs.open_tab("/")
+  tab.set_frame_rate(10)
+  expect course(tab) == 46 and declination(tab) == 13 and rotation(tab, ".needle") == 70
+  tab
+}
+
+// A touch screen has larger text and buttons.
+pub fn open_screen(width: Int, height: Int, is_touch: Bool, party: Party? = none) -> BrowserTab {
+  tab = open_blank_tab()
+  if is_touch { tab.add_touch_screen() }
+  tab.resize(width, height)
+  if party is some(kept) { tab.store(:local, "party", json.encode(kept)) }
+  tab.visit("/")
+  tab
+}
+
 // A test's first lake always has an east declination, but a missed correction repeats its side.
 pub fn open_lake(side: Str) -> BrowserTab {
   skipped = attempt(70, 70, 70, 70, declination: if side == "east" { 12 } else { -12 })
@@ -81,6 +99,10 @@ pub fn portage(tab: BrowserTab) -> Vector {
   Vector { x: numbers(tab, ".portage", "cx")[0], y: numbers(tab, ".portage", "cy")[0] }
 }
 
+pub fn landing(tab: BrowserTab) -> Vector {
+  Vector { x: numbers(tab, ".landing", "cx")[0], y: numbers(tab, ".landing", "cy")[0] }
+}
+
 pub fn course(tab: BrowserTab) -> Int {
   line = portage(tab) - start(tab)
   (90 + line.y.atan2(line.x).to_degrees().round().to_int_clamped()).floor_mod(360)
@@ -125,6 +147,13 @@ pub fn watch_demonstration(tab: BrowserTab) {
   wait(3s)
 }
 
+// The presses that send the canoe off with the compass as it lies.
+pub const setting_off = ["The edge is set", "The ring is set", "Paddle"]
+
+pub fn set_off(tab: BrowserTab) {
+  for button in setting_off { tab.click(button) }
+}
+
 pub fn paddle(tab: BrowserTab) {
   tab.click("Paddle")
   expect becomes_true(10s, () => tab.is_visible("Next lake"))
@@ -164,6 +193,21 @@ pub fn read_party(tab: BrowserTab) -> List<Text> {
   lines = tab.texts(css(".party .fact")).chunks(4).map(cells => cells.join(" | "))
   tab.click("Close")
   lines
+}
+
+// The line at the top of her logbook, and a line for each crossing, newest first.
+pub data LogbookPage { tally: Text, rows: List<Text> }
+
+pub fn read_logbook(tab: BrowserTab) -> LogbookPage {
+  tab.click("Logbook")
+  tally = tab.texts(css(".tally"))[0]
+  rows = tab.texts(css("tbody td span")).chunks(6).map(cells => cells.join(" | "))
+  tab.click("Close")
+  LogbookPage { tally, rows }
+}
+
+pub fn saved_party(tab: BrowserTab) -> Party {
+  json.try_decode<Party>(tab.stored(:local, "party") else "") else panic("none was saved")
 }
 
 pub fn begin_checkout(tab: BrowserTab) {

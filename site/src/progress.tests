@@ -1,6 +1,6 @@
 import json
 import test_tabs { BrowserTab, css, open_blank_tab, open_tab }
-import ./paddler { course, cross, declination, open_with, rotation, weak_stage }
+import ./paddler { course, cross, declination, open_with, rotation, set_off, weak_stage }
 import ./samples { attempt, logbook_of }
 
 with test_tabs
@@ -59,10 +59,7 @@ test "a reversed compass is remembered after a reload" {
 
 test "two tabs that land together both get into the logbook" {
   tabs = [open_tab("/"), open_tab("/")]
-  for tab in tabs {
-    for button in ["The edge is set", "The ring is set", "Paddle"] { tab.click(button) }
-  }
-
+  for tab in tabs { set_off(tab) }
   test_tabs.wait(8s)
   for tab in tabs { expect dots(tab, 3) == (0, 2) }
 }
@@ -86,7 +83,7 @@ test "if what's saved is damaged, the page says so before it starts afresh" {
 
 test "a canoe that lands after the damage doesn't save over it" {
   tab = open_tab("/")
-  for button in ["The edge is set", "The ring is set", "Paddle"] { tab.click(button) }
+  set_off(tab)
   tab.store(:local, "party", "?")
   test_tabs.wait(8s)
   expect tab.is_visible(damage) and tab.stored(:local, "party") == "?"

@@ -1,6 +1,6 @@
 import test_tabs { BrowserTab, css, open_tab, wait }
 import ./paddler { add, course, cross, declination, give_turn, lay_edge, open_party, read_party }
-import ./paddler { rename, rotation, turn_ring, whose_turn }
+import ./paddler { rename, rotation, set_off, turn_ring, whose_turn }
 import ./samples { party_of }
 
 with test_tabs
@@ -11,10 +11,6 @@ fn join(tab: BrowserTab, name: Str) {
 }
 
 fn refusals(tab: BrowserTab) -> List<Text> { tab.texts(css(".refusal")) }
-
-fn set_off(tab: BrowserTab) {
-  for button in ["The edge is set", "The ring is set", "Paddle"] { tab.click(button) }
-}
 
 // The page wrote this text before there were parties.
 const shared_logbook =

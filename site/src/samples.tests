@@ -1,7 +1,9 @@
 // Lakes and attempts that are simple enough to work out by hand, for several modules' tests.
 import ./bearing { Bearing, Declination, Needle }
 import ./crossing { Crossing }
+import ./drill { Drill }
 import ./lake { Island, Lake }
+import ./lesson { Lesson }
 import ./logbook { Entry, Logbook }
 import ./marking { Attempt, Stage }
 import ./outline { Coordinate, Outline, Point }
@@ -74,4 +76,21 @@ pub fn party_of(names: List<Text>) -> Party {
 
 pub fn landed(made: Attempt) -> Entry {
   Entry { lake: "Square Lake", attempt: made, found_portage: true, meters_off: 10 }
+}
+
+// A drill that's ready to paddle, with each stage this many degrees off. The course is whatever the
+// seed gives, so each stage is set from the one before it.
+pub fn worked(
+  edge: Int = 0,
+  ring: Int = 0,
+  correction: Int = 0,
+  lesson: Lesson = :open_water,
+) -> Drill {
+  var drill = Drill(lesson, 1)
+  drill.nudge(drill.compass.plate.turn_to(drill.crossing.course) + edge)
+  drill.advance()
+  drill.nudge(-drill.compass.ring_north().degrees - ring)
+  drill.advance()
+  drill.nudge(-drill.crossing.lake.declination + correction)
+  drill
 }

@@ -2,7 +2,7 @@
 import json
 import test_tabs { BrowserTab, css, open_blank_tab, open_tab, wait }
 import ./logbook { Entry }
-import ./paddler { cross, open_party, read_party, whose_turn }
+import ./paddler { cross, open_party, read_party, saved_party, set_off, whose_turn }
 import ./party { Assignment, Party }
 import ./samples { attempt, landed, logbook_of, party_of }
 
@@ -99,10 +99,6 @@ test "she can start afresh when the browser has no room to save" {
   expect not tab.is_visible(damage) and whose_turn(tab) == "Paddler 1’s turn"
 }
 
-fn saved_party(tab: BrowserTab) -> Party {
-  json.try_decode<Party>(tab.stored(:local, "party") else "") else panic("none was saved")
-}
-
 // Bow has this many crossings, and one more that a change of turn has just landed in this tab.
 fn land_by_change_of_turn(crossings: Int) -> (BrowserTab, Party) {
   var before = party_of(["Bow", "Stern"])
@@ -111,7 +107,7 @@ fn land_by_change_of_turn(crossings: Int) -> (BrowserTab, Party) {
   }
 
   tab = open_party(party: before)
-  for button in ["The edge is set", "The ring is set", "Paddle"] { tab.click(button) }
+  set_off(tab)
   before.give_turn(2)
   tab.store(:local, "party", json.encode(before))
   (tab, before)

@@ -1,21 +1,14 @@
 // What happens when two things want the compass at once, and what a second crossing starts from.
-import json
-import test_tabs { BrowserTab, css, open_tab, wait }
+import test_tabs { css, open_tab, wait }
 import ./bearing
-import ./paddler { course, cross, lay_edge, numbers, open_with, position, rotation, start }
+import ./paddler { course, cross, lay_edge, numbers, open_screen, open_with, position, rotation }
+import ./paddler { saved_party, set_off, start }
 import ./samples { attempt, logbook_of }
 import ./vector { Vector }
-import ./logbook { Logbook }
-import ./party { Party }
 
 with test_tabs
 
 const map = "#map"
-
-fn saved_logbook(tab: BrowserTab) -> Logbook {
-  kept = json.try_decode<Party>(tab.stored(:local, "party") else "") else panic("none was saved")
-  kept.whose_turn().book
-}
 
 test "Show me lays the edge on the canoe, and along the line" {
   tab = open_tab("/")
@@ -64,10 +57,7 @@ test "a finger goes on dragging the compass after another is lifted" {
 }
 
 test "on a phone, a finger drags the compass and doesn't scroll the page" {
-  tab = test_tabs.open_blank_tab()
-  tab.add_touch_screen()
-  tab.resize(360, 500)
-  tab.visit("/")
+  tab = open_screen(360, 500, is_touch: true)
   center = position(tab, ".compass")
   tab.finger_down(css(map), center.x, center.y)
   tab.finger_move(css(map), center.x, center.y - 300.0)
@@ -78,7 +68,7 @@ test "on a second try, the canoe sets out from the start again" {
   tab = open_tab("/")
   cross(tab)
   tab.click("Try it again")
-  for button in ["The edge is set", "The ring is set", "Paddle"] { tab.click(button) }
+  set_off(tab)
   expect position(tab, ".canoe") == start(tab)
 }
 
@@ -87,21 +77,21 @@ test "a crossing is saved as she worked it, and practice saves nothing" {
   needle = bearing.Needle.of(rotation(tab, ".needle")) else panic("it's far from north")
   cross(tab, edge: 7, ring_north: -3, correction: -1)
   (line, declination) = (course(tab), paddler.declination(tab))
-  first_try = saved_logbook(tab)
+  first_try = saved_party(tab).whose_turn().book
   expect first_try.entries.map(entry => entry.attempt) == [
     attempt(line, line + 7, line + 10, line + 10 + declination, declination: 13, needle: needle),
   ]
 
   tab.click("Try it again")
   cross(tab)
-  expect saved_logbook(tab) == first_try
+  expect saved_party(tab).whose_turn().book == first_try
 }
 
 test "a full logbook that was saved earlier takes another crossing" {
   before = logbook_of(List.filled_by(100, n => attempt(n, n, n, n - 12)))
   tab = open_with(before)
   cross(tab)
-  after = saved_logbook(tab)
+  after = saved_party(tab).whose_turn().book
   expect after.entries[..99] == before.entries[1..] and after.forgotten == 1
   expect after.entries.size == 100 and after.entries[99].attempt.course.degrees == course(tab)
 }
@@ -115,7 +105,7 @@ test "she still gets her marks when the browser can't save them" {
 
 test "a crossing is kept if she reloads while the canoe is on its way" {
   tab = open_tab("/")
-  for button in ["The edge is set", "The ring is set", "Paddle"] { tab.click(button) }
+  set_off(tab)
   wait(700ms)
   tab.reload()
   expect tab.count(css(".hit")) + tab.count(css(".miss")) == 3
@@ -155,8 +145,9 @@ test "once she has pressed Paddle, the crossing is saved once, whenever and howe
   if kind == "practice" {
     expect later.stored(:local, "party") is none
   } else {
-    expect saved_logbook(later).entries.map(entry => Int(entry.attempt.plate.degrees)) == [plate]
-    expect saved_logbook(later).entries[0].attempt.had_help() == (kind == "helped")
+    entries = saved_party(later).whose_turn().book.entries
+    expect entries.map(entry => Int(entry.attempt.plate.degrees)) == [plate]
+    expect entries[0].attempt.had_help() == (kind == "helped")
   }
 }
 
@@ -169,7 +160,8 @@ test "on a small screen, every try begins with the whole map in view" {
   first = tab.bounding_box(css(map))
   expect first.y + first.height < F64(height) + 1.0
   for again in ["Try it again", "Next lake"] {
-    for button in ["The edge is set", "The ring is set", "Paddle", again] { tab.click(button) }
+    set_off(tab)
+    tab.click(again)
     shown = tab.bounding_box(css(map))
     expect shown.y > -1.0 and shown.y + shown.height < F64(height) + 1.0
   }

@@ -1,5 +1,4 @@
-import ./lesson
-import ./samples { attempt }
+import ./samples { attempt, worked }
 
 test "the edge and the ring are explained by her own numbers" {
   made = attempt(70, 250, 180, 168)
@@ -45,25 +44,15 @@ test "a stage that was shown says why it's a miss, and gives no advice" {
     .ends_with("°. You asked to be shown, which counts as a miss.")
 }
 
-// The edge is off by this much, and the other stages are right.
-fn landed(kind: lesson.Lesson, edge_slip: Int) -> Drill {
-  var drill = Drill(kind, 1)
-  drill.nudge(drill.compass.plate.turn_to(drill.crossing.course) + edge_slip)
-  drill.advance()
-  drill.nudge(-drill.compass.ring_north().degrees)
-  drill.advance()
-  drill.nudge(-drill.crossing.lake.declination)
-  drill.advance()
-  drill
-}
-
 test "the heading names the island that she ran into" {
-  aground = landed(:narrows, 8)
+  var aground = worked(edge: 8, lesson: :narrows)
+  aground.advance()
   expect aground.landing().island is some(name) and headline(aground) == "Aground on {name}"
 }
 
 test "a landing that's in sight of the portage, but not at it, is given its distance" {
-  near = landed(:open_water, -2)
+  var near = worked(edge: -2)
+  near.advance()
   expect headline(near) == "You found the portage" and near.meters_off() > 10
   expect outcome(near)
     .ends_with("2° left of the line, and landed {near.meters_off()} m from the portage.")
