@@ -5,7 +5,8 @@ import ./lesson { Lesson }
 import ./outline { Outline, Segment }
 import ./paddler { FixedSeed, course, cross, declination, lay_edge, numbers, open_lake, portage }
 import ./paddler { rotation, seen_at, start }
-import ./samples { attempt, logbook_of }
+import ./samples { backward_east, backward_west, clean, logbook_of, reversed_edge, reversed_ring }
+import ./samples { sloppy_edge, sloppy_ring }
 import ./session { Seeds }
 
 with test_tabs
@@ -21,13 +22,13 @@ fn drawn_shores(tab: BrowserTab) -> List<Outline> {
 test "the page draws the very lake and compass that her lesson is given"
     with Seeds = FixedSeed { seed: 780 } {
   (kind, made) = each(
-    (Lesson.open_water, attempt(70, 70, 70, 58)),
-    (Lesson.narrows, attempt(70, 76, 76, 64)),
-    (Lesson.about_face, attempt(70, 250, 250, 238)),
-    (Lesson.fine_ring, attempt(70, 70, 76, 64)),
-    (Lesson.upside_down, attempt(70, 70, 250, 238)),
-    (Lesson.far_east, attempt(70, 70, 70, 82)),
-    (Lesson.far_west, attempt(70, 70, 70, 58, declination: -12)),
+    (Lesson.open_water, clean),
+    (Lesson.narrows, sloppy_edge),
+    (Lesson.about_face, reversed_edge),
+    (Lesson.fine_ring, sloppy_ring),
+    (Lesson.upside_down, reversed_ring),
+    (Lesson.far_east, backward_east),
+    (Lesson.far_west, backward_west),
   )
   tab = paddler.open_with(logbook_of([made]))
   given = Drill(kind, 780)

@@ -1,8 +1,8 @@
-import ./samples { attempt, landed }
+import ./samples { clean_but, landed }
 
-const right = landed(attempt(70, 72, 74, 62))
-const sloppy_edge = landed(attempt(70, 73, 73, 61))
-const sloppy_ring = landed(attempt(70, 70, 73, 61))
+const right = landed(clean_but(edge: 2, ring: 2))
+const barely_sloppy_edge = landed(clean_but(edge: 3))
+const barely_sloppy_ring = landed(clean_but(ring: 3))
 
 fn after(entries: List<Entry>) -> Checkout {
   var checkout = Checkout(1, 0)
@@ -17,24 +17,24 @@ fn after(entries: List<Entry>) -> Checkout {
 test "she's ready after five portages with at most one Sloppy mark, and no sooner" {
   var entries = List.filled(5, right)
   expect after(entries).standing() == :ready
-  entries[each(0..5)] = each(sloppy_edge, sloppy_ring)
+  entries[each(0..5)] = each(barely_sloppy_edge, barely_sloppy_ring)
   for done in 0..5 { expect after(entries[..done]).standing() == :checking(done) }
   expect after(entries).standing() == :ready and after(entries).next_leg() is none
 }
 
 test "it ends at the first landing that rules her out, with the reason" {
   (entry, why) = each(
-    (landed(attempt(70, 73, 70, 58)), Shortfall.second_sloppy),
-    (Entry { ..sloppy_edge, found_portage: false }, Shortfall.missed_portage),
-    (landed(attempt(70, 250, 70, 58)), Shortfall.bad_mark(:edge, :reversed)),
-    (landed(attempt(70, 70, 70, 59)), Shortfall.bad_mark(:correction, :miscounted)),
-    (landed(attempt(70, 70, 70, 58, shown: [:ring])), Shortfall.bad_mark(:ring, :shown)),
+    (landed(clean_but(edge: 3, ring: -3)), Shortfall.second_sloppy),
+    (Entry { ..barely_sloppy_edge, found_portage: false }, Shortfall.missed_portage),
+    (landed(clean_but(edge: 180, ring: -180)), Shortfall.bad_mark(:edge, :reversed)),
+    (landed(clean_but(correction: :off_by(1))), Shortfall.bad_mark(:correction, :miscounted)),
+    (landed(clean_but(shown: [:ring])), Shortfall.bad_mark(:ring, :shown)),
   )
   checkout = after(List.filled(each(0, 4), right) + [entry])
   expect checkout.standing() == :not_yet(why) and checkout.next_leg() is none
 }
 
-expect after([sloppy_edge, right, sloppy_ring]).standing() == :not_yet(:second_sloppy)
+expect after([barely_sloppy_edge, right, barely_sloppy_ring]).standing() == :not_yet(:second_sloppy)
 
 test "giving up ends a checkout, but doesn't undo one that has ended" {
   (done, left) = each((4, Standing.not_yet(:gave_up)), (5, Standing.ready))

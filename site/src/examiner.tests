@@ -4,7 +4,7 @@ import ./lesson { Lesson }
 import ./paddler { add, begin_checkout, course, cross, declination, give_turn, lay_edge }
 import ./paddler { open_party, read_party, rotation, saved_party, set_off, turn_ring, verdicts }
 import ./party { Party }
-import ./samples { attempt, landed, party_of }
+import ./samples { clean, landed, party_of }
 
 with test_tabs
 
@@ -14,9 +14,7 @@ const five_kinds: List<Lesson> = [:narrows, :about_face, :upside_down, :far_east
 fn checking(done: Int) -> Party {
   var made = party_of(["Bow", "Stern"])
   made.begin_checkout(made.whose_turn(), 0)
-  for _ in 0..done {
-    made.record(made.next_assignment(), landed(attempt(70, 70, 70, 58)))
-  }
+  for _ in 0..done { made.record(made.next_assignment(), landed(clean)) }
 
   made
 }
@@ -191,9 +189,7 @@ test "her standing outlasts her drills, until she begins again or clears her log
   tab.click("Logbook")
   expect tab.count(css("tbody .badge")) == 5
   var later = saved_party(tab)
-  for _ in 0..100 {
-    later.record(later.next_assignment(), landed(attempt(70, 70, 70, 58)))
-  }
+  for _ in 0..100 { later.record(later.next_assignment(), landed(clean)) }
 
   tab.store(:local, "party", json.encode(later))
   tab.reload()

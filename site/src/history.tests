@@ -1,7 +1,7 @@
 import test_tabs { BrowserTab, css, open_tab }
 import ./paddler { cross, open_screen, open_with }
 import ./party { Party }
-import ./samples { attempt, logbook_of }
+import ./samples { attempt, clean, clean_but, logbook_of, reversed_edge, sloppy_edge, sloppy_ring }
 
 with test_tabs
 
@@ -13,7 +13,7 @@ fn open_logbook(book: Logbook) -> BrowserTab {
 
 test "the logbook lists each crossing's marks, newest first" {
   var book =
-    logbook_of([attempt(70, 70, 70, 58), attempt(70, 66, 70, 58), attempt(70, 250, 250, 262)])
+    logbook_of([clean, clean_but(edge: -4, ring: 4), clean_but(edge: 180, correction: :backward)])
   book.entries[0].found_portage = true
   book.entries[1].found_portage = true
   book.forgotten = 8
@@ -39,7 +39,7 @@ test "a crossing goes in the logbook with the lake and the distance that she was
 }
 
 test "clearing the logbook asks first, and forgets the weak stage" {
-  tab = open_logbook(logbook_of([attempt(70, 250, 250, 238)]))
+  tab = open_logbook(logbook_of([reversed_edge]))
   tab.click("Clear the logbook")
   tab.click("Cancel")
   expect tab.has_text(css(".tally"), "Out of 1 crossing,") and tab.count(css(".stages .badge")) == 1
@@ -51,8 +51,8 @@ test "clearing the logbook asks first, and forgets the weak stage" {
 }
 
 test "a crossing only counts as having every stage right if no stage was missed" {
-  missed = [attempt(70, 76, 76, 64), attempt(70, 70, 76, 64), attempt(70, 70, 70, 70)]
-  expect tally(logbook_of(missed + [attempt(70, 70, 70, 58)]))
+  missed = [sloppy_edge, sloppy_ring, clean_but(correction: :skipped)]
+  expect tally(logbook_of(missed + [clean]))
     == "Out of 4 crossings, 0 found the portage, and 1 had every stage right."
 }
 

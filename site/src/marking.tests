@@ -1,4 +1,5 @@
-import ./samples { attempt }
+// Where a test is about the arithmetic, its four bearings are written out.
+import ./samples { attempt, clean, clean_but }
 
 fn verdicts(marked: Attempt) -> List<Verdict> { Stage.all.map(stage => marked.verdict(stage)) }
 
@@ -53,17 +54,17 @@ test "in a crossing that was saved with no needle, the needle lay along the decl
 }
 
 test "only the stages that went wrong are listed as slips" {
-  expect attempt(70, 70, 70, 58).slips() == []
-  expect attempt(70, 70, 58, 46).slips() == [:ring]
-  expect attempt(70, 76, 76, 76).slips() == [:edge, :correction]
-  expect attempt(70, 76, 76, 64, shown: [:edge, :ring]).slips() == [:edge]
+  expect clean.slips() == []
+  expect clean_but(ring: -12).slips() == [:ring]
+  expect clean_but(edge: 6, correction: :skipped).slips() == [:edge, :correction]
+  expect clean_but(edge: 6, shown: [:edge, :ring]).slips() == [:edge]
 }
 
 test "a stage that was shown is a miss however the compass was left, and keeps its error" {
-  helped = attempt(70, 70, 70, 58, shown: [:correction])
+  helped = clean_but(shown: [:correction])
   expect verdicts(helped) == [:accurate, :accurate, :shown] and not helped.is_clean()
 
-  stopped = attempt(70, 250, 256, 268, shown: [:edge])
+  stopped = clean_but(edge: 180, ring: 6, correction: :backward, shown: [:edge])
   expect verdicts(stopped) == [:shown, :sloppy, :backward] and stopped.error(:edge) == 180
 }
 

@@ -3,7 +3,7 @@ import json
 import test_tabs { BrowserTab, becomes_true, css, open_blank_tab, wait }
 import ./logbook { Logbook }
 import ./party { Party }
-import ./samples { attempt, logbook_of }
+import ./samples { clean_but, logbook_of }
 import ./session { Seeds }
 import ./vector { Vector }
 
@@ -51,7 +51,7 @@ pub fn open_screen(width: Int, height: Int, is_touch: Bool, party: Party? = none
 
 // A test's first lake always has an east declination, but a missed correction repeats its side.
 pub fn open_lake(side: Str) -> BrowserTab {
-  skipped = attempt(70, 70, 70, 70, declination: if side == "east" { 12 } else { -12 })
+  skipped = clean_but(correction: :skipped, declination: if side == "east" { 12 } else { -12 })
   tab = open_with(logbook_of([skipped]))
   expect tab.has_text(css(".stated"), "° {side}")
   tab

@@ -1,4 +1,4 @@
-import ./samples { attempt, landed, logbook_of, party_of }
+import ./samples { clean, clean_but, landed, logbook_of, party_of, reversed_edge, sloppy_edge }
 
 fn names(party: Party) -> List<Text> { party.paddlers.map(paddler => paddler.name) }
 
@@ -109,7 +109,7 @@ test "removing a paddler leaves the turn, unless it was hers, when the first one
 }
 
 test "a crossing goes to the paddler who was given the lake, or to nobody if she has gone" {
-  entry = logbook_of([attempt(70, 76, 76, 64)]).entries[0]
+  entry = logbook_of([sloppy_edge]).entries[0]
   var party = party_of(["Bow", "Stern"])
   party.give_turn(2)
   assigned = party.next_assignment()
@@ -139,13 +139,9 @@ test "saved text that breaks the party's rules can't be read" {
 test "ordinary drills never change her standing, even once the checkout has left her logbook" {
   var party = party_of(["Bow"])
   party.begin_checkout(party.whose_turn(), 0)
-  for _ in 0..5 {
-    party.record(party.next_assignment(), landed(attempt(70, 70, 70, 58)))
-  }
+  for _ in 0..5 { party.record(party.next_assignment(), landed(clean)) }
 
-  for _ in 0..101 {
-    party.record(party.next_assignment(), landed(attempt(70, 250, 250, 238)))
-  }
+  for _ in 0..101 { party.record(party.next_assignment(), landed(reversed_edge)) }
 
   reloaded = json.decode<Party>(json.encode(party))
   expect reloaded.whose_turn().standing() == :ready
@@ -179,10 +175,10 @@ fn agree(edit party: Party, asked: Paddler, deed: Deed) -> Bool {
 
 fn entry_for(work: Work) -> Entry {
   match work {
-    :right => landed(attempt(70, 70, 70, 58))
-    :sloppy => landed(attempt(70, 74, 74, 62))
-    :helped => landed(attempt(70, 70, 70, 58, shown: [:edge]))
-    :lost => Entry { ..landed(attempt(70, 78, 78, 66)), found_portage: false }
+    :right => landed(clean)
+    :sloppy => landed(clean_but(edge: 4))
+    :helped => landed(clean_but(shown: [:edge]))
+    :lost => Entry { ..landed(clean_but(edge: 8)), found_portage: false }
   }
 }
 

@@ -1,7 +1,7 @@
 import json
 import test_tabs { BrowserTab, css, open_blank_tab, open_tab }
 import ./paddler { course, cross, declination, open_with, rotation, set_off, weak_stage }
-import ./samples { attempt, logbook_of }
+import ./samples { clean, logbook_of, reversed_edge, reversed_ring, sloppy_edge, sloppy_ring }
 
 with test_tabs
 
@@ -32,17 +32,17 @@ test "a backward correction is drilled through north, on both sides, until it's 
 
 test "each mistake names its stage as the weak one, and says what the lake is for" {
   (made, stage, told) = each(
-    (attempt(70, 76, 76, 64), "Edge", "the narrows, where a sloppy edge"),
-    (attempt(70, 250, 250, 238), "Edge", "south. Watch which way the arrow points."),
-    (attempt(70, 70, 76, 64), "Ring", "This lake: the narrows. Set the ring with care."),
-    (attempt(70, 70, 250, 238), "Ring", "south. Watch which way the ring’s N points."),
+    (sloppy_edge, "Edge", "the narrows, where a sloppy edge"),
+    (reversed_edge, "Edge", "south. Watch which way the arrow points."),
+    (sloppy_ring, "Ring", "This lake: the narrows. Set the ring with care."),
+    (reversed_ring, "Ring", "south. Watch which way the ring’s N points."),
   )
   tab = open_with(logbook_of([made]))
   expect weak_stage(tab) == [stage] and tab.has_text(css(".lesson"), told)
 }
 
 test "the dots are her last eight crossings, oldest first" {
-  (hit, miss) = (attempt(70, 70, 70, 58), attempt(70, 70, 76, 64))
+  (hit, miss) = (clean, sloppy_ring)
   tab = open_with(logbook_of([miss, miss, hit, miss, hit, hit, hit, hit, hit, hit]))
   expect [dots(tab, 1), dots(tab, 2), dots(tab, 3)] == [(8, 0), (7, 1), (8, 0)]
   expect tab.count(css(".stages li:nth-child(2) .miss:nth-child(2)")) == 1
@@ -70,7 +70,7 @@ test "if what's saved is damaged, the page says so before it starts afresh" {
   (key, text) =
     each(("logbook", `{"entries": [{"lake": 7}]}`), ("party", `{"paddl`), ("party", `{}`))
   tab = open_blank_tab()
-  tab.store(:local, "logbook", json.encode(logbook_of([attempt(70, 76, 76, 64)])))
+  tab.store(:local, "logbook", json.encode(logbook_of([sloppy_edge])))
   tab.store(:local, key, text)
   tab.visit("/")
   for _ in 0..3 { tab.press("escape") }
@@ -90,7 +90,7 @@ test "a canoe that lands after the damage doesn't save over it" {
 }
 
 test "the logbook from before there were parties doesn't come back once it's cleared" {
-  tab = open_with(logbook_of([attempt(70, 76, 76, 64)]))
+  tab = open_with(logbook_of([sloppy_edge]))
   expect dots(tab, 1) == (0, 1)
   for button in ["Logbook", "Clear the logbook", "Clear it"] { tab.click(button) }
   tab.reload()

@@ -1,8 +1,8 @@
-import ./samples { attempt, landed, party_of }
+import ./samples { clean, landed, party_of, sloppy_edge }
 
 test "a missing crossing is lost until a full logbook would have pushed it out anyway" {
   (earlier, (later, is_lost)) = (each(0, 150), each((99, true), (100, false)))
-  (own, other) = (landed(attempt(70, 76, 76, 64)), landed(attempt(70, 70, 70, 58)))
+  (own, other) = (landed(sloppy_edge), landed(clean))
   var here = party_of(["Bow"])
   bows = here.next_assignment()
   for _ in 0..earlier { here.record(bows, other) }

@@ -1,7 +1,7 @@
 import test_tabs { BrowserTab, css, open_tab, wait }
 import ./paddler { add, course, cross, declination, give_turn, lay_edge, open_party, read_party }
 import ./paddler { rename, rotation, set_off, turn_ring, whose_turn }
-import ./samples { party_of }
+import ./samples { clean_on, party_of }
 
 with test_tabs
 
@@ -165,7 +165,7 @@ test "the largest party, with every logbook full, takes another crossing" {
     full.give_turn(id)
     full.begin_checkout(full.whose_turn(), id)
     for n in 0..100 {
-      full.record(full.next_assignment(), samples.landed(samples.attempt(n, n, n, n - 12)))
+      full.record(full.next_assignment(), samples.landed(clean_on(n)))
     }
   }
 

@@ -30,7 +30,8 @@ pub fn eastward() -> Crossing {
   Crossing.of(water, Point { x: 400, y: 500 }, Point { x: 897, y: 500 }) else panic("it's clear")
 }
 
-// The declination is 12° east, and the needle 70° clockwise, unless a test says otherwise.
+// For a test of the numbers themselves. The declination is 12° east, and the needle 70° clockwise,
+// unless a test says otherwise.
 pub fn attempt(
   course: Int,
   plate: Int,
@@ -50,6 +51,38 @@ pub fn attempt(
     needle,
   }
 }
+
+pub type Correction = right | skipped | backward | off_by(Int)
+
+// Work on a line of 070°. The edge is this many degrees off, and so is the reading, and each stage
+// is otherwise right for what the one before it left.
+pub fn clean_but(
+  edge: Int = 0,
+  ring: Int = 0,
+  correction: Correction = :right,
+  declination: Declination = 12,
+  shown: List<Stage> = [],
+) -> Attempt {
+  reading = 70 + edge + ring
+  steered = match correction {
+    :right => reading - declination
+    :skipped => reading
+    :backward => reading + declination
+    :off_by(degrees) => reading - declination + degrees
+  }
+
+  attempt(70, 70 + edge, reading, steered, declination: declination, shown: shown)
+}
+
+pub fn clean_on(course: Int) -> Attempt { attempt(course, course, course, course - 12) }
+
+pub const clean = clean_on(70)
+pub const sloppy_edge = clean_but(edge: 6)
+pub const reversed_edge = clean_but(edge: 180)
+pub const sloppy_ring = clean_but(ring: 6)
+pub const reversed_ring = clean_but(ring: 180)
+pub const backward_east = clean_but(correction: :backward)
+pub const backward_west = clean_but(correction: :backward, declination: -12)
 
 pub fn logbook_of(attempts: List<Attempt>) -> Logbook {
   var book = Logbook {}

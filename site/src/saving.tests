@@ -4,7 +4,7 @@ import test_tabs { BrowserTab, css, open_blank_tab, open_tab, wait }
 import ./logbook { Entry }
 import ./paddler { cross, open_party, read_party, saved_party, set_off, whose_turn }
 import ./party { Assignment, Party }
-import ./samples { attempt, landed, logbook_of, party_of }
+import ./samples { clean, clean_on, landed, logbook_of, party_of, sloppy_edge }
 
 with test_tabs
 
@@ -48,7 +48,7 @@ test "whatever text was saved, the page opens it or can be started afresh" (
 ) {
   set_time_limit(120s)
   tab = open_blank_tab()
-  book = logbook_of([attempt(70, 76, 76, 64)])
+  book = logbook_of([sloppy_edge])
   tab.store(:local, "party", text_of(drawn, json.encode(party_of(["Bow", "Stern"]))))
   tab.store(:local, "logbook", text_of(earlier, json.encode(book)))
   tab.set_storage_full(is_full)
@@ -81,7 +81,7 @@ test "a tab that slept through starting afresh can't wipe the new party by doing
   tab.store(
     :local,
     "party",
-    json.encode(Party(logbook_of([attempt(70, 76, 76, 64)]), first_id: 7)),
+    json.encode(Party(logbook_of([sloppy_edge]), first_id: 7)),
     is_heard: false,
   )
   tab.click("Start afresh")
@@ -102,9 +102,7 @@ test "she can start afresh when the browser has no room to save" {
 // Bow has this many crossings, and one more that a change of turn has just landed in this tab.
 fn land_by_change_of_turn(crossings: Int) -> (BrowserTab, Party) {
   var before = party_of(["Bow", "Stern"])
-  for _ in 0..crossings {
-    before.record(before.next_assignment(), landed(attempt(70, 70, 70, 58)))
-  }
+  for _ in 0..crossings { before.record(before.next_assignment(), landed(clean)) }
 
   tab = open_party(party: before)
   set_off(tab)
@@ -121,7 +119,7 @@ test "a crossing is logged once, even if other windows save before they've heard
   for rival in 1..=3 {
     if rival > 1 or each(false, true) {
       bows = Assignment { paddler: 1, lesson: :open_water, leg: none }
-      elsewhere.record(bows, landed(attempt(rival, rival, rival, rival - 12)))
+      elsewhere.record(bows, landed(clean_on(rival)))
     }
 
     tab.store(:local, "party", json.encode(elsewhere))
@@ -141,9 +139,7 @@ test "a crossing that has gone for a reason doesn't come back" {
     "removed" => elsewhere.remove(bow)
     "pushed out" => {
       elsewhere.give_turn(1)
-      for _ in 0..100 {
-        elsewhere.record(elsewhere.next_assignment(), landed(attempt(70, 70, 70, 58)))
-      }
+      for _ in 0..100 { elsewhere.record(elsewhere.next_assignment(), landed(clean)) }
     }
     else => {
       wait(11s)

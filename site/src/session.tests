@@ -3,7 +3,7 @@ import test_tabs { css, open_tab, wait }
 import ./bearing
 import ./paddler { course, cross, lay_edge, numbers, open_screen, open_with, position, rotation }
 import ./paddler { saved_party, set_off, start }
-import ./samples { attempt, logbook_of }
+import ./samples { attempt, clean_on, logbook_of }
 import ./vector { Vector }
 
 with test_tabs
@@ -88,7 +88,7 @@ test "a crossing is saved as she worked it, and practice saves nothing" {
 }
 
 test "a full logbook that was saved earlier takes another crossing" {
-  before = logbook_of(List.filled_by(100, n => attempt(n, n, n, n - 12)))
+  before = logbook_of(List.filled_by(100, n => clean_on(n)))
   tab = open_with(before)
   cross(tab)
   after = saved_party(tab).whose_turn().book

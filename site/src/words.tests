@@ -1,4 +1,4 @@
-import ./samples { attempt, worked }
+import ./samples { attempt, clean_but, reversed_ring, sloppy_edge, sloppy_ring, worked }
 
 test "the edge and the ring are explained by her own numbers" {
   made = attempt(70, 250, 180, 168)
@@ -20,13 +20,13 @@ test "a correction's sum is shown, and wraps through north" {
 
 test "each mistake with the edge or the ring has its own advice" {
   (made, stage, advice) = each(
-    (attempt(70, 71, 71, 59), Stage.edge, "your arrow pointed 071°."),
-    (attempt(70, 76, 76, 64), Stage.edge, "Check both ends of the edge."),
-    (attempt(70, 160, 160, 148), Stage.edge, "until its edge lies on the line."),
-    (attempt(70, 76, 77, 65), Stage.ring, "Your plate lay at 076°, and you read 077°."),
-    (attempt(70, 70, 76, 64), Stage.ring, "weren’t quite parallel to the map’s."),
-    (attempt(70, 70, 250, 238), Stage.ring, "pointed down the map, to the south."),
-    (attempt(70, 70, 160, 148), Stage.ring, "until its N points up the map."),
+    (clean_but(edge: 1), Stage.edge, "your arrow pointed 071°."),
+    (sloppy_edge, Stage.edge, "Check both ends of the edge."),
+    (clean_but(edge: 90), Stage.edge, "until its edge lies on the line."),
+    (clean_but(edge: 6, ring: 1), Stage.ring, "Your plate lay at 076°, and you read 077°."),
+    (sloppy_ring, Stage.ring, "weren’t quite parallel to the map’s."),
+    (reversed_ring, Stage.ring, "pointed down the map, to the south."),
+    (clean_but(ring: 90), Stage.ring, "until its N points up the map."),
   )
   expect explanation(made, stage).ends_with(advice)
 }
@@ -39,7 +39,7 @@ test "a correction is explained from her own reading, even when that was wrong" 
 }
 
 test "a stage that was shown says why it's a miss, and gives no advice" {
-  made = attempt(70, 250, 160, 160, shown: [:edge, :ring, :correction])
+  made = clean_but(edge: 180, ring: -90, correction: :skipped, shown: [:edge, :ring, :correction])
   expect explanation(made, each(Stage.all))
     .ends_with("°. You asked to be shown, which counts as a miss.")
 }
