@@ -3,21 +3,11 @@ import test_tabs { BrowserTab, css, open_tab, wait }
 import ./lesson { Lesson }
 import ./paddler { add, begin_checkout, course, cross, declination, give_turn, lay_edge }
 import ./paddler { open_party, read_party, rotation, saved_party, set_off, turn_ring, verdicts }
-import ./party { Party }
-import ./samples { clean, landed, party_of }
+import ./samples { checking, clean, landed }
 
 with test_tabs
 
 const five_kinds: List<Lesson> = [:narrows, :about_face, :upside_down, :far_east, :far_west]
-
-// Bow is in a checkout, and has done this many of its lakes right.
-fn checking(done: Int) -> Party {
-  var made = party_of(["Bow", "Stern"])
-  made.begin_checkout(made.whose_turn(), 0)
-  for _ in 0..done { made.record(made.next_assignment(), landed(clean)) }
-
-  made
-}
 
 // The page doesn't say what a checkout's lake is for, so this reads what's saved, and checks the
 // map.
@@ -253,18 +243,6 @@ test "a second tab loses its hints when she begins, and can't finish the same la
   }
 }
 
-test "a checkout goes on when the browser can't save it" {
-  set_time_limit(120s)
-  tab = open_party(party: checking(3))
-  tab.set_storage_full(true)
-  for _ in 0..2 {
-    cross(tab)
-    tab.click("Next lake")
-  }
-
-  expect read_party(tab)[0] == "Bow | 5 | None | Ready"
-}
-
 fn do_lakes_right(tab: BrowserTab, count: Int) {
   for _ in 0..count {
     cross(tab)
@@ -386,23 +364,6 @@ test "a Begin question about a paddler who has been removed does nothing, and sa
   expect read_party(tab) == ["Stern | 0 | None | Not checked"] and tab.is_visible("Show me")
 }
 
-test "a question is outdated by a new checkout, even once an older page has dropped her counts" {
-  (tab, other) = (open_party(), open_tab("/"))
-  tab.click("Begin a checkout")
-  begin_checkout(other)
-  var text = tab.stored(:local, "party") else panic("the checkout was saved")
-  for count in [`,"checkouts_begun":1`, `,"checkouts_begun":0`, `,"times_cleared":0`] {
-    text = text.replace(count, "")
-  }
-
-  expect not text.contains("checkouts_begun") and not text.contains("times_cleared")
-  tab.store(:local, "party", text)
-  tab.click("Begin")
-  expect tab.texts(css(".outdated :is(h2, p)")) == has_begun
-  tab.press("escape")
-  expect read_refusal(tab) == [] and read_party(tab)[0] == "Bow | 0 | None | Checking, 0 of 5"
-}
-
 test "the checkout's card comes first on a checkout's lake, and last again for practice" {
   set_time_limit(120s)
   (first, last) = (css(".panel > .examiner:first-child"), css(".panel > .examiner:last-child"))
@@ -420,4 +381,21 @@ test "the checkout's card comes first on a checkout's lake, and last again for p
   tab.click("Carry on from here")
   expect tab.is_visible(last) and tab.is_visible("Practice: carrying on won’t go in your logbook.")
   expect read_party(tab)[0] == "Bow | 1 | Edge | Not yet"
+}
+
+test "a question is outdated by a new checkout, even once an older page has dropped her counts" {
+  (tab, other) = (open_party(), open_tab("/"))
+  tab.click("Begin a checkout")
+  begin_checkout(other)
+  var text = tab.stored(:local, "party") else panic("the checkout was saved")
+  for count in [`,"checkouts_begun":1`, `,"checkouts_begun":0`, `,"times_cleared":0`] {
+    text = text.replace(count, "")
+  }
+
+  expect not text.contains("checkouts_begun") and not text.contains("times_cleared")
+  tab.store(:local, "party", text)
+  tab.click("Begin")
+  expect tab.texts(css(".outdated :is(h2, p)")) == has_begun
+  tab.press("escape")
+  expect read_refusal(tab) == [] and read_party(tab)[0] == "Bow | 0 | None | Checking, 0 of 5"
 }

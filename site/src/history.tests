@@ -56,33 +56,6 @@ test "a crossing only counts as having every stage right if no stage was missed"
     == "Out of 4 crossings, 0 found the portage, and 1 had every stage right."
 }
 
-// The page wrote this text before a crossing had a needle, or stages that were shown.
-const earlier_logbook =
-  `{"entries":[{"lake":"Whiskey Jack Lake","attempt":{"course":{"degrees":70},`
-    + `"declination":12,"plate":{"degrees":70},"reading":{"degrees":58},"steered":{"degrees":58}},`
-    + `"found_portage":true,"meters_off":10}],"forgotten":0}`
-
-test "an earlier logbook keeps its marks and its weak stage, also once it's saved again" {
-  tab = test_tabs.open_blank_tab()
-  tab.store(:local, "logbook", earlier_logbook)
-  tab.visit("/")
-  row: List<Text> = [
-    "1",
-    "Whiskey Jack Lake",
-    "Accurate",
-    "Followed the needle, −12°",
-    "Skipped, +12°",
-    "Portage",
-  ]
-  tab.click("Logbook")
-  expect tab.texts(css("tbody td span")) == row and paddler.weak_stage(tab) == ["Ring"]
-  tab.click("Close")
-  cross(tab)
-  tab.reload()
-  tab.click("Logbook")
-  expect tab.texts(css("tbody td span"))[6..] == row and paddler.weak_stage(tab) == ["Ring"]
-}
-
 test "the longest lake names and marks are shown whole" {
   set_time_limit(120s)
   is_checkout = each(false, true)

@@ -214,3 +214,15 @@ pub fn begin_checkout(tab: BrowserTab) {
   tab.click("Begin a checkout")
   tab.click("Begin")
 }
+
+// How many hits and misses a stage has, where the edge is row 1.
+pub fn dots(tab: BrowserTab, row: Int) -> (Int, Int) {
+  stage = ".stages li:nth-child({row})"
+  (tab.count(css("{stage} .hit")), tab.count(css("{stage} .miss")))
+}
+
+// The party has to be open.
+pub fn join(tab: BrowserTab, name: Str) {
+  tab.type("New paddler’s name", name)
+  tab.click("Add")
+}

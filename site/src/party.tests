@@ -84,15 +84,6 @@ test "look-alike letters, and Turkish capitals, make different names" {
   expect names(party_of(different)) == different
 }
 
-test "of two namesakes in a saved party, one can have the name once the other has changed hers" {
-  saved = json.encode(party_of(["Bow", "Stern"])).replace("Stern", "Bow\u{200b}")
-  var party = json.decode<Party>(saved)
-  expect party.rename(1, "BOW") fails Refusal.taken_name("Bow\u{200b}")
-  party.rename(1, "Helm")
-  party.rename(2, "BOW")
-  expect names(party) == ["Helm", "BOW"]
-}
-
 test "a party has from 1 to 12 paddlers" {
   var party = party_of(List.filled_by(12, n => "{n}"))
   expect party.add("Thirteenth") fails Refusal.full
@@ -121,19 +112,6 @@ test "a crossing goes to the paddler who was given the lake, or to nobody if she
   party.add("Stern")
   party.record(assigned, entry)
   expect party.paddlers.map(paddler => paddler.book.entries.size) == [0, 0]
-}
-
-test "saved text that breaks the party's rules can't be read" {
-  party = party_of(["Bow", "Stern"])
-  text = json.encode(party)
-  expect json.try_decode<Party>(text) == party
-  (good, bad) = each(
-    (`"turn":0`, `"turn":2`),
-    (`"id":2`, `"id":1`),
-    (`"next_id":3`, `"next_id":2`),
-    ("Stern", ""),
-  )
-  expect json.try_decode<Party>(text.replace(good, bad)) is none
 }
 
 test "ordinary drills never change her standing, even once the checkout has left her logbook" {

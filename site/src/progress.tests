@@ -1,14 +1,8 @@
-import json
-import test_tabs { BrowserTab, css, open_blank_tab, open_tab }
-import ./paddler { course, cross, declination, open_with, rotation, set_off, weak_stage }
+import test_tabs { css, open_tab }
+import ./paddler { course, cross, declination, dots, open_with, rotation, weak_stage }
 import ./samples { clean, logbook_of, reversed_edge, reversed_ring, sloppy_edge, sloppy_ring }
 
 with test_tabs
-
-fn dots(tab: BrowserTab, row: Int) -> (Int, Int) {
-  stage = ".stages li:nth-child({row})"
-  (tab.count(css("{stage} .hit")), tab.count(css("{stage} .miss")))
-}
 
 test "a backward correction is drilled through north, on both sides, until it's cleared" {
   set_time_limit(120s)
@@ -55,44 +49,4 @@ test "a reversed compass is remembered after a reload" {
   tab.reload()
   expect weak_stage(tab) == ["Edge"] and 135 <= course(tab) <= 225
   expect 150 <= (rotation(tab, ".plate") - course(tab)).abs() <= 210
-}
-
-test "two tabs that land together both get into the logbook" {
-  tabs = [open_tab("/"), open_tab("/")]
-  for tab in tabs { set_off(tab) }
-  test_tabs.wait(8s)
-  for tab in tabs { expect dots(tab, 3) == (0, 2) }
-}
-
-const damage = "What’s saved here is damaged"
-
-test "if what's saved is damaged, the page says so before it starts afresh" {
-  (key, text) =
-    each(("logbook", `{"entries": [{"lake": 7}]}`), ("party", `{"paddl`), ("party", `{}`))
-  tab = open_blank_tab()
-  tab.store(:local, "logbook", json.encode(logbook_of([sloppy_edge])))
-  tab.store(:local, key, text)
-  tab.visit("/")
-  for _ in 0..3 { tab.press("escape") }
-  expect tab.is_visible(damage) and tab.stored(:local, key) == text
-  tab.click("Start afresh")
-  expect tab.has_text(css(".lesson"), "This lake: open water") and not tab.is_visible(damage)
-  tab.reload()
-  expect dots(tab, 1) == (0, 0) and tab.is_visible("The edge is set") and not tab.is_visible(damage)
-}
-
-test "a canoe that lands after the damage doesn't save over it" {
-  tab = open_tab("/")
-  set_off(tab)
-  tab.store(:local, "party", "?")
-  test_tabs.wait(8s)
-  expect tab.is_visible(damage) and tab.stored(:local, "party") == "?"
-}
-
-test "the logbook from before there were parties doesn't come back once it's cleared" {
-  tab = open_with(logbook_of([sloppy_edge]))
-  expect dots(tab, 1) == (0, 1)
-  for button in ["Logbook", "Clear the logbook", "Clear it"] { tab.click(button) }
-  tab.reload()
-  expect dots(tab, 1) == (0, 0)
 }

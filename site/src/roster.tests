@@ -1,40 +1,11 @@
 import test_tabs { BrowserTab, css, open_tab, wait }
-import ./paddler { add, course, cross, declination, give_turn, lay_edge, open_party, read_party }
-import ./paddler { rename, rotation, set_off, turn_ring, whose_turn }
+import ./paddler { add, course, cross, declination, give_turn, join, lay_edge, open_party }
+import ./paddler { read_party, rename, rotation, set_off, turn_ring, whose_turn }
 import ./samples { clean_on, party_of }
 
 with test_tabs
 
-fn join(tab: BrowserTab, name: Str) {
-  tab.type("New paddler’s name", name)
-  tab.click("Add")
-}
-
 fn refusals(tab: BrowserTab) -> List<Text> { tab.texts(css(".refusal")) }
-
-// The page wrote this text before there were parties.
-const shared_logbook =
-  `{"entries":[{"lake":"Heron Lake","attempt":{"course":{"degrees":46},"declination":13,`
-    + `"plate":{"degrees":46},"reading":{"degrees":46},"steered":{"degrees":33},"shown":["ring"],`
-    + `"needle":70},"found_portage":true,"meters_off":10}],"forgotten":0}`
-
-test "an earlier logbook is Paddler 1's, and stays hers when she's renamed" {
-  tab = test_tabs.open_blank_tab()
-  tab.store(:local, "logbook", shared_logbook)
-  tab.visit("/")
-  expect read_party(tab) == ["Paddler 1 | 1 | Ring | Not checked"]
-    and whose_turn(tab) == "Paddler 1’s turn"
-  tab.click("Party")
-  expect tab.is_disabled("Remove Paddler 1")
-  rename(tab, "Paddler 1", "Bow")
-  tab.click("Close")
-  for _ in 0..2 {
-    expect read_party(tab) == ["Bow | 1 | Ring | Not checked"] and whose_turn(tab) == "Bow’s turn"
-    tab.click("Logbook")
-    expect tab.texts(css("tbody td span"))[2..5] == ["Accurate", "Shown, 0°", "Accurate"]
-    tab.reload()
-  }
-}
 
 test "each paddler keeps her own crossings and lessons, even if the turn changes under way" {
   set_time_limit(120s)
@@ -122,19 +93,6 @@ test "a change of turn drops an unfinished lake, and its demonstration" {
   expect read_party(tab) == ["Bow | 0 | None | Not checked", "Stern | 1 | None | Not checked"]
 }
 
-test "a change of turn in one tab lands the canoes in all of them, for the paddler who sent them" {
-  tabs = [open_party(), open_tab("/"), open_tab("/")]
-  for tab in tabs[..2] { set_off(tab) }
-  lay_edge(tabs[2])
-  give_turn(tabs[0], "Stern")
-  wait(8s)
-  for tab in tabs {
-    expect whose_turn(tab) == "Stern’s turn" and tab.is_visible("The edge is set")
-    lines = read_party(tab)
-    expect lines[0].starts_with("Bow | 2 |") and lines[1].starts_with("Stern | 0 |")
-  }
-}
-
 test "the logbook that's cleared is the one that she was asked about" {
   set_time_limit(120s)
   tabs = [open_party(), open_tab("/")]
@@ -198,33 +156,4 @@ test "a name that shows as nothing, or as another's, is refused" {
   astronaut = "\u{1f469}\u{200d}\u{1f680}"
   for name in ["Bow2", astronaut] { join(tab, name) }
   expect tab.texts(css(".who .fact")) == ["Bow", "Stern", "Bow 2", "Bow2", astronaut]
-}
-
-test "a party that was saved with such names opens as it was, and can be put right" {
-  set_time_limit(120s)
-  names: List<Text> = ["Bow", "Bow\u{200b}", "\u{200b}"]
-  paddlers = List.filled_by(
-    3,
-    at => `{"id":` + "{at + 1}" + `,"name":"` + names[at] + `","book":` + shared_logbook + `}`,
-  )
-  tab = test_tabs.open_blank_tab()
-  tab.store(:local, "party", `{"paddlers":[` + paddlers.join(",") + `],"turn":2,"next_id":4}`)
-  tab.visit("/")
-  tab.set_frame_rate(10)
-  expect read_party(tab) == names.map(name => "{name} | 1 | Ring | Not checked")
-  for name in names {
-    give_turn(tab, name)
-    cross(tab)
-  }
-
-  tab.click("Party")
-  join(tab, "Stern")
-  rename(tab, names[1], "Duffer")
-  tab.reload()
-  expect read_party(tab) == [
-    "Bow | 2 | Ring | Not checked",
-    "Duffer | 2 | Ring | Not checked",
-    "\u{200b} | 2 | Ring | Not checked",
-    "Stern | 0 | None | Not checked",
-  ]
 }

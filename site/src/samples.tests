@@ -127,3 +127,12 @@ pub fn worked(
   drill.nudge(-drill.crossing.lake.declination + correction)
   drill
 }
+
+// Bow is in a checkout, and has done this many of its lakes right.
+pub fn checking(done: Int) -> Party {
+  var made = party_of(["Bow", "Stern"])
+  made.begin_checkout(made.whose_turn(), 0)
+  for _ in 0..done { made.record(made.next_assignment(), landed(clean)) }
+
+  made
+}
