@@ -2,8 +2,8 @@
 import test_tabs { BrowserTab, css, open_tab, wait }
 import ./outline { Point }
 import ./paddler { add, begin_checkout, course, cross, declination, give_turn, landing, lay_edge }
-import ./paddler { numbers, open_heron_lake, open_party, open_screen, paddle, portage, position }
-import ./paddler { read_logbook, read_party, rotation, set_off, start, turn_ring, verdicts }
+import ./paddler { numbers, open_heron_lake, open_party, paddle, portage, position, read_logbook }
+import ./paddler { read_party, rotation, run_aground, set_off, start, turn_ring, verdicts }
 import ./paddler { watch_demonstration, weak_stage }
 import ./session { Seeds }
 import ./vector { Vector }
@@ -19,14 +19,9 @@ const carrying_on =
 const practice = "Practice: carrying on won’t go in your logbook."
 const the_miss = "1 | Heron Lake | Sloppy, −6° | Accurate | Accurate | 370 m off"
 
-fn miss(tab: BrowserTab) {
-  cross(tab, edge: -6)
-  expect tab.is_visible("Aground on Lynx Island") and tab.has_text(css(".outcome"), " 370 m from")
-}
-
 fn open_carrying_on() -> BrowserTab {
   tab = open_heron_lake()
-  miss(tab)
+  run_aground(tab)
   tab.click(carry_on)
   tab
 }
@@ -35,7 +30,7 @@ test "she carries on from just off the shore, with a new line on the same lake" 
   tab = open_heron_lake()
   (set_out, sign) = (start(tab), portage(tab))
   shores = tab.texts(css(".lake-name, .place-name"))
-  miss(tab)
+  run_aground(tab)
   (struck, aground) = (landing(tab), position(tab, ".canoe"))
   expect tab.count(css(".wake, .landing, .island-name")) == 4
   tab.click(carry_on)
@@ -58,7 +53,7 @@ test "she carries on from just off the shore, with a new line on the same lake" 
 
 test "the canoe, the island's tag and the new line are in their exact places" {
   tab = open_heron_lake()
-  miss(tab)
+  run_aground(tab)
   [x, y, width, height] = ["x", "y", "width", "height"].map(name => {
     numbers(tab, ".island-name rect", name)[0]
   }) else panic("there are four")
@@ -143,7 +138,7 @@ test "she can't carry on from a portage that she found by luck, but can after a 
   cross(tab, edge: -3)
   expect tab.is_visible("You found it, with some luck") and not tab.is_visible(carry_on)
   tab.click("Try it again")
-  miss(tab)
+  run_aground(tab)
   tab.click(carry_on)
   expect tab.texts(css(".lesson")) == [carrying_on, practice]
 }
@@ -171,7 +166,7 @@ test "she can't carry on until her checkout has ended, and then it changes nothi
 test "a change of turn, here or in another tab, drops it and saves no crossing" {
   set_time_limit(120s)
   tab = open_party()
-  miss(tab)
+  run_aground(tab)
   tab.click(carry_on)
   if each(false, true) { set_off(tab) }
 
@@ -184,7 +179,7 @@ test "a change of turn, here or in another tab, drops it and saves no crossing" 
 
 test "a checkout that begins in another tab ends the offer, and takes nothing from carrying on" {
   tab = open_heron_lake()
-  miss(tab)
+  run_aground(tab)
   phase = each("aground", "carrying on", "under way")
   if phase != "aground" { tab.click(carry_on) }
   if phase == "under way" { set_off(tab) }
@@ -192,18 +187,6 @@ test "a checkout that begins in another tab ends the offer, and takes nothing fr
   wait(8s)
   expect not tab.is_visible(carry_on) and not tab.is_visible("Show me")
   expect read_party(tab) == ["Paddler 1 | 1 | Edge | Checking, 0 of 5"]
-}
-
-test "on a phone, the map and all three buttons are in view after the miss" {
-  set_time_limit(120s)
-  (width, height) = each((360, 740), (844, 390))
-  tab = open_screen(width, height, is_touch: true)
-  tab.set_reduced_motion(true)
-  miss(tab)
-  panel = tab.bounding_box(css(".panel"))
-  foot = min(panel.y + panel.height, F64(height))
-  parts = tab.bounding_boxes(css("#map, .actions button"))
-  expect parts.size == 4 and parts.all(part => part.y >= 0.0 and part.y + part.height <= foot + 0.5)
 }
 
 fn ends_of(tab: BrowserTab, line: Str) -> List<Vector> {

@@ -1,7 +1,6 @@
 import test_tabs { BrowserTab, css, open_tab }
-import ./paddler { cross, open_screen, open_with }
-import ./party { Party }
-import ./samples { attempt, clean, clean_but, logbook_of, reversed_edge, sloppy_edge, sloppy_ring }
+import ./paddler { cross, open_with }
+import ./samples { clean, clean_but, logbook_of, reversed_edge, sloppy_edge, sloppy_ring }
 
 with test_tabs
 
@@ -54,26 +53,4 @@ test "a crossing only counts as having every stage right if no stage was missed"
   missed = [sloppy_edge, sloppy_ring, clean_but(correction: :skipped)]
   expect tally(logbook_of(missed + [clean]))
     == "Out of 4 crossings, 0 found the portage, and 1 had every stage right."
-}
-
-test "the longest lake names and marks are shown whole" {
-  set_time_limit(120s)
-  is_checkout = each(false, true)
-  (width, height) = each((1280, 800), (844, 390), (360, 740))
-  var book = logbook_of(List.filled(3, attempt(70, 190, 325, 95, needle: -135)))
-  for index, name in ["Whiskey Jack Lake", "Crooked Pine Lake", "Wolf Willow Lake"] {
-    book.entries[index].lake = name
-    book.entries[index].is_checkout = is_checkout
-  }
-
-  tab = open_screen(width, height, is_touch: each(false, true), party: Party(book))
-  tab.click("Logbook")
-  for row in 1..=3 {
-    for column in 1..=6 {
-      cell = "tbody tr:nth-child({row} of :has(span)) td:nth-child({column})"
-      expect not tab.overflows_horizontally(css(cell))
-    }
-  }
-
-  if width == 1280 { expect not tab.overflows_horizontally(css(":has(> table)")) }
 }

@@ -226,3 +226,9 @@ pub fn join(tab: BrowserTab, name: Str) {
   tab.type("New paddler’s name", name)
   tab.click("Add")
 }
+
+// This is on Heron Lake, where an edge that's 6° to the left meets an island.
+pub fn run_aground(tab: BrowserTab) {
+  cross(tab, edge: -6)
+  expect tab.is_visible("Aground on Lynx Island") and tab.has_text(css(".outcome"), " 370 m from")
+}

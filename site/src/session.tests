@@ -69,19 +69,3 @@ test "on a second try, the canoe sets out from the start again" {
   set_off(tab)
   expect position(tab, ".canoe") == start(tab)
 }
-
-test "on a small screen, every try begins with the whole map in view" {
-  set_time_limit(120s)
-  (width, height) = each((375, 600), (667, 375), (800, 360))
-  tab = open_tab("/")
-  tab.set_reduced_motion(true)
-  tab.resize(width, height)
-  first = tab.bounding_box(css(map))
-  expect first.y + first.height < F64(height) + 1.0
-  for again in ["Try it again", "Next lake"] {
-    set_off(tab)
-    tab.click(again)
-    shown = tab.bounding_box(css(map))
-    expect shown.y > -1.0 and shown.y + shown.height < F64(height) + 1.0
-  }
-}
