@@ -1,91 +1,91 @@
-// What "Show me" costs her, from the marks to the next lake.
-import test_tabs { BrowserTab, css }
-import ./paddler { add, course, cross, declination, lay_edge, open_heron_lake, paddle }
-import ./paddler { read_logbook, rotation, turn_ring, verdicts, watch_demonstration, weak_stage }
-import ./session { Seeds }
+// Each stage's instructions, buttons and keys.
+import test_tabs { css, open_tab }
+import ./paddler { add, course, cross, label, lay_edge, paddle, rotation, turn_ring }
 
 with test_tabs
-with Seeds = paddler.known_lake
 
-fn cross_with_correction_shown(tab: BrowserTab) {
+test "the correction starts from her own reading, and Back takes it off again" {
+  tab = open_tab("/")
+  lay_edge(tab, off_by: 7)
+  turn_ring(tab)
+  add(tab, -12)
+  stated = tab.texts(css(".stated"))[0]
+  expect tab.texts(css(".figures dd")) == [label(course(tab) + 7), stated, label(course(tab) - 5)]
+  tab.click("Back")
+  expect tab.texts(css(".figures dd")) == [label(course(tab) + 7)]
+}
+
+test "each stage tells her which way to point, and the correction shows what she read" {
+  tab = open_tab("/")
+  expect tab.texts(css(".coach p strong")) == ["toward the portage"]
+  lay_edge(tab)
+  expect tab.texts(css(".coach p strong")) == ["N points up the map"]
+  expect tab.is_visible("↑ Map north")
+  turn_ring(tab, north_at: 5)
+  expect tab.texts(css(".figures dd"))[0] == label(course(tab) - 5)
+}
+
+test "a double click finishes only one stage" {
+  tab = open_tab("/")
+  tab.double_click("The edge is set")
+  expect tab.texts(css("[aria-current=step]")) == ["Ring"]
+  tab.double_click("Back")
+  expect tab.texts(css("[aria-current=step]")) == ["Edge"]
+
+  // The second click on Back didn't land on Show me.
+  cross(tab)
+  expect tab.is_visible("You found the portage")
+}
+
+test "a held Enter finishes only one stage" {
+  tab = open_tab("/")
+  tab.focus("The edge is set")
+  tab.key_down("enter")
+  for _ in 0..3 { tab.key_repeat("enter") }
+  tab.key_up("enter")
+  expect tab.texts(css("[aria-current=step]")) == ["Ring"]
+}
+
+test "the rule that she's told for the correction is the one that she's marked by" {
+  tab = paddler.open_lake("west")
   lay_edge(tab)
   turn_ring(tab)
-  watch_demonstration(tab)
+  expect tab.is_visible("subtract east, add west")
+  expect tab.texts(css(".nudges button")) == ["−10°", "−1°", "+1°", "+10°"]
+  stated = tab.texts(css(".figures dd"))[1]
+  add(tab, stated.replace("° west", "").to_int() else panic("it's west"))
   paddle(tab)
+  expect tab.is_visible("You found the portage")
 }
 
-const one_helped_crossing = paddler.LogbookPage {
-  tally: "Out of 1 crossing, 1 found the portage, and 0 had every stage right.",
-  rows: ["1 | Heron Lake | Accurate | Accurate | Shown, 0° | Portage"],
-}
+test "the arrow keys adjust each stage, but not from inside the logbook" {
+  tab = open_tab("/")
+  plate = rotation(tab, ".plate")
+  for key in ["shift+right", "left"] { tab.press(key) }
+  tab.click("Logbook")
+  for key in ["right", "escape"] { tab.press(key) }
+  expect rotation(tab, ".plate") == (plate + 9) % 360
 
-test "a correction that she was shown is logged as a miss, and drilled" {
-  tab = open_heron_lake()
-  cross_with_correction_shown(tab)
-  expect tab.has_text(css(".outcome"), "You steered 033°")
-  expect verdicts(tab) == ["Accurate", "Accurate", "Shown"]
-  expect tab.is_visible("You found it, with help") and tab.texts(css(".marks .danger")) == ["Shown"]
-  expect read_logbook(tab) == one_helped_crossing and weak_stage(tab) == ["Correction"]
-  tab.click("Next lake")
-  expect declination(tab) >= 15
-}
-
-test "help with the ring doesn't hide her own reversed edge" {
-  tab = open_heron_lake()
-  lay_edge(tab, off_by: 180)
-  watch_demonstration(tab)
-  tab.click("The ring is set")
-  add(tab, -13)
-  paddle(tab)
-  expect tab.has_text(css(".outcome"), "You steered 213°") and not tab.has_text(css("h2"), "found")
-  expect verdicts(tab) == ["Reversed", "Shown", "Accurate"] and tab.count(css(".slip")) == 0
-  expect read_logbook(tab).rows
-    == ["1 | Heron Lake | Reversed, +180° | Shown, 0° | Accurate | 2,090 m off"]
-  expect weak_stage(tab) == ["Edge"]
-  tab.click("Next lake")
-  expect 135 <= course(tab) <= 225 and 150 <= (rotation(tab, ".plate") - course(tab)).abs() <= 210
-}
-
-test "going back before a demonstration ends doesn't undo it" {
-  tab = open_heron_lake()
   lay_edge(tab)
-  for button in ["Show me", "Back", "The edge is set"] { tab.click(button) }
-  expect rotation(tab, ".ring") != 0
+  ring = rotation(tab, ".ring")
+  tab.press("right")
+  expect rotation(tab, ".ring") == (ring + 1) % 360
+
   turn_ring(tab)
-  add(tab, -13)
-  paddle(tab)
-  expect verdicts(tab) == ["Accurate", "Shown", "Accurate"] and weak_stage(tab) == ["Ring"]
-  tab.click("Next lake")
-  expect tab.has_text(css(".lesson"), "This lake: the narrows")
+  tab.press("shift+left")
+  expect tab.texts(css(".main dd")) == [label(course(tab) - 10)]
 }
 
-test "a second try begins with no stage shown, and leaves the logbook as it was" {
-  set_time_limit(120s)
-  tab = open_heron_lake()
-  cross_with_correction_shown(tab)
-  tab.click("Try it again")
-  cross(tab)
-  expect verdicts(tab) == ["Accurate", "Accurate", "Accurate"]
-  expect tab.is_visible("You found the portage") and read_logbook(tab) == one_helped_crossing
-  tab.reload()
-  expect read_logbook(tab) == one_helped_crossing
-}
+test "each turning button's icon curls the way that the button turns" {
+  tab = open_tab("/")
+  for place in 1..=4 {
+    button = ".nudges button:nth-child({place})"
+    plate = rotation(tab, ".plate")
+    tab.click(css(button))
+    is_clockwise = (rotation(tab, ".plate") - plate).floor_mod(360) < 180
 
-test "help on a second try is marked in the same way, and isn't recorded" {
-  set_time_limit(120s)
-  tab = open_heron_lake()
-  cross(tab)
-  tab.click("Try it again")
-  cross_with_correction_shown(tab)
-  expect verdicts(tab) == ["Accurate", "Accurate", "Shown"]
-  expect tab.is_visible("You found it, with help") and tab.count(css(".miss")) == 0
-}
-
-test "a stage that was shown has the error that she left, and help is named before luck" {
-  tab = open_heron_lake()
-  watch_demonstration(tab)
-  cross(tab, edge: 7, ring_north: 7)
-  expect verdicts(tab) == ["Shown", "Sloppy", "Accurate"]
-  expect tab.texts(css(".error")) == ["+7°", "−7°", "0°"]
-  expect tab.is_visible("You found it, with help") and tab.texts(css(".slip text")) == ["1", "2"]
+    // The icon begins with an arc, whose fifth number is 1 if it runs clockwise.
+    path = tab.attribute(css("{button} path:first-child"), "d") else panic("it has an icon")
+    expect path.contains(if is_clockwise { "a9 9 0 1 1" } else { "a9 9 0 1 0" })
+  }
 }

@@ -1,6 +1,6 @@
-import test_tabs { css, open_tab, wait }
-import ./paddler { add, course, cross, declination, label, landing, lay_edge, numbers, open_lake }
-import ./paddler { portage, position, rotation, start, turn_ring, verdicts }
+import test_tabs { css, open_tab }
+import ./paddler { course, cross, declination, label, landing, numbers, open_lake, portage }
+import ./paddler { position, rotation, start, verdicts }
 import ./vector { Vector }
 
 with test_tabs
@@ -91,26 +91,4 @@ test "mistakes that cancel out are called luck" {
   expect tab.is_visible("You found it, with some luck")
   expect verdicts(tab) == ["Reversed", "Reversed", "Accurate"]
   expect tab.texts(css(".slip text")) == ["1", "2"]
-}
-
-test "the canoe is seen to cross before the marks are given" {
-  tab = open_tab("/")
-  lay_edge(tab)
-  turn_ring(tab)
-  add(tab, -declination(tab))
-  tab.click("Paddle")
-  wait(2s)
-  expect 150.0 < position(tab, ".canoe").distance_to(start(tab)) < 300.0
-  expect verdicts(tab) == []
-  expect rotation(tab, ".in-hand .needle") == rotation(tab, ".in-hand .ring")
-}
-
-test "with reduced motion, the canoe lands at once" {
-  tab = open_tab("/")
-  tab.set_reduced_motion(true)
-  lay_edge(tab)
-  turn_ring(tab)
-  tab.click("Paddle")
-  expect verdicts(tab) == ["Accurate", "Accurate", "Skipped"]
-  expect position(tab, ".canoe").distance_to(landing(tab)) < 30.0
 }

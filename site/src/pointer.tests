@@ -1,5 +1,6 @@
+// Dragging the compass, by mouse and by finger.
 import test_tabs { BrowserTab, css, open_tab, wait }
-import ./paddler { course, label, numbers, portage, position, rotation, start }
+import ./paddler { course, label, numbers, open_screen, portage, position, rotation, start }
 import ./vector { Vector }
 
 with test_tabs
@@ -90,4 +91,22 @@ test "a drag that's still held when the stage changes moves nothing more" {
   point(tab, on_plate(tab, 270.0, 0.0))
   tab.pointer_up()
   expect rotation(tab, ".plate") == plate and rotation(tab, ".ring") == ring
+}
+
+test "a finger goes on dragging the compass after another is lifted" {
+  tab = open_tab("/")
+  center = position(tab, ".compass")
+  tab.finger_down(css(map), center.x, center.y)
+  tab.finger_down(css(map), 100.0, 500.0, finger: 2)
+  tab.finger_up(finger: 2)
+  tab.finger_move(css(map), center.x, center.y - 120.0)
+  expect position(tab, ".compass").distance_to(center + Vector { y: -120.0 }) < 2.0
+}
+
+test "on a phone, a finger drags the compass and doesn't scroll the page" {
+  tab = open_screen(360, 500, is_touch: true)
+  center = position(tab, ".compass")
+  tab.finger_down(css(map), center.x, center.y)
+  tab.finger_move(css(map), center.x, center.y - 300.0)
+  expect position(tab, ".compass").distance_to(center + Vector { y: -300.0 }) < 5.0
 }
