@@ -3,7 +3,7 @@ import json
 import test_tabs { css }
 import ./paddler { cross, dots, give_turn, join, open_with, read_party, rename, whose_turn }
 import ./party { Party, Refusal }
-import ./samples { logbook_of, party_of, sloppy_edge }
+import ./samples { logbook_of, names_in, party_of, sloppy_edge }
 
 with test_tabs
 
@@ -101,5 +101,5 @@ test "of two namesakes in a saved party, one can have the name once the other ha
   expect party.rename(1, "BOW") fails Refusal.taken_name("Bow\u{200b}")
   party.rename(1, "Helm")
   party.rename(2, "BOW")
-  expect party.paddlers.map(it => it.name) == ["Helm", "BOW"]
+  expect names_in(party) == ["Helm", "BOW"]
 }

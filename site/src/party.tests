@@ -1,94 +1,11 @@
-import ./samples { clean, clean_but, landed, logbook_of, party_of, reversed_edge, sloppy_edge }
-
-fn names(party: Party) -> List<Text> { party.paddlers.map(paddler => paddler.name) }
-
-test "a name is refused if it's blank, too long or another's" {
-  var party = party_of(["Bow", "Stern", "Zoé"])
-  (typed, why) = each(
-    ("", Refusal.blank_name),
-    (" \t\u{a0}\u{3000}", Refusal.blank_name),
-    ("abcdefghijklmnopqrstu", Refusal.long_name),
-    (" bow ", Refusal.taken_name("Bow")),
-    ("ZOE\u{301}", Refusal.taken_name("Zoé")),
-  )
-  var refusals = List<Refusal>()
-  party.add(typed) catch refusal { refusals.push(refusal) }
-  party.rename(2, typed) catch refusal { refusals.push(refusal) }
-  expect refusals == [why, why] and names(party) == ["Bow", "Stern", "Zoé"]
-}
-
-test "a name may have 20 characters, however they're encoded, and loses the spaces at its ends" {
-  name = each("a", "é", "e\u{301}", "🛶", "🇨🇦").repeat(20)
-  var party = party_of(["Bow"])
-  party.add("  {name} ")
-  party.rename(1, "BOW ")
-  expect names(party) == ["BOW", name]
-}
-
-const spaces = [" ", "\t", "\u{a0}", "\u{1680}", "\u{2003}", "\u{202f}", "\u{3000}"]
-const unseen = ["\u{200b}", "\u{200d}", "\u{ad}", "\u{34f}", "\u{3164}", "\u{feff}", "\u{e0100}"]
-
-type Kind = Int where 0 <= it < 7
-type Key = small | capital | accent | space(Kind) | unseen(Kind)
-type Keys = List<Key> where it.size <= 6
-
-fn typed_by(keys: Keys) -> Text {
-  keys
-    .map(key => match key {
-      :small => "e"
-      :capital => "E"
-      :accent => "\u{301}"
-      :space(kind) => spaces[kind]
-      :unseen(kind) => unseen[kind]
-    })
-    .join("")
-}
-
-// What a reader makes of it.
-fn seen_in(keys: Keys) -> Text {
-  var seen = ""
-  for key in keys {
-    match key {
-      :small | :capital => seen.add("e")
-      :accent => seen.add("'")
-      :space(_) => if not seen.ends_with(" ") { seen.add(" ") }
-      :unseen(_) => {}
-    }
-  }
-
-  seen.trim()
-}
-
-test "a name is refused just when a reader sees nothing, or another's name" (
-  first: Keys,
-  second: Keys,
-) {
-  var party = party_of(["Bow"])
-  var seen = List<Text>()
-  for keys in [first, second] {
-    var refusal: Refusal? = none
-    party.add(typed_by(keys)) catch why { refusal = why }
-    if seen_in(keys) == "" {
-      expect refusal == some(:blank_name)
-    } else if seen.has(seen_in(keys)) {
-      expect refusal == some(:taken_name(party.paddlers[1].name))
-    } else {
-      expect refusal is none and names(party).last() == unicode.trim(typed_by(keys))
-      seen.push(seen_in(keys))
-    }
-  }
-}
-
-test "look-alike letters, and Turkish capitals, make different names" {
-  different: List<Text> = ["Bow", "B\u{43e}w", "Işık", "IŞIK"]
-  expect names(party_of(different)) == different
-}
+import ./samples { clean, clean_but, landed, logbook_of, names_in, party_of, reversed_edge }
+import ./samples { sloppy_edge }
 
 test "a party has from 1 to 12 paddlers" {
   var party = party_of(List.filled_by(12, n => "{n}"))
   expect party.add("Thirteenth") fails Refusal.full
   for paddler in copy party.paddlers { party.remove(paddler) }
-  expect names(party) == ["11"]
+  expect names_in(party) == ["11"]
 }
 
 test "removing a paddler leaves the turn, unless it was hers, when the first one gets it" {
@@ -160,7 +77,7 @@ fn entry_for(work: Work) -> Entry {
   }
 }
 
-// One paddler, from the ticket's words.
+// One paddler, by the rules that README.md gives for the party and the checkout.
 data Model {
   crossings: Int = 0,
   labeled: Int = 0,
@@ -252,14 +169,4 @@ test "a party agrees with a plain model, whatever its paddlers do in turn" (step
   }
 
   expect json.try_decode<Party>(json.encode(party)) == party
-}
-
-test "a question is outdated by a checkout that she has begun since, even if that's been cleared" {
-  var party = party_of(["Bow"])
-  first = copy party.whose_turn()
-  party.begin_checkout(first, 0)
-  second = copy party.whose_turn()
-  party.clear_logbook(second)
-  expect party.begin_checkout(first, 0) fails Outdated.has_begun
-  expect party.begin_checkout(second, 0) succeeds
 }

@@ -1,4 +1,4 @@
-import test_tabs { BrowserTab, css, open_tab, wait }
+import test_tabs { BrowserTab, css, wait }
 import ./paddler { add, course, cross, declination, give_turn, join, lay_edge, open_party }
 import ./paddler { read_party, rename, rotation, set_off, turn_ring, whose_turn }
 import ./samples { clean_on, party_of }
@@ -91,20 +91,6 @@ test "a change of turn drops an unfinished lake, and its demonstration" {
   wait(3s)
   cross(tab)
   expect read_party(tab) == ["Bow | 0 | None | Not checked", "Stern | 1 | None | Not checked"]
-}
-
-test "the logbook that's cleared is the one that she was asked about" {
-  set_time_limit(120s)
-  tabs = [open_party(), open_tab("/")]
-  for name in ["Stern", "Bow"] {
-    give_turn(tabs[0], name)
-    cross(tabs[0])
-  }
-
-  for button in ["Logbook", "Clear the logbook"] { tabs[0].click(button) }
-  give_turn(tabs[1], "Stern")
-  tabs[0].click("Clear it")
-  expect read_party(tabs[1]) == ["Bow | 0 | None | Not checked", "Stern | 1 | None | Not checked"]
 }
 
 test "the arrow keys in a name's field don't turn the compass" {

@@ -136,3 +136,5 @@ pub fn checking(done: Int) -> Party {
 
   made
 }
+
+pub fn names_in(party: Party) -> List<Text> { party.paddlers.map(paddler => paddler.name) }
