@@ -65,6 +65,18 @@ test "the canoe, the island's tag and the new line are in their exact places" {
   expect start(tab).rounded() == Point { x: 715, y: 342 } and course(tab) == 63
 }
 
+test "the crossing that README.md walks through has the numbers that it gives" {
+  set_time_limit(120s)
+  tab = open_heron_lake()
+  run_aground(tab)
+  expect tab.has_text(css(".outcome"), "You steered 027°, went 6° left of the line")
+  expect read_logbook(tab).rows == [the_miss] and weak_stage(tab) == ["Edge"]
+  tab.click(carry_on)
+  cross(tab)
+  expect tab.is_visible("You found the portage") and course(tab) == 63
+  expect tab.has_text(css(".outcome"), "You steered 050°")
+}
+
 test "she finds the portage from her new place, and only the miss is in her logbook" {
   set_time_limit(120s)
   tab = open_carrying_on()
